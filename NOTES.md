@@ -1,0 +1,16 @@
+# Notes
+
+## Open questions
+- **Should every flipped bit be noticed?** SPEC.md asks only that unassigned words are reported, and
+  a full dictionary leaves just 3 of the 4,096 unassigned. So nearly every flip gives a wrong phrase
+  with no report. No checksum was added, since SPEC.md calls for none. A link that needs to know
+  has to put one around the stream.
+
+## Rules that must always hold
+1. An undamaged stream decodes to exactly what went in, even if it ends partway through a phrase.
+2. A flipped bit spoils only the word that it lands in. Every other word yields its original phrase,
+   and that includes the last phrase of the stream.
+3. Every unassigned word is reported as damage, and nothing that arrives can crash the decoder.
+4. The dictionary grows by extending the likeliest phrase, until twelve-bit words can name no more.
+5. The same frequencies give the same dictionary, on the balloon and on the ground.
+6. A hundred million skewed observations take seconds at most, and nothing is allocated per word.
