@@ -1,0 +1,20 @@
+expect Shape.all.size == shape_count
+
+test "a sample's classes are counted" {
+  expect Frequencies.of([:plate, :needle, :plate]) == Frequencies { plate: 2, needle: 1 }
+  expect Frequencies.of([]) == Frequencies {}
+}
+
+test "each class has its own frequency" {
+  frequencies = Frequencies {
+    plate: 1,
+    column: 2,
+    needle: 3,
+    stellar: 4,
+    spatial_dendrite: 5,
+    capped_column: 6,
+    irregular: 7,
+  }
+
+  expect Shape.all.map(shape => frequencies.get(shape)) == [1, 2, 3, 4, 5, 6, 7]
+}
