@@ -1,0 +1,60 @@
+// Grows the Tunstall tree, which decides what the dictionary's phrases are.
+//
+// A branch is a phrase that has been extended by every shape. Branch 0 is the empty phrase, and the
+// others are numbered in the order that they were extended. An edge is a branch followed by one
+// shape, and it's either a later branch or a leaf. The leaves are the phrases that get words.
+
+import ./packing { word_count }
+import ./shapes { Frequencies, Shape, shape_count }
+
+// Each extension turns one leaf into shape_count of them, and one more wouldn't fit in the words.
+pub const branch_count = (word_count - 1) / (shape_count - 1)
+pub const edge_count = branch_count * shape_count
+
+pub type Branch = Int where 0 <= it < branch_count
+pub type Edge = Int where 0 <= it < edge_count
+
+pub fn edge_from(branch: Branch, shape: Shape) -> Edge { branch * shape_count + Int(shape) }
+
+// Every frequency is zero, so no phrase is likelier than another.
+pub data NoFrequencies {}
+
+NoFrequencies is Shown {
+  fn text(self) -> Text {
+    "a dictionary needs at least one class whose frequency isn't zero"
+  }
+}
+
+type Leaf { edge: Edge, likelihood: F64 }
+
+// Returns the edges that become branches 1, 2, 3 and so on.
+pub fn grow(frequencies: Frequencies) -> List<Edge> fails NoFrequencies {
+  var total = 0
+  for shape in Shape.all { total += frequencies.get(shape) }
+  if total == 0 { fail NoFrequencies {} }
+
+  var extended = List<Edge>(), leaves = Heap<Leaf>(), likelihood = 1.0
+  for branch in 0..branch_count {
+    if branch > 0 {
+      likeliest = leaves.pop(goes_first) else panic("every branch adds leaves")
+      extended.push(likeliest.edge)
+      likelihood = likeliest.likelihood
+    }
+
+    // Both ends have to round alike, so the order of this arithmetic is part of the format.
+    for shape in Shape.all {
+      chance = F64(frequencies.get(shape)) / F64(total)
+      leaves.push(
+        Leaf { edge: edge_from(branch, shape), likelihood: likelihood * chance },
+        goes_first,
+      )
+    }
+  }
+
+  extended
+}
+
+// A tie goes to the older phrase, so that the tree doesn't depend on how the heap is arranged.
+fn goes_first(a: Leaf, b: Leaf) -> Bool {
+  a.likelihood > b.likelihood or (a.likelihood == b.likelihood and a.edge < b.edge)
+}
