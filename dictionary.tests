@@ -1,0 +1,44 @@
+import ./plain
+
+fn Dictionary.book(self) -> plain.Book {
+  words = List.filled_by(4096, word => u16(word))
+  plain.Book {
+    phrases: words.filter_map(word => @phrase(word).map(phrase => phrase.list())),
+    closings: words.filter_map(word => @closing_phrase(word).map(phrase => phrase.list())),
+  }
+}
+
+test "the words run out before the dictionary could be extended again" {
+  dictionary = Dictionary.new(each(plain.climates))
+  for word in 0..4096 {
+    expect (dictionary.phrase(u16(word)) is not none) == (word < 4093)
+    expect (dictionary.closing_phrase(u16(word)) is not none) == (word < 682)
+  }
+}
+
+test "the dictionary is the plain one, in every climate" {
+  frequencies = each(plain.climates)
+  expect Dictionary.new(frequencies).book() == plain.book(frequencies)
+}
+
+test "the dictionary is the plain one, for any frequencies" (frequencies: Frequencies) {
+  set_time_limit(120s)
+  if frequencies == Frequencies {} {
+    expect Dictionary.new(frequencies) fails NoFrequencies {}
+  } else {
+    expect Dictionary.new(frequencies).book() == plain.book(frequencies)
+  }
+}
+
+// The plain version multiplies as the real one does, so this judges by logarithms instead.
+test "no phrase is likelier than one that was extended" {
+  frequencies = each(plain.climates)
+  total = F64(Shape.all.sum(shape => Int(frequencies.get(shape))))
+  logs = Shape.all.map(shape => (F64(frequencies.get(shape)) / total).ln())
+  book = Dictionary.new(frequencies).book()
+
+  best_left = try book.phrases.map(phrase => phrase.sum(shape => logs[Int(shape)])).max()
+  for stem in book.closings {
+    expect stem.sum(shape => logs[Int(shape)]) >= best_left - 1e-9
+  }
+}
