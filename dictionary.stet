@@ -1,11 +1,17 @@
 // The tables that say which phrase each word names.
 
 import ./packing { Word }
-import ./shapes { Frequencies, Shape }
-import ./tree { Branch, Edge, NoFrequencies, branch_count }
+import ./shapes { Frequencies, Shape, shape_count }
+import ./tree { NoFrequencies, branch_count, edge_count }
 
 // Where a phrase is in a dictionary's text.
 internal data Span { start: u32, size: u16 }
+
+// What the encoder does with an observation. If `next` is the root, `word` has just been completed.
+internal data Step { next: Row, word: Word }
+
+// A branch's first edge. Storing this in place of its number takes a multiplication off the walk.
+internal type Row = u16 where it <= edge_count - shape_count
 
 // Both ends of a link need the same dictionary, which they get by using the same frequencies.
 pub type Dictionary {
@@ -18,7 +24,10 @@ pub type Dictionary {
   // One for each branch, which is any place where a stream can stop. A closing word is an index
   // here.
   closings: List<Span>,
-}
+
+  // One for each edge.
+  internal readonly steps: List<Step>,
+} where steps.size == edge_count
 
 pub fn Dictionary.new(frequencies: Frequencies) -> Dictionary fails NoFrequencies {
   extended = tree.grow(frequencies)
@@ -35,13 +44,18 @@ pub fn Dictionary.new(frequencies: Frequencies) -> Dictionary fails NoFrequencie
     }
   }
 
-  is_extended = Set.of(extended)
+  var steps = List.filled(edge_count, Step { next: 0, word: 0 })
+  for i, edge in extended { steps[edge].next = u16((i + 1) * shape_count) }
+
   var phrases = List<Span>()
   for edge, span in edges {
-    if not is_extended.has(edge) { phrases.push(span) }
+    if steps[edge].next == 0 {
+      steps[edge].word = u16(phrases.size)
+      phrases.push(span)
+    }
   }
 
-  Dictionary { text, phrases, closings }
+  Dictionary { text, phrases, closings, steps }
 }
 
 // Returns the phrase that a word names, or none if the word is unassigned.

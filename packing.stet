@@ -8,7 +8,41 @@ pub type Word = u16 where it < word_count
 // Two words fill three bytes exactly.
 pub const pair_size = 3
 
-pub fn pack_pair(first: Word, second: Word) -> [u8; pair_size] {
+// Holds back an odd word until there's another to share its last byte.
+pub type Packer { waiting: Word? }
+
+pub fn Packer.new() -> Packer { Packer { waiting: none } }
+
+pub fn Packer.push(edit self, words: [Word], edit out: List<u8>) {
+  if words.is_empty() { return }
+  var rest = words
+  if @waiting is some(first) {
+    out.extend(pack_pair(first, words[0]))
+    rest = words[1..]
+  }
+
+  start = out.size
+  out.grow_by(rest.size / 2 * pair_size, 0)
+  pack_pairs(rest, edit out[start..])
+  @waiting = if rest.size % 2 == 1 { rest.last() } else { none }
+}
+
+pub fn Packer.finish(take self, edit out: List<u8>) {
+  if @waiting is some(last) { out.extend(pack_pair(last, 0)[..2]) }
+}
+
+fn pack_pairs(words: [Word], edit out: [u8]) {
+  require out.size == words.size / 2 * pair_size
+
+  claim never allocates
+
+  for pair in 0..words.size / 2 {
+    at = pair * pair_size
+    out[at..at + pair_size].copy_from(pack_pair(words[2 * pair], words[2 * pair + 1]))
+  }
+}
+
+fn pack_pair(first: Word, second: Word) -> [u8; pair_size] {
   claim word_at(result, 0) == first and word_at(result, 1) == second
 
   [u8(first / 16), u8(first % 16 * 16 + second / 256), u8(second % 256)]

@@ -1,3 +1,5 @@
+import ./plain
+
 test "the packing, worked by hand" {
   expect pack_pair(0xabc, 0xdef) == [0xab, 0xcd, 0xef]
 
@@ -12,4 +14,11 @@ test words_in {
   3 => 2
   4 => 2
   5 => 3
+}
+
+test "words are packed the same however they're split up" (batches: List<List<Word>>) {
+  var packer = Packer.new(), bytes = List<u8>()
+  for batch in batches { packer.push(batch, edit bytes) }
+  packer.finish(edit bytes)
+  expect bytes == plain.pack(batches.flatten().map(word => Int(word)))
 }

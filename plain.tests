@@ -1,6 +1,7 @@
 // A slow and obvious Tunstall coder, which the tests compare the real one with. It shares nothing
 // with it but the types of its inputs.
 
+import random
 import ./shapes { Frequencies, Shape }
 
 pub data Book { phrases: List<List<Shape>>, closings: List<List<Shape>> }
@@ -25,6 +26,41 @@ pub fn book(frequencies: Frequencies) -> Book {
   }
 
   Book { phrases, closings }
+}
+
+// Cuts the observations into phrases. The last word is the closing word for whatever is left over.
+pub fn Book.words(self, observations: [Shape]) -> List<Int> {
+  var word_of = Map<List<Shape>, Int>()
+  for word, phrase in @phrases { word_of[phrase] = word }
+
+  var words = List<Int>(), phrase = List<Shape>()
+  for shape in observations {
+    phrase.push(shape)
+    if word_of.get(phrase) is some(word) {
+      words.push(word)
+      phrase.clear()
+    }
+  }
+
+  words + [@closings.find(phrase) else panic("no closing word")]
+}
+
+pub fn pack(words: [Int]) -> List<u8> {
+  var bytes = List.filled((words.size * 12).ceil_div(8), u8(0))
+  for bit in 0..words.size * 12 {
+    if (words[bit / 12] >> (11 - bit % 12)) % 2 == 1 { flip(edit bytes, bit) }
+  }
+
+  bytes
+}
+
+pub fn flip(edit bytes: [u8], bit: Int) { bytes[bit / 8] ^= u8(0x80) >> (bit % 8) }
+
+// Draws observations with the given frequencies.
+pub fn flight(frequencies: Frequencies, size: Size, seed: Int) -> List<Shape> {
+  weights = Shape.all.map(shape => F64(frequencies.get(shape)))
+  var rng = random.new(seed)
+  List.filled_by(size, _ => Shape.all[rng.weighted(weights) else panic("no frequencies")])
 }
 
 pub const skewed = Frequencies {

@@ -3,6 +3,7 @@
 pub module
 
 import ./dictionary
+import ./encoder
 import ./packing
 import ./shapes
 import ./tree
@@ -12,3 +13,12 @@ pub type Frequencies = shapes.Frequencies
 pub type NoFrequencies = tree.NoFrequencies
 pub type Dictionary = dictionary.Dictionary
 pub type Word = packing.Word
+pub type Encoder = encoder.Encoder
+
+// Encodes a whole stream at once.
+pub fn encode(book: Dictionary, observations: [Shape]) -> List<u8> {
+  var stream = List<u8>(), writer = Encoder.new(book)
+  writer.push(observations, edit stream)
+  writer.finish(edit stream)
+  stream
+}
