@@ -4,8 +4,14 @@ import ./packing { Word }
 import ./shapes { Frequencies, Shape, shape_count }
 import ./tree { NoFrequencies, branch_count, edge_count }
 
+// The longest phrase passes through every branch.
+internal const max_phrase_size = branch_count
+
+// The decoder copies this many observations at a time, so it may read past the end of a phrase.
+internal const copy_width = 32
+
 // Where a phrase is in a dictionary's text.
-internal data Span { start: u32, size: u16 }
+internal data Span { start: u32, size: u16 } where size <= max_phrase_size
 
 // What the encoder does with an observation. If `next` is the root, `word` has just been completed.
 internal data Step { next: Row, word: Word }
@@ -15,11 +21,11 @@ internal type Row = u16 where it <= edge_count - shape_count
 
 // Both ends of a link need the same dictionary, which they get by using the same frequencies.
 pub type Dictionary {
-  // The phrases, end to end.
-  text: List<Shape>,
+  // The phrases, end to end, and then copy_width spare items.
+  internal readonly text: List<Shape>,
 
   // One for each leaf of the tree, oldest first. A word is an index here.
-  phrases: List<Span>,
+  internal readonly phrases: List<Span>,
 
   // One for each branch, which is any place where a stream can stop. A closing word is an index
   // here.
@@ -43,6 +49,8 @@ pub fn Dictionary.new(frequencies: Frequencies) -> Dictionary fails NoFrequencie
       text.push(shape)
     }
   }
+
+  text.grow_by(copy_width, :plate)
 
   var steps = List.filled(edge_count, Step { next: 0, word: 0 })
   for i, edge in extended { steps[edge].next = u16((i + 1) * shape_count) }

@@ -54,6 +54,26 @@ pub fn pack(words: [Int]) -> List<u8> {
   bytes
 }
 
+pub fn unpack(bytes: [u8]) -> List<Int> {
+  var words = List.filled(bytes.size * 8 / 12, 0)
+  for bit in 0..words.size * 12 {
+    words[bit / 12] = words[bit / 12] * 2 + Int(bytes[bit / 8] >> (7 - bit % 8)) % 2
+  }
+
+  words
+}
+
+// Returns each word's phrase, or none if it's unassigned or incomplete.
+pub fn Book.read(self, bytes: [u8]) -> List<List<Shape>?> {
+  var words = unpack(bytes), last: List<Shape>? = none
+  spare_bits = bytes.size * 8 - words.size * 12
+  if spare_bits < 8 and words.pop() is some(word) { last = @closings.get(word) }
+
+  var phrases = List<List<Shape>?>()
+  for word in words { phrases.push(@phrases.get(word)) }
+  phrases + [last]
+}
+
 pub fn flip(edit bytes: [u8], bit: Int) { bytes[bit / 8] ^= u8(0x80) >> (bit % 8) }
 
 // Draws observations with the given frequencies.

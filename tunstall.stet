@@ -2,6 +2,7 @@
 
 pub module
 
+import ./decoder
 import ./dictionary
 import ./encoder
 import ./packing
@@ -14,6 +15,9 @@ pub type NoFrequencies = tree.NoFrequencies
 pub type Dictionary = dictionary.Dictionary
 pub type Word = packing.Word
 pub type Encoder = encoder.Encoder
+pub type Decoded = decoder.Decoded
+pub type Damage = decoder.Damage
+pub type Cause = decoder.Cause
 
 // Encodes a whole stream at once.
 pub fn encode(book: Dictionary, observations: [Shape]) -> List<u8> {
@@ -22,3 +26,7 @@ pub fn encode(book: Dictionary, observations: [Shape]) -> List<u8> {
   writer.finish(edit stream)
   stream
 }
+
+// Decodes a whole stream, and carries on past any damage. Only a few words are unassigned, so an
+// empty `damage` list doesn't show that no bits were flipped.
+pub fn decode(book: Dictionary, stream: [u8]) -> Decoded { decoder.decode(book, stream) }

@@ -34,3 +34,40 @@ test "observations are encoded the same however they're split up" (batches: List
   writer.finish(edit sent)
   expect sent == encode(skewed, batches.flatten())
 }
+
+test "decoding undoes encoding" (frequencies: Frequencies, runs: List<(Shape, u8)>) {
+  coder = Dictionary.new(frequencies) catch _ { return }
+  flight = runs.flat_map(((shape, size)) => List.filled(size, shape))
+  expect decode(coder, encode(coder, flight)) == Decoded { observations: flight }
+}
+
+test "a stream may end at any point in any phrase" {
+  frequencies = each(plain.climates)
+  coder = Dictionary.new(frequencies)
+  book = plain.book(frequencies)
+  for ending in book.closings + book.phrases {
+    expect decode(coder, encode(coder, ending)) == Decoded { observations: ending }
+  }
+
+  // After one phrase, the closing word is in the other half of its three bytes.
+  for ending in book.closings {
+    flight = book.phrases[0] + ending
+    expect decode(coder, encode(coder, flight)) == Decoded { observations: flight }
+  }
+}
+
+test "a long flight comes back whole, even with the wrong climate's dictionary" {
+  coder = Dictionary.new(each(plain.climates))
+  for weather in plain.climates {
+    flight = plain.flight(weather, 20_001, 2)
+    expect decode(coder, encode(coder, flight)) == Decoded { observations: flight }
+  }
+}
+
+test "the longest phrase fits however full the decoder's buffer is" {
+  coder = Dictionary.new(Frequencies { plate: 1 })
+  for lead in 4090..4100 {
+    flight = List.filled(lead, Shape.needle) + List.filled(3 * 682, Shape.plate)
+    expect decode(coder, encode(coder, flight)) == Decoded { observations: flight }
+  }
+}

@@ -1,0 +1,98 @@
+import ./plain
+
+const coder = Dictionary.new(plain.skewed) catch _ { panic("the frequencies aren't zero") }
+const book = plain.book(plain.skewed)
+
+fn joined(phrases: [List<Shape>?]) -> List<Shape> { phrases.filter_map(phrase => phrase).flatten() }
+
+test "each unassigned word is reported, and its neighbors are kept" {
+  word = each(4093, 4094, 4095)
+  (before, after, ending) = (book.phrases[7], book.phrases[4092], book.closings[681])
+  expect decode(coder, plain.pack([word, 7, word, word, 4092, 681])) == Decoded {
+    observations: before + after + ending,
+    damage: [
+      Damage { cause: :unassigned_word, word_index: 0, position: 0 },
+      Damage { cause: :unassigned_word, word_index: 2, position: before.size },
+      Damage { cause: :unassigned_word, word_index: 3, position: before.size },
+    ],
+  }
+}
+
+test "an unassigned closing word is reported, and the phrase before it is kept" {
+  phrase = book.phrases[7]
+  for word in 682..4096 {
+    expect decode(coder, plain.pack([7, word])) == Decoded {
+      observations: phrase,
+      damage: [Damage { cause: :unassigned_word, word_index: 1, position: phrase.size }],
+    }
+  }
+}
+
+test "a stream that stops inside a word keeps its whole words" {
+  expect decode(coder, []).damage
+    == [Damage { cause: :incomplete_word, word_index: 0, position: 0 }]
+
+  kept = book.phrases[7] + book.phrases[8]
+  expect decode(coder, plain.pack([7, 8, 9])[..4]) == Decoded {
+    observations: kept,
+    damage: [Damage { cause: :incomplete_word, word_index: 2, position: kept.size }],
+  }
+}
+
+test "damage says what and where it is" {
+  expect "{Damage { cause: :unassigned_word, word_index: 2, position: 31 }}"
+    == "word 2 is unassigned, which leaves a gap at observation 31"
+
+  expect "{Damage { cause: :incomplete_word, word_index: 0, position: 0 }}"
+    == "word 0 is incomplete, which leaves a gap at observation 0"
+}
+
+test "any bytes are decoded as the plain coder would" (bytes: List<u8>) {
+  phrases = book.read(bytes)
+  decoded = decode(coder, bytes)
+  expect decoded.observations == joined(phrases)
+
+  var gaps = List<(Int, Int)>()
+  for index, phrase in phrases {
+    if phrase is none { gaps.push((index, joined(phrases[..index]).size)) }
+  }
+
+  expect decoded.damage.map(damage => (Int(damage.word_index), Int(damage.position))) == gaps
+}
+
+// Judges by the phrases that were sent, and takes no view of what a spoiled word should yield.
+test "any one flipped bit leaves every other word's phrase" {
+  words = book.words(plain.flight(plain.skewed, 400, 3))[each(0, 1)..]
+  var sent = words[..words.size - 1].map(word => book.phrases[word])
+  sent.push(book.closings[try words.last()])
+
+  for bit in 0..(words.size * 12).round_up(8) {
+    var stream = plain.pack(words)
+    plain.flip(edit stream, bit)
+    decoded = decode(coder, stream)
+
+    hit = bit / 12
+    if hit == words.size {
+      expect decoded == Decoded { observations: sent.flatten() }  // The bit was only padding.
+    } else {
+      rest = try decoded.observations.strip_prefix(sent[..hit].flatten())
+      expect rest.ends_with(sent[hit + 1..].flatten())
+      expect decoded.damage.all(damage => damage.word_index == hit)
+    }
+  }
+}
+
+test "many flipped bits spoil only the words that they land in" (seed: Int, flips: List<u16>) {
+  clean = plain.pack(book.words(plain.flight(plain.skewed, 10_000, seed)))
+  bits = flips.map(flip => Int(flip) % (clean.size * 8))
+  var noisy = copy clean
+  for bit in bits { plain.flip(edit noisy, bit) }
+
+  var expected = book.read(clean)
+  spoiled = book.read(noisy)
+  for bit in bits {
+    if bit / 12 < expected.size { expected[bit / 12] = spoiled[bit / 12] }
+  }
+
+  expect decode(coder, noisy).observations == joined(expected)
+}
