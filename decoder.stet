@@ -32,26 +32,74 @@ Damage is Shown {
 // Decodes a whole stream, and carries on past any damage.
 pub fn decode(dictionary: Dictionary, stream: [u8]) -> Decoded {
   var decoded = Decoded {}
-  count = words_in(stream.size)
-  if stream.is_empty() or stream.size % pair_size == 1 {
-    decoded.add_phrases(dictionary, stream, count)
-    decoded.report(:incomplete_word, count)
-    return decoded
-  }
-
-  last = count - 1
-  decoded.add_phrases(dictionary, stream, last)
-  if dictionary.closing_phrase(word_at(stream, last)) is some(phrase) {
-    decoded.observations.extend(phrase)
-  } else {
-    decoded.report(:unassigned_word, last)
-  }
-
+  decoded.add_ending(dictionary, stream, 0)
   decoded
 }
 
+// Decodes one stream as its bytes arrive. It's unique so that it can't be used once it has been
+// finished.
+pub unique type Decoder {
+  dictionary: read Dictionary,
+  words_done: Size,
+
+  // The latest pair of words, or part of it, which may turn out to hold the closing word.
+  held: [u8; pair_size],
+  held_size: Size,
+} where held_size <= pair_size
+
+pub fn Decoder.new(dictionary: Dictionary) -> Decoder {
+  Decoder { dictionary, words_done: 0, held: [0; pair_size], held_size: 0 }
+}
+
+// Appends what has been decoded, which lags by up to two words. Each call may have a new `decoded`.
+pub fn Decoder.push(edit self, bytes: [u8], edit decoded: Decoded) {
+  taken = min(pair_size - @held_size, bytes.size)
+  @held[@held_size..@held_size + taken].copy_from(bytes[..taken])
+  @held_size += taken
+  rest = bytes[taken..]
+  if rest.is_empty() { return }
+
+  pairs = (rest.size - 1) / pair_size
+  decoded.add_phrases(@dictionary, @held, 2, @words_done)
+  decoded.add_phrases(@dictionary, rest, 2 * pairs, @words_done + 2)
+  @words_done += 2 + 2 * pairs
+
+  latest = rest[pairs * pair_size..]
+  @held[..latest.size].copy_from(latest)
+  @held_size = latest.size
+}
+
+// Appends the words that were held back, the last of which is the closing word.
+pub fn Decoder.finish(take self, edit decoded: Decoded) {
+  decoded.add_ending(@dictionary, @held[..@held_size], @words_done)
+}
+
+// Decodes the last bytes of a stream, which follow `words_before` words.
+fn Decoded.add_ending(edit self, dictionary: Dictionary, bytes: [u8], words_before: Size) {
+  count = words_in(bytes.size)
+  if bytes.is_empty() or bytes.size % pair_size == 1 {
+    @add_phrases(dictionary, bytes, count, words_before)
+    @report(:incomplete_word, words_before + count)
+    return
+  }
+
+  last = count - 1
+  @add_phrases(dictionary, bytes, last, words_before)
+  if dictionary.closing_phrase(word_at(bytes, last)) is some(phrase) {
+    @observations.extend(phrase)
+  } else {
+    @report(:unassigned_word, words_before + last)
+  }
+}
+
 // Decodes the first `count` words, none of which is the closing word.
-fn Decoded.add_phrases(edit self, dictionary: Dictionary, bytes: [u8], count: Size) {
+fn Decoded.add_phrases(
+  edit self,
+  dictionary: Dictionary,
+  bytes: [u8],
+  count: Size,
+  words_before: Size,
+) {
   require count <= words_in(bytes.size)
 
   var buffer = [Shape.plate; buffer_size], index = 0
@@ -59,7 +107,7 @@ fn Decoded.add_phrases(edit self, dictionary: Dictionary, bytes: [u8], count: Si
     (next, size) = copy_phrases(dictionary, bytes, index, count, edit buffer)
     @observations.extend(buffer[..size])
     if next == index {
-      @report(:unassigned_word, index)
+      @report(:unassigned_word, words_before + index)
       index += 1
     } else {
       index = next

@@ -96,3 +96,34 @@ test "many flipped bits spoil only the words that they land in" (seed: Int, flip
 
   expect decode(coder, noisy).observations == joined(expected)
 }
+
+test "bytes are decoded the same however they're split up" (pieces: List<List<u8>>) {
+  var reader = Decoder.new(coder), decoded = Decoded {}
+  for piece in pieces { reader.push(piece, edit decoded) }
+  reader.finish(edit decoded)
+  expect decoded == decode(coder, pieces.flatten())
+}
+
+test "a damaged stream of any length is decoded the same in pieces of any size" {
+  whole = plain.pack([4095, 7, 8, 4094, 9, 4093, 4093, 10, 11, 12, 4095, 13])
+  for size in 0..=whole.size {
+    for piece_size in 1..=8 {
+      var reader = Decoder.new(coder), decoded = Decoded {}
+      for piece in whole[..size].chunks(piece_size) { reader.push(piece, edit decoded) }
+      reader.finish(edit decoded)
+      expect decoded == decode(coder, whole[..size])
+    }
+  }
+}
+
+test "a gap's position is in the observations that came with it" {
+  stream = plain.pack([7, 8, 9, 4095, 0])
+  var reader = Decoder.new(coder), first = Decoded {}, second = Decoded {}
+  reader.push(stream[..4], edit first)
+  reader.push(stream[4..], edit second)
+  expect first == Decoded { observations: book.phrases[7] + book.phrases[8] }
+  expect second == Decoded {
+    observations: book.phrases[9],
+    damage: [Damage { cause: :unassigned_word, word_index: 3, position: book.phrases[9].size }],
+  }
+}

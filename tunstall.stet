@@ -15,6 +15,7 @@ pub type NoFrequencies = tree.NoFrequencies
 pub type Dictionary = dictionary.Dictionary
 pub type Word = packing.Word
 pub type Encoder = encoder.Encoder
+pub type Decoder = decoder.Decoder
 pub type Decoded = decoder.Decoded
 pub type Damage = decoder.Damage
 pub type Cause = decoder.Cause
