@@ -31,9 +31,8 @@ pub fn Encoder.push(edit self, observations: [Shape], edit stream: List<u8>) {
 // Padding the last phrase and sending a length would be the usual way, but then a flipped bit in
 // the length would spoil a word that it didn't land in.
 pub fn Encoder.finish(take self, edit stream: List<u8>) {
-  var packer = @packer
-  packer.push([@row / shape_count], edit stream)
-  packer.finish(edit stream)
+  @packer.push([@row / shape_count], edit stream)
+  @packer.finish(edit stream)
 }
 
 // Returns where the walk stopped, and how many words it wrote.

@@ -9,7 +9,7 @@ pub type Word = u16 where it < word_count
 pub const pair_size = 3
 
 // Holds back an odd word until there's another to share its last byte.
-pub type Packer { waiting: Word? }
+pub unique type Packer { waiting: Word? }
 
 pub fn Packer.new() -> Packer { Packer { waiting: none } }
 
