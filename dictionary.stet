@@ -2,7 +2,7 @@
 
 import ./packing { Word }
 import ./shapes { Frequencies, Shape, shape_count }
-import ./tree { NoFrequencies, branch_count, edge_count }
+import ./tree { Branch, NoFrequencies, branch_count, edge_count }
 
 // The longest phrase passes through every branch.
 internal const max_phrase_size = branch_count
@@ -13,11 +13,17 @@ internal const copy_width = 32
 // Where a phrase is in a dictionary's text.
 internal data Span { start: u32, size: u16 } where size <= max_phrase_size
 
-// What the encoder does with an observation. If `next` is the root, `word` has just been completed.
-internal data Step { next: Row, word: Word }
+// Where an edge leads. One that leads back to branch 0 is a leaf, and `word` is its word.
+internal data Step { next: Branch, word: Word }
 
-// A branch's first edge. Storing this in place of its number takes a multiplication off the walk.
-internal type Row = u16 where it <= edge_count - shape_count
+// Two steps in a row, which complete the first `count` of `words`.
+internal data Stride { next: Row, count: u8, words: [Word; 2] } where count <= 2
+
+// Each branch has a row of strides, with one for each two shapes.
+internal const row_size = shape_count * shape_count
+
+// Where a branch's row starts. Storing this takes a multiplication out of the encoder's walk.
+internal type Row = u16 where it <= (branch_count - 1) * row_size
 
 // Both ends of a link need the same dictionary, which they get by using the same frequencies.
 pub type Dictionary {
@@ -33,7 +39,8 @@ pub type Dictionary {
 
   // One for each edge.
   internal readonly steps: List<Step>,
-} where steps.size == edge_count
+  internal readonly strides: List<Stride>,
+} where steps.size == edge_count and strides.size == branch_count * row_size
 
 pub fn Dictionary.new(frequencies: Frequencies) -> Dictionary fails NoFrequencies {
   extended = tree.grow(frequencies)
@@ -53,7 +60,7 @@ pub fn Dictionary.new(frequencies: Frequencies) -> Dictionary fails NoFrequencie
   text.grow_by(copy_width, :plate)
 
   var steps = List.filled(edge_count, Step { next: 0, word: 0 })
-  for i, edge in extended { steps[edge].next = u16((i + 1) * shape_count) }
+  for i, edge in extended { steps[edge].next = i + 1 }
 
   var phrases = List<Span>()
   for edge, span in edges {
@@ -63,7 +70,19 @@ pub fn Dictionary.new(frequencies: Frequencies) -> Dictionary fails NoFrequencie
     }
   }
 
-  Dictionary { text, phrases, closings, steps }
+  Dictionary { text, phrases, closings, steps, strides: strides_of(steps) }
+}
+
+fn strides_of(steps: [Step]) -> List<Stride> {
+  List.filled_by(branch_count * row_size, at => {
+    first = steps[at / shape_count]
+    second = steps[first.next * shape_count + at % shape_count]
+    Stride {
+      next: u16(second.next * row_size),
+      count: u8(Int(first.next == 0) + Int(second.next == 0)),
+      words: [if first.next == 0 { first.word } else { second.word }, second.word],
+    }
+  })
 }
 
 // Returns the phrase that a word names, or none if the word is unassigned.

@@ -1,27 +1,27 @@
 // Turns observations into words by walking the dictionary's tree.
 
-import ./dictionary { Dictionary, Row, Step }
+import ./dictionary { Dictionary, row_size }
 import ./packing { Packer, Word }
 import ./shapes { Shape, shape_count }
-import ./tree { edge_count }
+import ./tree { Branch, edge_from }
 
 // How many observations are walked before their words are packed.
 const block_size = 512
 
 // Encodes one stream, a few observations at a time. It's unique so that it can't be used once it
 // has been finished.
-pub unique type Encoder { dictionary: read Dictionary, row: Row, packer: Packer }
+pub unique type Encoder { dictionary: read Dictionary, branch: Branch, packer: Packer }
 
 pub fn Encoder.new(dictionary: Dictionary) -> Encoder {
-  Encoder { dictionary, row: 0, packer: Packer.new() }
+  Encoder { dictionary, branch: 0, packer: Packer.new() }
 }
 
 // Appends the bytes that are ready. The caller may send and remove them between calls.
 pub fn Encoder.push(edit self, observations: [Shape], edit stream: List<u8>) {
   var words: [Word; block_size] = [0; block_size]
   for block in observations.chunks(block_size) {
-    (row, count) = walk(@dictionary.steps, @row, block, edit words)
-    @row = row
+    (branch, count) = walk(@dictionary, @branch, block, edit words)
+    @branch = branch
     @packer.push(words[..count], edit stream)
   }
 }
@@ -31,24 +31,36 @@ pub fn Encoder.push(edit self, observations: [Shape], edit stream: List<u8>) {
 // Padding the last phrase and sending a length would be the usual way, but then a flipped bit in
 // the length would spoil a word that it didn't land in.
 pub fn Encoder.finish(take self, edit stream: List<u8>) {
-  @packer.push([@row / shape_count], edit stream)
+  @packer.push([u16(@branch)], edit stream)
   @packer.finish(edit stream)
 }
 
 // Returns where the walk stopped, and how many words it wrote.
-fn walk(steps: [Step], start: Row, block: [Shape], edit words: [Word]) -> (Row, Size) {
-  require steps.size == edge_count, block.size <= words.size
+fn walk(
+  dictionary: Dictionary,
+  start: Branch,
+  block: [Shape],
+  edit words: [Word],
+) -> (Branch, Size) {
+  require block.size <= words.size
 
   claim never allocates
 
-  var row = start, count = 0
-  for shape in block {
-    // The end of a phrase can't be predicted, so a word is always stored, and only sometimes kept.
-    step = steps[row + Int(shape)]
-    words[count] = step.word
-    row = step.next
-    count += Int(row == 0)
+  // Each lookup has to wait for the one before it, so it takes two observations at once.
+  var row = start * row_size, count = 0
+  for pair in 0..block.size / 2 {
+    column = Int(block[2 * pair]) * shape_count + Int(block[2 * pair + 1])
+    stride = dictionary.strides[row + column]
+
+    // The end of a phrase can't be predicted, so words are always stored, and only sometimes kept.
+    words[count..count + 2].copy_from(stride.words)
+    count += stride.count
+    row = stride.next
   }
 
-  (row, count)
+  branch = row / row_size
+  if block.size % 2 == 0 { return (branch, count) }
+  step = dictionary.steps[edge_from(branch, block[block.size - 1])]
+  words[count] = step.word
+  (step.next, count + Int(step.next == 0))
 }
