@@ -1,9 +1,11 @@
 // Turns words back into observations. Nothing is carried from one word to the next, so a damaged
 // word can't affect another.
 
-import ./dictionary { Dictionary, copy_width, max_phrase_size }
+import ./dictionary { Dictionary, Span, copy_width, max_phrase_size }
 import ./packing { pair_size, word_at, words_in }
 import ./shapes { Shape }
+
+part proofs/decoder
 
 // Phrases are collected in a buffer until it holds this many observations.
 const batch_size = 4096
@@ -13,7 +15,7 @@ pub data Decoded { observations: List<Shape> = [], damage: List<Damage> = [] }
 
 // A word that yielded nothing. `word_index` counts the words before it in the stream, and
 // `position` is where in `observations` its phrase is missing.
-pub data Damage { cause: Cause, word_index: Size, position: Size }
+pub data Damage { cause: Cause, word_index: Int, position: Size }
 
 // An incomplete word means that the stream has a length that no encoder writes.
 pub type Cause = unassigned_word | incomplete_word
@@ -31,9 +33,52 @@ Damage is Shown {
 
 // Decodes a whole stream, and carries on past any damage.
 pub fn decode(dictionary: Dictionary, stream: [u8]) -> Decoded {
+  claim never panics
+  claim terminates
+
+  // The observations are the words' own phrases, in order, and nothing else.
+  spec count = words_in(stream.size)
+  claim result.observations == phrases_before(dictionary, stream, count)
+
+  // Each unassigned word is reported, and nothing else is, apart from an impossible length.
+  claim reports(result.damage)
+    == unassigned_before(dictionary, stream, count)
+      + if is_complete(stream.size) { [] } else { [(Cause.incomplete_word, count)] }
+
   var decoded = Decoded {}
   decoded.add_ending(dictionary, stream, 0)
   decoded
+}
+
+// Whether whole words fill this many bytes, apart from at most four bits of padding.
+internal spec fn is_complete(size: Int) -> Bool { size > 0 and size * 8 % 12 <= 4 }
+
+// What a stream's word means. That depends only on its own twelve bits, and on whether it's the
+// last.
+internal spec fn phrase_at(dictionary: Dictionary, stream: [u8], index: Int) -> [Shape]? {
+  if index < 0 or index >= words_in(stream.size) { return none }
+  word = word_at(stream, index)
+  is_closing = is_complete(stream.size) and index == words_in(stream.size) - 1
+  if is_closing { dictionary.closing_phrase(word) } else { dictionary.phrase(word) }
+}
+
+internal spec fn phrases_before(dictionary: Dictionary, stream: [u8], count: Int) -> [Shape] {
+  if count <= 0 { return [] }
+  phrases_before(dictionary, stream, count - 1) + (phrase_at(dictionary, stream, count - 1) else [])
+}
+
+spec fn unassigned_before(dictionary: Dictionary, stream: [u8], count: Int) -> [(Cause, Int)] {
+  if count <= 0 { return [] }
+  earlier = unassigned_before(dictionary, stream, count - 1)
+  if phrase_at(dictionary, stream, count - 1) is none {
+    earlier + [(Cause.unassigned_word, count - 1)]
+  } else {
+    earlier
+  }
+}
+
+spec fn reports(damage: [Damage]) -> [(Cause, Int)] {
+  damage.map(each => (each.cause, each.word_index))
 }
 
 // Decodes one stream as its bytes arrive. It's unique so that it can't be used once it has been
@@ -76,7 +121,21 @@ pub fn Decoder.finish(take self, edit decoded: Decoded) {
 
 // Decodes the last bytes of a stream, which follow `words_before` words.
 fn Decoded.add_ending(edit self, dictionary: Dictionary, bytes: [u8], words_before: Size) {
+  spec total = words_in(bytes.size)
+  claim @observations == old @observations + phrases_before(dictionary, bytes, total)
+  claim if words_before == 0 {
+    reports(@damage)
+      == reports(old @damage)
+        + unassigned_before(dictionary, bytes, total)
+        + if is_complete(bytes.size) { [] } else { [(Cause.incomplete_word, total)] }
+  }
+
   count = words_in(bytes.size)
+  proof ordinary_until_closing(
+    dictionary,
+    bytes,
+    if is_complete(bytes.size) { count - 1 } else { count },
+  )
   if bytes.is_empty() or bytes.size % pair_size == 1 {
     @add_phrases(dictionary, bytes, count, words_before)
     @report(:incomplete_word, words_before + count)
@@ -102,9 +161,20 @@ fn Decoded.add_phrases(
 ) {
   require count <= words_in(bytes.size)
 
+  claim @observations == old @observations + ordinary_phrases(dictionary, bytes, count)
+  claim reports(@damage)
+    == reports(old @damage) + ordinary_gaps(dictionary, bytes, count, words_before)
+
   var buffer = [Shape.plate; buffer_size], index = 0
   while index < count {
+    decreases count - index
+    invariant 0 <= index <= count
+    invariant @observations == old @observations + ordinary_phrases(dictionary, bytes, index)
+    invariant reports(@damage)
+      == reports(old @damage) + ordinary_gaps(dictionary, bytes, index, words_before)
+
     (next, size) = copy_phrases(dictionary, bytes, index, count, edit buffer)
+    proof no_gaps_between(dictionary, bytes, index, next, words_before)
     @observations.extend(buffer[..size])
     if next == index {
       @report(:unassigned_word, words_before + index)
@@ -115,7 +185,10 @@ fn Decoded.add_phrases(
   }
 }
 
-fn Decoded.report(edit self, cause: Cause, word_index: Size) {
+fn Decoded.report(edit self, cause: Cause, word_index: Int) {
+  claim reports(@damage) == reports(old @damage) + [(cause, word_index)]
+  claim @observations == old @observations
+
   @damage.push(Damage { cause, word_index, position: @observations.size })
 }
 
@@ -131,21 +204,42 @@ fn copy_phrases(
   require from <= to <= words_in(bytes.size)
 
   claim never allocates
+  claim from <= result.0 <= to and result.1 <= buffer_size
+  claim ordinary_phrases(dictionary, bytes, result.0)
+    == ordinary_phrases(dictionary, bytes, from) + buffer[..result.1]
+  claim every i in from..result.0 { ordinary_phrase(dictionary, bytes, i) is not none }
+  claim if result.0 == from and from < to { ordinary_phrase(dictionary, bytes, from) is none }
 
   var size = 0
   for index in from..to {
+    invariant 0 <= size <= batch_size + max_phrase_size
+    invariant ordinary_phrases(dictionary, bytes, index)
+      == ordinary_phrases(dictionary, bytes, from) + buffer[..size]
+    invariant every i in from..index { ordinary_phrase(dictionary, bytes, i) is not none }
+
     if size > batch_size { return (index, size) }
     span = dictionary.phrases.get(word_at(bytes, index)) else return (index, size)
-
-    // A copy of a fixed width needs no call. The next phrase overwrites the excess.
-    for offset in 0..Int(span.size) by copy_width {
-      source = span.start + offset
-      target = size + offset
-      buffer[target..target + copy_width].copy_from(dictionary.text[source..source + copy_width])
-    }
-
+    copy_phrase(dictionary.text, span, edit buffer, size)
     size += span.size
   }
 
   (to, size)
+}
+
+// Copies in pieces of a fixed width, which need no call. The next phrase overwrites the excess.
+inline fn copy_phrase(text: [Shape], span: Span, edit buffer: [Shape; buffer_size], at: Size) {
+  proved require at <= batch_size and span.start + span.size + copy_width <= text.size
+
+  claim buffer[..at + span.size] == (old buffer)[..at] + text[span.start..span.start + span.size]
+
+  var done = 0
+  while done < span.size {
+    invariant done >= 0
+    invariant every i in 0..at { buffer[i] == (old buffer)[i] }
+    invariant every i in at..at + min(done, span.size) { buffer[i] == text[span.start + i - at] }
+
+    (source, target) = (span.start + done, at + done)
+    buffer[target..target + copy_width].copy_from(text[source..source + copy_width])
+    done += copy_width
+  }
 }

@@ -41,16 +41,28 @@ pub type Dictionary {
   internal readonly steps: List<Step>,
   internal readonly strides: List<Stride>,
 } where steps.size == edge_count and strides.size == branch_count * row_size
+  claim every span in @phrases { is_inside(span, @text) }
+  claim every span in @closings { is_inside(span, @text) }
+
+spec fn is_inside(span: Span, text: [Shape]) -> Bool {
+  span.start + span.size + copy_width <= text.size
+}
 
 pub fn Dictionary.new(frequencies: Frequencies) -> Dictionary fails NoFrequencies {
   extended = tree.grow(frequencies)
 
   var text = List<Shape>(), edges = List<Span>(), closings = List<Span>()
   for branch in 0..branch_count {
+    invariant every span in edges { span.start + span.size <= text.size }
+    invariant every span in closings { span.start + span.size <= text.size }
+
     stem = if branch == 0 { Span { start: 0, size: 0 } } else { edges[extended[branch - 1]] }
     closings.push(stem)
     prefix = copy spelling(text, stem)
     for shape in Shape.all {
+      invariant every span in edges { span.start + span.size <= text.size }
+      invariant every span in closings { span.start + span.size <= text.size }
+
       edges.push(Span { start: u32(text.size), size: stem.size + 1 })
       text.extend(prefix)
       text.push(shape)
@@ -64,6 +76,8 @@ pub fn Dictionary.new(frequencies: Frequencies) -> Dictionary fails NoFrequencie
 
   var phrases = List<Span>()
   for edge, span in edges {
+    invariant every kept in phrases { is_inside(kept, text) }
+
     if steps[edge].next == 0 {
       steps[edge].word = u16(phrases.size)
       phrases.push(span)

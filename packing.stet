@@ -61,6 +61,6 @@ pub fn word_at(bytes: [u8], index: Size) -> Word {
   if index % 2 == 0 { both / 16 } else { both % word_count }
 }
 
-spec fn bit_at(bytes: [u8], position: Int) -> Int {
+pub spec fn bit_at(bytes: [u8], position: Int) -> Int {
   Int((bytes.get(position / 8) else 0) >> (7 - position % 8)) % 2
 }
