@@ -2,7 +2,9 @@
 
 import ./packing { Word }
 import ./shapes { Frequencies, Shape, shape_count }
-import ./tree { Branch, NoFrequencies, branch_count, edge_count }
+import ./tree { Branch, Edge, NoFrequencies, branch_count, edge_count, edge_from }
+
+part proofs/dictionary
 
 // The longest phrase passes through every branch.
 internal const max_phrase_size = branch_count
@@ -44,59 +46,135 @@ pub type Dictionary {
   claim every span in @phrases { is_inside(span, @text) }
   claim every span in @closings { is_inside(span, @text) }
 
-spec fn is_inside(span: Span, text: [Shape]) -> Bool {
-  span.start + span.size + copy_width <= text.size
-}
+  // Every step adds its shape to the phrase so far, starting from nothing.
+  claim @closings.size == branch_count and @closings[0].size == 0
+  claim every edge, step in @steps {
+    target(@phrases, @closings, step) is some(span)
+      and is_extension(@text, @closings[edge / shape_count], edge, span)
+  }
+
+  claim every at, stride in @strides { stride == stride_at(@steps, at) }
 
 pub fn Dictionary.new(frequencies: Frequencies) -> Dictionary fails NoFrequencies {
   extended = tree.grow(frequencies)
-
-  var text = List<Shape>(), edges = List<Span>(), closings = List<Span>()
-  for branch in 0..branch_count {
-    invariant every span in edges { span.start + span.size <= text.size }
-    invariant every span in closings { span.start + span.size <= text.size }
-
-    stem = if branch == 0 { Span { start: 0, size: 0 } } else { edges[extended[branch - 1]] }
-    closings.push(stem)
-    prefix = copy spelling(text, stem)
-    for shape in Shape.all {
-      invariant every span in edges { span.start + span.size <= text.size }
-      invariant every span in closings { span.start + span.size <= text.size }
-
-      edges.push(Span { start: u32(text.size), size: stem.size + 1 })
-      text.extend(prefix)
-      text.push(shape)
-    }
-  }
-
-  text.grow_by(copy_width, :plate)
-
-  var steps = List.filled(edge_count, Step { next: 0, word: 0 })
-  for i, edge in extended { steps[edge].next = i + 1 }
-
-  var phrases = List<Span>()
-  for edge, span in edges {
-    invariant every kept in phrases { is_inside(kept, text) }
-
-    if steps[edge].next == 0 {
-      steps[edge].word = u16(phrases.size)
-      phrases.push(span)
-    }
-  }
-
-  Dictionary { text, phrases, closings, steps, strides: strides_of(steps) }
+  Spellings { text, edges, branches } = take spell(extended)
+  (steps, phrases) = assign_words(extended, edges)
+  strides = List.filled_by(branch_count * row_size, at => stride_at(steps, at))
+  Dictionary { text, phrases, closings: branches, steps, strides }
 }
 
-fn strides_of(steps: [Step]) -> List<Stride> {
-  List.filled_by(branch_count * row_size, at => {
-    first = steps[at / shape_count]
-    second = steps[first.next * shape_count + at % shape_count]
-    Stride {
-      next: u16(second.next * row_size),
-      count: u8(Int(first.next == 0) + Int(second.next == 0)),
-      words: [if first.next == 0 { first.word } else { second.word }, second.word],
+data Spellings { text: List<Shape>, edges: List<Span>, branches: List<Span> }
+
+// Writes out the phrase of every edge, which includes that of every branch but the empty one.
+fn spell(extended: [Edge]) -> Spellings {
+  require extended.size == branch_count - 1
+
+  claim result.branches.size == branch_count and result.edges.size == edge_count
+  claim result.branches[0] == Span { start: 0, size: 0 } and result.text.size >= copy_width
+  claim every i, edge in extended { result.branches[i + 1] == result.edges[edge] }
+  claim every span in result.edges { is_inside(span, result.text) }
+  claim every span in result.branches { is_inside(span, result.text) }
+  claim all_extend(result.text, result.branches, result.edges)
+
+  var text = List<Shape>(), edges = List<Span>(), branches = List<Span>()
+  for branch in 0..branch_count {
+    invariant branches.size == branch and edges.size == branch * shape_count
+    invariant branch == 0 or branches[0] == Span { start: 0, size: 0 }
+    invariant every i in 1..branch {
+      extended[i - 1] < edges.size and branches[i] == edges[extended[i - 1]]
     }
-  })
+
+    invariant every span in edges { span.start + span.size <= text.size }
+    invariant every span in branches { span.start + span.size <= text.size }
+    invariant all_extend(text, branches, edges)
+
+    stem = if branch == 0 { Span { start: 0, size: 0 } } else { edges[extended[branch - 1]] }
+    branches.push(stem)
+    spec edges_before = edges
+    for i, shape in Shape.all {
+      invariant edges.size == branch * shape_count + i and edges_before.is_prefix_of(edges)
+      invariant every span in edges { span.start + span.size <= text.size }
+      invariant every span in branches { span.start + span.size <= text.size }
+      invariant all_extend(text, branches, edges)
+
+      spec before = text
+      span = add_phrase(edit text, stem, shape)
+      proof growth_keeps_extensions(before, text, branches, edges)
+      edges.push(span)
+    }
+  }
+
+  spec unpadded = text
+  text.grow_by(copy_width, :plate)
+  proof growth_keeps_extensions(unpadded, text, branches, edges)
+  Spellings { text, edges, branches }
+}
+
+// Appends a phrase that's one shape longer than `stem`.
+fn add_phrase(edit text: List<Shape>, stem: Span, shape: Shape) -> Span {
+  require stem.start + stem.size <= text.size
+
+  claim text == old text + spelled(old text, stem) + [shape]
+  claim result.start == old text.size and result.size == stem.size + 1
+  claim spelled(text, result) == spelled(text, stem) + [shape]
+
+  span = Span { start: u32(text.size), size: stem.size + 1 }
+  text.append(copy spelling(text, stem))
+  text.push(shape)
+  span
+}
+
+// Gives each leaf a word. Returns each edge's step, and each word's phrase.
+fn assign_words(extended: [Edge], edges: [Span]) -> (List<Step>, List<Span>) {
+  require extended.size == branch_count - 1, edges.size == edge_count
+
+  claim result.0.size == edge_count
+  claim every span in result.1 { edges.has(span) }
+  claim every edge, step in result.0 {
+    if step.next == 0 {
+      result.1.get(step.word) == edges[edge]
+    } else {
+      extended[step.next - 1] == edge
+    }
+  }
+
+  var next_of: List<Branch> = List.filled(edge_count, 0)
+  for i, edge in extended {
+    invariant next_of.size == edge_count
+    invariant every at, next in next_of { next == 0 or extended[next - 1] == at }
+
+    next_of[edge] = i + 1
+  }
+
+  var steps = List<Step>(), phrases = List<Span>()
+  for edge, next in next_of {
+    invariant steps.size == edge
+    invariant every span in phrases { edges.has(span) }
+    invariant every at, step in steps {
+      step.next == next_of[at] and (step.next != 0 or phrases.get(step.word) == edges[at])
+    }
+
+    if next == 0 {
+      steps.push(Step { next, word: u16(phrases.size) })
+      phrases.push(edges[edge])
+    } else {
+      steps.push(Step { next, word: 0 })
+    }
+  }
+
+  (steps, phrases)
+}
+
+internal fn stride_at(steps: [Step], at: Int) -> Stride {
+  require steps.size == edge_count, 0 <= at < branch_count * row_size
+
+  first = steps[at / shape_count]
+  second = steps[first.next * shape_count + at % shape_count]
+  Stride {
+    next: u16(second.next * row_size),
+    count: u8(Int(first.next == 0) + Int(second.next == 0)),
+    words: [if first.next == 0 { first.word } else { second.word }, second.word],
+  }
 }
 
 // Returns the phrase that a word names, or none if the word is unassigned.
@@ -108,3 +186,17 @@ pub fn Dictionary.closing_phrase(self, word: Word) -> [Shape]? {
 }
 
 fn spelling(text: [Shape], span: Span) -> [Shape] { text[span.start..Int(span.start) + span.size] }
+
+// Following a step from a branch adds the step's shape to the branch's phrase. A leaf's word names
+// that longer phrase, and so does a branch's closing word.
+internal proof fn step_adds_shape(dictionary: Dictionary, branch: Branch, shape: Shape) {
+  spec step = dictionary.steps[edge_from(branch, shape)]
+  claim dictionary.closing_phrase(0) == some([])
+  claim dictionary.closing_phrase(u16(branch)) is some(stem)
+    and (if step.next == 0 {
+      dictionary.phrase(step.word)
+    } else {
+      dictionary.closing_phrase(u16(step.next))
+    }) is some(longer)
+    and longer == stem + [shape]
+}
