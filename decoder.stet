@@ -67,7 +67,11 @@ internal spec fn phrases_before(dictionary: Dictionary, stream: [u8], count: Int
   phrases_before(dictionary, stream, count - 1) + (phrase_at(dictionary, stream, count - 1) else [])
 }
 
-spec fn unassigned_before(dictionary: Dictionary, stream: [u8], count: Int) -> [(Cause, Int)] {
+internal spec fn unassigned_before(
+  dictionary: Dictionary,
+  stream: [u8],
+  count: Int,
+) -> [(Cause, Int)] {
   if count <= 0 { return [] }
   earlier = unassigned_before(dictionary, stream, count - 1)
   if phrase_at(dictionary, stream, count - 1) is none {

@@ -22,6 +22,10 @@ pub type Cause = decoder.Cause
 
 // Encodes a whole stream at once.
 pub fn encode(book: Dictionary, observations: [Shape]) -> List<u8> {
+  claim never panics
+  claim terminates
+  claim result.size % 3 != 1 and encoder.spells(book, packing.unpacked(result), observations)
+
   var stream = List<u8>(), writer = Encoder.new(book)
   writer.push(observations, edit stream)
   writer.finish(edit stream)
