@@ -56,6 +56,9 @@ pub type Dictionary {
   claim every at, stride in @strides { stride == stride_at(@steps, at) }
 
 pub fn Dictionary.new(frequencies: Frequencies) -> Dictionary fails NoFrequencies {
+  claim fails == (frequencies == Frequencies {})
+  claim never panics
+
   extended = tree.grow(frequencies)
   Spellings { text, edges, branches } = take spell(extended)
   (steps, phrases) = assign_words(extended, edges)
@@ -67,7 +70,7 @@ data Spellings { text: List<Shape>, edges: List<Span>, branches: List<Span> }
 
 // Writes out the phrase of every edge, which includes that of every branch but the empty one.
 fn spell(extended: [Edge]) -> Spellings {
-  require extended.size == branch_count - 1
+  proved require tree.is_tree(extended)
 
   claim result.branches.size == branch_count and result.edges.size == edge_count
   claim result.branches[0] == Span { start: 0, size: 0 } and result.text.size >= copy_width
@@ -79,6 +82,8 @@ fn spell(extended: [Edge]) -> Spellings {
   var text = List<Shape>(), edges = List<Span>(), branches = List<Span>()
   for branch in 0..branch_count {
     invariant branches.size == branch and edges.size == branch * shape_count
+    invariant text.size <= edges.size * max_phrase_size
+      and every span in edges { span.size <= branch }
     invariant branch == 0 or branches[0] == Span { start: 0, size: 0 }
     invariant every i in 1..branch {
       extended[i - 1] < edges.size and branches[i] == edges[extended[i - 1]]
@@ -92,6 +97,8 @@ fn spell(extended: [Edge]) -> Spellings {
     branches.push(stem)
     spec edges_before = edges
     for i, shape in Shape.all {
+      invariant text.size <= edges.size * max_phrase_size
+        and every span in edges { span.size <= branch + 1 }
       invariant edges.size == branch * shape_count + i and edges_before.is_prefix_of(edges)
       invariant every span in edges { span.start + span.size <= text.size }
       invariant every span in branches { span.start + span.size <= text.size }
@@ -112,7 +119,7 @@ fn spell(extended: [Edge]) -> Spellings {
 
 // Appends a phrase that's one shape longer than `stem`.
 fn add_phrase(edit text: List<Shape>, stem: Span, shape: Shape) -> Span {
-  require stem.start + stem.size <= text.size
+  require stem.start + stem.size <= text.size < 1 << 32, stem.size < max_phrase_size
 
   claim text == old text + spelled(old text, stem) + [shape]
   claim result.start == old text.size and result.size == stem.size + 1
@@ -126,7 +133,7 @@ fn add_phrase(edit text: List<Shape>, stem: Span, shape: Shape) -> Span {
 
 // Gives each leaf a word. Returns each edge's step, and each word's phrase.
 fn assign_words(extended: [Edge], edges: [Span]) -> (List<Step>, List<Span>) {
-  require extended.size == branch_count - 1, edges.size == edge_count
+  proved require tree.is_tree(extended), edges.size == edge_count
 
   claim result.0.size == edge_count
   claim every span in result.1 { edges.has(span) }
@@ -140,21 +147,24 @@ fn assign_words(extended: [Edge], edges: [Span]) -> (List<Step>, List<Span>) {
 
   var next_of: List<Branch> = List.filled(edge_count, 0)
   for i, edge in extended {
-    invariant next_of.size == edge_count
+    invariant next_of.size == edge_count and next_of.count_of(0) == edge_count - i
+    invariant every next in next_of { next <= i }
     invariant every at, next in next_of { next == 0 or extended[next - 1] == at }
 
+    prove next_of[edge] == 0
     next_of[edge] = i + 1
   }
 
   var steps = List<Step>(), phrases = List<Span>()
   for edge, next in next_of {
-    invariant steps.size == edge
+    invariant steps.size == edge and phrases.size == next_of[..edge].count_of(0)
     invariant every span in phrases { edges.has(span) }
     invariant every at, step in steps {
       step.next == next_of[at] and (step.next != 0 or phrases.get(step.word) == edges[at])
     }
 
     if next == 0 {
+      prove phrases.size < packing.word_count
       steps.push(Step { next, word: u16(phrases.size) })
       phrases.push(edges[edge])
     } else {

@@ -7,6 +7,8 @@
 import ./packing { word_count }
 import ./shapes { Frequencies, Shape, shape_count }
 
+part proofs/tree
+
 // Each extension turns one leaf into shape_count of them, and one more wouldn't fit in the words.
 pub const branch_count = (word_count - 1) / (shape_count - 1)
 pub const edge_count = branch_count * shape_count
@@ -29,20 +31,32 @@ type Leaf { edge: Edge, likelihood: F64 }
 
 // Returns the edges that become branches 1, 2, 3 and so on.
 pub fn grow(frequencies: Frequencies) -> List<Edge> fails NoFrequencies {
-  var total = 0
-  for shape in Shape.all { total += frequencies.get(shape) }
+  claim fails == (frequencies == Frequencies {})
+  claim if succeeds { is_tree(result) }
+
+  total = Shape.all.sum(shape => Int(frequencies.get(shape)))
   if total == 0 { fail NoFrequencies {} }
 
   var extended = List<Edge>(), leaves = Heap<Leaf>(), likelihood = 1.0
   for branch in 0..branch_count {
+    invariant extended.size == max(branch - 1, 0)
+      and leaves.items().size == branch * shape_count - extended.size
+    invariant every i, edge in extended { edge < (i + 1) * shape_count }
+    invariant is_split(branch * shape_count, extended, leaves.items())
+
     if branch > 0 {
+      spec before = leaves.items()
       likeliest = leaves.pop(goes_first) else panic("every branch adds leaves")
+      proof pop_keeps_split(branch * shape_count, extended, before, leaves.items(), likeliest)
       extended.push(likeliest.edge)
       likelihood = likeliest.likelihood
     }
 
     // Both ends have to round alike, so the order of this arithmetic is part of the format.
-    for shape in Shape.all {
+    for i, shape in Shape.all {
+      invariant leaves.items().size == branch * shape_count + i - extended.size
+      invariant is_split(branch * shape_count + i, extended, leaves.items())
+
       chance = F64(frequencies.get(shape)) / F64(total)
       leaves.push(
         Leaf { edge: edge_from(branch, shape), likelihood: likelihood * chance },
@@ -57,4 +71,11 @@ pub fn grow(frequencies: Frequencies) -> List<Edge> fails NoFrequencies {
 // A tie goes to the older phrase, so that the tree doesn't depend on how the heap is arranged.
 fn goes_first(a: Leaf, b: Leaf) -> Bool {
   a.likelihood > b.likelihood or (a.likelihood == b.likelihood and a.edge < b.edge)
+}
+
+// Whether each branch is an edge of an earlier one, and no edge is extended twice.
+pub spec fn is_tree(extended: [Edge]) -> Bool {
+  extended.size == branch_count - 1 and every i, edge in extended {
+    edge < (i + 1) * shape_count and extended.count_of(edge) == 1
+  }
 }

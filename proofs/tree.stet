@@ -1,0 +1,22 @@
+// Why no edge is extended twice.
+
+part of tree
+
+// Whether each of the first `count` edges is either extended or a leaf, just once.
+spec fn is_split(count: Int, extended: [Edge], leaves: [Leaf]) -> Bool {
+  every edge: Edge {
+    extended.count_of(edge) + leaves.count(leaf => leaf.edge == edge) == Int(edge < count)
+  }
+}
+
+proof fn pop_keeps_split(
+  count: Int,
+  extended: [Edge],
+  before: [Leaf],
+  after: [Leaf],
+  popped: Leaf,
+) {
+  require is_split(count, extended, before), is_permutation(after + [popped], before)
+
+  claim popped.edge < count and is_split(count, extended + [popped.edge], after)
+}
