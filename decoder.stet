@@ -109,9 +109,10 @@ pub fn Decoder.push(edit self, bytes: [u8], edit decoded: Decoded) {
   if rest.is_empty() { return }
 
   pairs = (rest.size - 1) / pair_size
+  words_done = Size.of(@words_done + 2 + 2 * pairs) else panic("no stream has 2^56 words")
   decoded.add_phrases(@dictionary, @held, 2, @words_done)
   decoded.add_phrases(@dictionary, rest, 2 * pairs, @words_done + 2)
-  @words_done += 2 + 2 * pairs
+  @words_done = words_done
 
   latest = rest[pairs * pair_size..]
   @held[..latest.size].copy_from(latest)

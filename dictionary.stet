@@ -195,7 +195,11 @@ pub fn Dictionary.closing_phrase(self, word: Word) -> [Shape]? {
   spelling(@text, try @closings.get(word))
 }
 
-fn spelling(text: [Shape], span: Span) -> [Shape] { text[span.start..Int(span.start) + span.size] }
+fn spelling(text: [Shape], span: Span) -> [Shape] {
+  require span.start + span.size <= text.size
+
+  text[span.start..Int(span.start) + span.size]
+}
 
 // Following a step from a branch adds the step's shape to the branch's phrase. A leaf's word names
 // that longer phrase, and so does a branch's closing word.

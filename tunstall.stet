@@ -2,8 +2,11 @@
 
 pub module
 
+// This covers the modules below too, so no bytes can crash a Decoder, however they arrive.
+must only panic explicitly
+
 import ./decoder
-import ./dictionary
+import ./dictionary as dictionaries
 import ./encoder
 import ./packing
 import ./shapes
@@ -12,7 +15,7 @@ import ./tree
 pub type Shape = shapes.Shape
 pub type Frequencies = shapes.Frequencies
 pub type NoFrequencies = tree.NoFrequencies
-pub type Dictionary = dictionary.Dictionary
+pub type Dictionary = dictionaries.Dictionary
 pub type Word = packing.Word
 pub type Encoder = encoder.Encoder
 pub type Decoder = decoder.Decoder
@@ -21,12 +24,12 @@ pub type Damage = decoder.Damage
 pub type Cause = decoder.Cause
 
 // Encodes a whole stream at once.
-pub fn encode(book: Dictionary, observations: [Shape]) -> List<u8> {
+pub fn encode(dictionary: Dictionary, observations: [Shape]) -> List<u8> {
   claim never panics
   claim terminates
-  claim result.size % 3 != 1 and encoder.spells(book, packing.unpacked(result), observations)
+  claim result.size % 3 != 1 and encoder.spells(dictionary, packing.unpacked(result), observations)
 
-  var stream = List<u8>(), writer = Encoder.new(book)
+  var stream = List<u8>(), writer = Encoder.new(dictionary)
   writer.push(observations, edit stream)
   writer.finish(edit stream)
   stream
@@ -34,4 +37,6 @@ pub fn encode(book: Dictionary, observations: [Shape]) -> List<u8> {
 
 // Decodes a whole stream, and carries on past any damage. Only a few words are unassigned, so an
 // empty `damage` list doesn't show that no bits were flipped.
-pub fn decode(book: Dictionary, stream: [u8]) -> Decoded { decoder.decode(book, stream) }
+pub fn decode(dictionary: Dictionary, stream: [u8]) -> Decoded {
+  decoder.decode(dictionary, stream)
+}
