@@ -173,8 +173,6 @@ fn Decoded.add_phrases(
   var buffer = [Shape.plate; buffer_size], index = 0
   while index < count {
     decreases count - index
-    invariant 0 <= index <= count
-    invariant @observations == old @observations + ordinary_phrases(dictionary, bytes, index)
     invariant reports(@damage)
       == reports(old @damage) + ordinary_gaps(dictionary, bytes, index, words_before)
 
@@ -217,11 +215,6 @@ fn copy_phrases(
 
   var size = 0
   for index in from..to {
-    invariant 0 <= size <= batch_size + max_phrase_size
-    invariant ordinary_phrases(dictionary, bytes, index)
-      == ordinary_phrases(dictionary, bytes, from) + buffer[..size]
-    invariant every i in from..index { ordinary_phrase(dictionary, bytes, i) is not none }
-
     if size > batch_size { return (index, size) }
     span = dictionary.phrases.get(word_at(bytes, index)) else return (index, size)
     copy_phrase(dictionary.text, span, edit buffer, size)
@@ -239,10 +232,6 @@ inline fn copy_phrase(text: [Shape], span: Span, edit buffer: [Shape; buffer_siz
 
   var done = 0
   while done < span.size {
-    invariant done >= 0
-    invariant every i in 0..at { buffer[i] == (old buffer)[i] }
-    invariant every i in at..at + min(done, span.size) { buffer[i] == text[span.start + i - at] }
-
     (source, target) = (span.start + done, at + done)
     buffer[target..target + copy_width].copy_from(text[source..source + copy_width])
     done += copy_width

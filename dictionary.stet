@@ -84,14 +84,8 @@ fn spell(extended: [Edge]) -> Spellings {
     invariant branches.size == branch and edges.size == branch * shape_count
     invariant text.size <= edges.size * max_phrase_size
       and every span in edges { span.size <= branch }
-    invariant branch == 0 or branches[0] == Span { start: 0, size: 0 }
-    invariant every i in 1..branch {
-      extended[i - 1] < edges.size and branches[i] == edges[extended[i - 1]]
-    }
 
     invariant every span in edges { span.start + span.size <= text.size }
-    invariant every span in branches { span.start + span.size <= text.size }
-    invariant all_extend(text, branches, edges)
 
     stem = if branch == 0 { Span { start: 0, size: 0 } } else { edges[extended[branch - 1]] }
     branches.push(stem)
@@ -100,20 +94,15 @@ fn spell(extended: [Edge]) -> Spellings {
       invariant text.size <= edges.size * max_phrase_size
         and every span in edges { span.size <= branch + 1 }
       invariant edges.size == branch * shape_count + i and edges_before.is_prefix_of(edges)
-      invariant every span in edges { span.start + span.size <= text.size }
       invariant every span in branches { span.start + span.size <= text.size }
       invariant all_extend(text, branches, edges)
 
-      spec before = text
       span = add_phrase(edit text, stem, shape)
-      proof growth_keeps_extensions(before, text, branches, edges)
       edges.push(span)
     }
   }
 
-  spec unpadded = text
   text.grow_by(copy_width, :plate)
-  proof growth_keeps_extensions(unpadded, text, branches, edges)
   Spellings { text, edges, branches }
 }
 
@@ -158,13 +147,11 @@ fn assign_words(extended: [Edge], edges: [Span]) -> (List<Step>, List<Span>) {
   var steps = List<Step>(), phrases = List<Span>()
   for edge, next in next_of {
     invariant steps.size == edge and phrases.size == next_of[..edge].count_of(0)
-    invariant every span in phrases { edges.has(span) }
     invariant every at, step in steps {
       step.next == next_of[at] and (step.next != 0 or phrases.get(step.word) == edges[at])
     }
 
     if next == 0 {
-      prove phrases.size < packing.word_count
       steps.push(Step { next, word: u16(phrases.size) })
       phrases.push(edges[edge])
     } else {

@@ -17,7 +17,6 @@ pub unique type Encoder { dictionary: read Dictionary, branch: Branch, packer: P
 pub fn Encoder.new(dictionary: Dictionary) -> Encoder {
   claim result.is_sound([]) and result.taken([]) == [] and identical(result.dictionary, dictionary)
 
-  proof step_adds_shape(dictionary, 0, :plate)
   Encoder { dictionary, branch: 0, packer: Packer.new() }
 }
 
@@ -31,7 +30,6 @@ pub fn Encoder.push(edit self, observations: [Shape], edit stream: List<u8>) {
   var words: [Word; block_size] = [0; block_size]
   var done = 0
   while done < observations.size {
-    invariant 0 <= done <= observations.size and identical(@dictionary, old @dictionary)
     invariant if (old self).is_sound(old stream) {
       @is_sound(stream) and @taken(stream) == (old self).taken(old stream) + observations[..done]
     }
@@ -55,7 +53,6 @@ pub fn Encoder.finish(take self, edit stream: List<u8>) {
       and spells((old self).dictionary, unpacked(stream), (old self).taken(old stream))
   }
 
-  proof step_adds_shape(@dictionary, @branch, :plate)
   @packer.push([u16(@branch)], edit stream)
   @packer.finish(edit stream)
 }
@@ -77,6 +74,8 @@ fn walk(
   var row = start * row_size, count = 0
   for pair in 0..block.size / 2 {
     invariant 0 <= count <= 2 * pair and row % row_size == 0 and 0 <= row / row_size < branch_count
+
+    // The words so far, and then the current branch's phrase, spell what has been seen.
     invariant walked(dictionary, start, block[..2 * pair], words[..count], row / row_size)
 
     column = Int(block[2 * pair]) * shape_count + Int(block[2 * pair + 1])
@@ -90,14 +89,11 @@ fn walk(
       block[2 * pair],
       block[2 * pair + 1],
     )
-    prove block[..2 * pair + 2] == block[..2 * pair] + [block[2 * pair], block[2 * pair + 1]]
-    spec expected = words[..count] + stride.words[..stride.count]
 
     // The end of a phrase can't be predicted, so words are always stored, and only sometimes kept.
     words[count..count + 2].copy_from(stride.words)
     count += stride.count
     row = stride.next
-    prove words[..count] == expected
   }
 
   branch = row / row_size

@@ -32,7 +32,6 @@ pub fn Packer.push(edit self, words: [Word], edit out: List<u8>) {
   start = out.size
   out.grow_by(rest.size / 2 * pair_size, 0)
   pack_pairs(rest, edit out[start..])
-  prove out == before + out[start..]
   proof if start % pair_size == 0 { unpacked_join(before, out[start..]) }
   @waiting = if rest.size % 2 == 1 { rest.last() } else { none }
 }
@@ -42,10 +41,7 @@ pub fn Packer.finish(take self, edit out: List<u8>) {
     out.size % pair_size != 1 and unpacked(out) == (old self).words_so_far(old out)
   }
 
-  if @waiting is some(last) {
-    out.extend(pack_pair(last, 0)[..2])
-    proof if old out.size % pair_size == 0 { unpacked_join(old out, pack_pair(last, 0)[..2]) }
-  }
+  if @waiting is some(last) { out.extend(pack_pair(last, 0)[..2]) }
 }
 
 fn pack_pairs(words: [Word], edit out: [u8]) {

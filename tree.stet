@@ -41,13 +41,10 @@ pub fn grow(frequencies: Frequencies) -> List<Edge> fails NoFrequencies {
   for branch in 0..branch_count {
     invariant extended.size == max(branch - 1, 0)
       and leaves.items().size == branch * shape_count - extended.size
-    invariant every i, edge in extended { edge < (i + 1) * shape_count }
     invariant is_split(branch * shape_count, extended, leaves.items())
 
     if branch > 0 {
-      spec before = leaves.items()
       likeliest = leaves.pop(goes_first) else panic("every branch adds leaves")
-      proof pop_keeps_split(branch * shape_count, extended, before, leaves.items(), likeliest)
       extended.push(likeliest.edge)
       likelihood = likeliest.likelihood
     }

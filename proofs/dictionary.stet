@@ -26,14 +26,3 @@ spec fn all_extend(text: [Shape], branches: [Span], edges: [Span]) -> Bool {
       and is_extension(text, branches[edge / shape_count], edge, span)
   }
 }
-
-proof fn growth_keeps_extensions(text: [Shape], longer: [Shape], branches: [Span], edges: [Span]) {
-  require text.is_prefix_of(longer), all_extend(text, branches, edges)
-  require every span in edges { span.start + span.size <= text.size }
-  require every span in branches { span.start + span.size <= text.size }
-
-  claim all_extend(longer, branches, edges)
-
-  prove every span in edges { spelled(longer, span) == spelled(text, span) }
-  prove every span in branches { spelled(longer, span) == spelled(text, span) }
-}

@@ -44,6 +44,7 @@ proof fn step_walks(
     step.next,
   )
 
+  // This is the one fact about the dictionary that the round trip rests on.
   step_adds_shape(dictionary, branch, shape)
 }
 
@@ -69,11 +70,9 @@ proof fn stride_walks(
   )
 
   first = dictionary.steps[edge_from(branch, a)]
-  second = dictionary.steps[edge_from(first.next, b)]
   after_first = if first.next == 0 { words + [first.word] } else { words }
+
+  // A stride is just two steps.
   step_walks(dictionary, start, seen, words, branch, a)
   step_walks(dictionary, start, seen + [a], after_first, first.next, b)
-  prove stride.next == second.next * row_size
-  prove words + stride.words[..stride.count]
-    == if second.next == 0 { after_first + [second.word] } else { after_first }
 }

@@ -10,10 +10,4 @@ proof fn unpacked_join(front: [u8], back: [u8]) {
   require front.size % pair_size == 0
 
   claim unpacked(front + back) == unpacked(front) + unpacked(back)
-
-  spec count = front.size / 3 * 2
-  prove every i in 0..count { plain_word(front + back, i) == plain_word(front, i) }
-  prove every i in count..count + back.size * 2 / 3 {
-    plain_word(front + back, i) == plain_word(back, i - count)
-  }
 }

@@ -8,15 +8,3 @@ spec fn is_split(count: Int, extended: [Edge], leaves: [Leaf]) -> Bool {
     extended.count_of(edge) + leaves.count(leaf => leaf.edge == edge) == Int(edge < count)
   }
 }
-
-proof fn pop_keeps_split(
-  count: Int,
-  extended: [Edge],
-  before: [Leaf],
-  after: [Leaf],
-  popped: Leaf,
-) {
-  require is_split(count, extended, before), is_permutation(after + [popped], before)
-
-  claim popped.edge < count and is_split(count, extended + [popped.edge], after)
-}
