@@ -14,3 +14,15 @@
 4. The dictionary grows by extending the likeliest phrase, until twelve-bit words can name no more.
 5. The same frequencies give the same dictionary, on the balloon and on the ground.
 6. A hundred million skewed observations take seconds at most, and nothing is allocated per word.
+
+## Other rules
+- An empty stream is two bytes, which are its closing word.
+- The four padding bits belong to no word. A flip there changes nothing, and isn't reported.
+- An unassigned word yields no observations, and decoding carries on. A closing word is unassigned
+  if it's 682 or more.
+- A length that no encoder writes (0 bytes, or 1 more than a multiple of 3) is reported as an
+  incomplete word, and the whole words before it are decoded as ordinary ones. A stream that's cut at
+  any other length has its last word read as a closing word, which may go unreported.
+- Streams can't be joined end to end, since only the last word is read as a closing word.
+- A Decoder holds back up to two words until it has more bytes or is finished. A report's `position`
+  is in the `Decoded` that the call was given, and its `word_index` is from the start of the stream.
