@@ -1,3 +1,5 @@
+import ./plain
+
 expect Shape.all.size == shape_count
 
 test "a sample's classes are counted" {
@@ -17,4 +19,13 @@ test "each class has its own frequency" {
   }
 
   expect Shape.all.map(shape => frequencies.get(shape)) == [1, 2, 3, 4, 5, 6, 7]
+}
+
+test "a sample is counted the same however many blocks and shares it fills" {
+  size = each(63, 64, 65, 1000, share_size, 2 * share_size + 65)
+  sample = plain.flight(plain.skewed, size, 1)
+  frequencies = Frequencies.of(sample)
+  for shape in Shape.all {
+    expect frequencies.get(shape) == sample.count(seen => seen == shape)
+  }
 }
