@@ -1,5 +1,6 @@
 // The tables that say which phrase each word names.
 
+import ./hops { Hops, Step }
 import ./packing { Word }
 import ./shapes { Frequencies, Shape, shape_count }
 import ./tree { Branch, Edge, NoFrequencies, branch_count, edge_count, edge_from }
@@ -15,18 +16,6 @@ internal const copy_width = 32
 // Where a phrase is in a dictionary's text.
 internal data Span { start: u32, size: u16 } where size <= max_phrase_size
 
-// Where an edge leads. One that leads back to branch 0 is a leaf, and `word` is its word.
-internal data Step { next: Branch, word: Word }
-
-// Two steps in a row, which complete the first `count` of `words`.
-internal data Stride { next: Row, count: u8, words: [Word; 2] } where count <= 2
-
-// Each branch has a row of strides, with one for each two shapes.
-internal const row_size = shape_count * shape_count
-
-// Where a branch's row starts. Storing this takes a multiplication out of the encoder's walk.
-internal type Row = u16 where it <= (branch_count - 1) * row_size
-
 // Both ends of a link need the same dictionary, which they get by using the same frequencies.
 pub type Dictionary {
   // The phrases, end to end, and then copy_width spare items.
@@ -41,8 +30,8 @@ pub type Dictionary {
 
   // One for each edge.
   internal readonly steps: List<Step>,
-  internal readonly strides: List<Stride>,
-} where steps.size == edge_count and strides.size == branch_count * row_size
+  internal readonly hops: Hops,
+} where steps.size == edge_count
   claim every span in @phrases { is_inside(span, @text) }
   claim every span in @closings { is_inside(span, @text) }
 
@@ -53,17 +42,15 @@ pub type Dictionary {
       and is_extension(@text, @closings[edge / shape_count], edge, span)
   }
 
-  claim every at, stride in @strides { stride == stride_at(@steps, at) }
-
 pub fn Dictionary.new(frequencies: Frequencies) -> Dictionary fails NoFrequencies {
   claim fails == (frequencies == Frequencies {})
-  claim never panics
+  tested claim never panics
 
   extended = tree.grow(frequencies)
   Spellings { text, edges, branches } = take spell(extended)
   (steps, phrases) = assign_words(extended, edges)
-  strides = List.filled_by(branch_count * row_size, at => stride_at(steps, at))
-  Dictionary { text, phrases, closings: branches, steps, strides }
+  hops = Hops.new(frequencies.commonest(), extended, steps)
+  Dictionary { text, phrases, closings: branches, steps, hops }
 }
 
 data Spellings { text: List<Shape>, edges: List<Span>, branches: List<Span> }
@@ -160,18 +147,6 @@ fn assign_words(extended: [Edge], edges: [Span]) -> (List<Step>, List<Span>) {
   }
 
   (steps, phrases)
-}
-
-internal fn stride_at(steps: [Step], at: Int) -> Stride {
-  require steps.size == edge_count, 0 <= at < branch_count * row_size
-
-  first = steps[at / shape_count]
-  second = steps[first.next * shape_count + at % shape_count]
-  Stride {
-    next: u16(second.next * row_size),
-    count: u8(Int(first.next == 0) + Int(second.next == 0)),
-    words: [if first.next == 0 { first.word } else { second.word }, second.word],
-  }
 }
 
 // Returns the phrase that a word names, or none if the word is unassigned.

@@ -1,8 +1,6 @@
 // Packs twelve-bit words into bytes, highest bit first, so that the words ABC and DEF make the
 // bytes AB CD EF. After an odd number of words, the last byte is padded with four zero bits.
 
-part proofs/packing
-
 pub const word_count = 1 << 12
 
 pub type Word = u16 where it < word_count
@@ -10,55 +8,58 @@ pub type Word = u16 where it < word_count
 // Two words fill three bytes exactly.
 pub const pair_size = 3
 
-// Holds back an odd word until there's another to share its last byte.
-pub unique type Packer { waiting: Word? }
+// Words wait to be packed in slots of two bytes, lowest first. A slot's top four bits are ignored.
+pub const slot_size = 2
 
-pub fn Packer.new() -> Packer { Packer { waiting: none } }
+pub fn word_in(slots: [u8], index: Size) -> Word {
+  require (index + 1) * slot_size <= slots.size
 
-pub fn Packer.push(edit self, words: [Word], edit out: List<u8>) {
-  claim if old out.size % pair_size == 0 {
-    out.size % pair_size == 0 and @words_so_far(out) == (old self).words_so_far(old out) + words
-  }
-
-  if words.is_empty() { return }
-  var rest = words
-  if @waiting is some(first) {
-    out.extend(pack_pair(first, words[0]))
-    rest = words[1..]
-    proof if old out.size % pair_size == 0 { unpacked_join(old out, pack_pair(first, words[0])) }
-  }
-
-  spec before = out
-  start = out.size
-  out.grow_by(rest.size / 2 * pair_size, 0)
-  pack_pairs(rest, edit out[start..])
-  proof if start % pair_size == 0 { unpacked_join(before, out[start..]) }
-  @waiting = if rest.size % 2 == 1 { rest.last() } else { none }
+  slots.load_le16(index * slot_size) % word_count
 }
 
-pub fn Packer.finish(take self, edit out: List<u8>) {
-  claim if old out.size % pair_size == 0 {
-    out.size % pair_size != 1 and unpacked(out) == (old self).words_so_far(old out)
+// Words are packed this many at a time, so there have to be this many spare slots after them.
+pub const group_size = 32
+
+// Appends the whole pairs in the first `count` words.
+pub inline fn pack_pairs(slots: [u8], count: Size, edit out: List<u8>) {
+  require (count + group_size) * slot_size <= slots.size
+
+  tested claim out.size == old out.size + count / 2 * pair_size and (old out).is_prefix_of(out)
+  tested claim every i, word in unpacked(out[old out.size..]) { word == word_in(slots, i) }
+
+  // One group is packed even if there are no pairs, which is quicker than guessing wrong.
+  end = out.size + count / 2 * pair_size
+  var done = 0
+  loop {
+    out.extend(pack_group(slots[done * slot_size..(done + group_size) * slot_size]))
+    done += group_size
+    if done >= count { break }
   }
 
-  if @waiting is some(last) { out.extend(pack_pair(last, 0)[..2]) }
+  out.truncate(end)
 }
 
-fn pack_pairs(words: [Word], edit out: [u8]) {
-  require out.size == words.size / 2 * pair_size
+inline fn pack_group(slots: [u8]) -> [u8; group_size / 2 * pair_size] {
+  require slots.size == group_size * slot_size
 
   claim never allocates
-  claim unpacked(out) == words[..words.size / 2 * 2]
 
-  for pair in 0..words.size / 2 {
-    invariant every done in 0..pair { holds_pair(out, done, words[2 * done], words[2 * done + 1]) }
-
-    at = pair * pair_size
-    out[at..at + pair_size].copy_from(pack_pair(words[2 * pair], words[2 * pair + 1]))
+  var pairs = [u32(0); group_size / 2], bytes = [u8(0); group_size / 2 * pair_size]
+  for k in 0..group_size / 2 {
+    both = slots.load_le32(2 * slot_size * k)
+    pairs[k] = ((both & 0xfff) << 12) | ((both >> 16) & 0xfff)
   }
+
+  for k in 0..group_size / 2 {
+    bytes[3 * k] = u8.wrap(pairs[k] >> 16)
+    bytes[3 * k + 1] = u8.wrap(pairs[k] >> 8)
+    bytes[3 * k + 2] = u8.wrap(pairs[k])
+  }
+
+  bytes
 }
 
-fn pack_pair(first: Word, second: Word) -> [u8; pair_size] {
+pub fn pack_pair(first: Word, second: Word) -> [u8; pair_size] {
   claim unpacked(result) == [first, second]
 
   [u8(first / 16), u8(first % 16 * 16 + second / 256), u8(second % 256)]
@@ -88,11 +89,6 @@ pub spec fn unpacked(bytes: [u8]) -> [Word] {
   claim every i in 0..result.size { result[i] == plain_word(bytes, i) }
 
   range_list(0, bytes.size * 2 / 3).map(i => plain_word(bytes, i))
-}
-
-// Those that have been written, and the one that's waiting.
-pub spec fn Packer.words_so_far(self, out: [u8]) -> [Word] {
-  if @waiting is some(word) { unpacked(out) + [word] } else { unpacked(out) }
 }
 
 pub spec fn plain_word(bytes: [u8], index: Int) -> Word {

@@ -17,8 +17,18 @@ test words_in {
 }
 
 test "words are packed the same however they're split up" (batches: List<List<Word>>) {
-  var packer = Packer.new(), bytes = List<u8>()
-  for batch in batches { packer.push(batch, edit bytes) }
-  packer.finish(edit bytes)
+  var bytes = List<u8>(), waiting = List<Word>()
+  for batch in batches {
+    waiting.extend(batch)
+
+    // The top bits of each slot, and the spare slots, are filled with ones, which mustn't matter.
+    var slots = List<u8>()
+    for word in waiting { slots.put_le16(word | 0xf000) }
+    slots.grow_by(group_size * slot_size, 0xff)
+    pack_pairs(slots, waiting.size, edit bytes)
+    waiting.remove_range(0, waiting.size / 2 * 2)
+  }
+
+  if waiting is [last] { bytes.extend(pack_pair(last, 0)[..2]) }
   expect bytes == plain.pack(batches.flatten().map(word => Int(word)))
 }

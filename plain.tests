@@ -112,3 +112,25 @@ pub const climates: List<Frequencies> = [
     irregular: most,
   },
 ]
+
+// Any weights, with one class made from 1 to some 16,000 heavier.
+pub fn lopsided(weights: [u8; 7], heavy: Shape, boost: u8) -> Frequencies {
+  var counts = weights.map(weight => Int(weight))
+  counts[Int(heavy)] += 1 + Int(boost) * boost / 4
+  Frequencies {
+    plate: counts[0],
+    column: counts[1],
+    needle: counts[2],
+    stellar: counts[3],
+    spatial_dendrite: counts[4],
+    capped_column: counts[5],
+    irregular: counts[6],
+  }
+}
+
+// All seven classes, with the commonest at 75%, 95% and 99%.
+pub const cloudy: List<Frequencies> = [
+  Frequencies { ..Frequencies.of(Shape.all), needle: 18 },
+  Frequencies { ..skewed, plate: 1900 },
+  Frequencies { ..skewed, plate: 1, irregular: 9900 },
+]

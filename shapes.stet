@@ -48,6 +48,15 @@ pub fn Frequencies.get(self, shape: Shape) -> Size {
   }
 }
 
+internal fn Frequencies.commonest(self) -> Shape {
+  var best = Shape.plate
+  for shape in Shape.all {
+    if @get(shape) > @get(best) { best = shape }
+  }
+
+  best
+}
+
 // How many observations a core counts at a time.
 const share_size = 1 << 18
 

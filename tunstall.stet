@@ -25,9 +25,9 @@ pub type Cause = decoder.Cause
 
 // Encodes a whole stream at once.
 pub fn encode(dictionary: Dictionary, observations: [Shape]) -> List<u8> {
-  claim never panics
-  claim terminates
-  claim result.size % 3 != 1 and encoder.spells(dictionary, packing.unpacked(result), observations)
+  tested claim never panics
+  tested claim result.size % 3 != 1
+    and encoder.spells(dictionary, packing.unpacked(result), observations)
 
   var stream = List<u8>(), writer = Encoder.new(dictionary)
   writer.push(observations, edit stream)

@@ -35,6 +35,59 @@ test "observations are encoded the same however they're split up" (batches: List
   expect sent == encode(skewed, batches.flatten())
 }
 
+test "each push yields every pair of words that's complete, whatever the size of the pieces" {
+  frequencies = each(plain.climates + plain.cloudy)
+  coder = Dictionary.new(frequencies)
+  book = plain.book(frequencies)
+  flight = plain.flight(frequencies, 300 * 301 / 2, 4)
+  words = book.words(flight)
+  stream = plain.pack(words)
+
+  var writer = Encoder.new(coder), sent = List<u8>(), done = 0, pairs = 0, spelled = 0
+  for size in 0..=300 {
+    writer.push(flight[done..done + size], edit sent)
+    done += size
+    while 2 * pairs + 2 < words.size {
+      more = book.phrases[words[2 * pairs]].size + book.phrases[words[2 * pairs + 1]].size
+      if spelled + more > done { break }
+      (pairs, spelled) = (pairs + 1, spelled + more)
+    }
+
+    expect sent == stream[..3 * pairs]
+  }
+
+  writer.finish(edit sent)
+  expect sent == stream
+}
+
+test "runs of any length are encoded as the plain coder would" (
+  weights: [u8; 7],
+  boost: (Shape, u8),
+  runs: List<(Shape, u8, Bool)>,
+) {
+  set_time_limit(120s)
+  frequencies = plain.lopsided(weights, boost.0, boost.1)
+  flight = runs.flat_map(((shape, size, is_long)) => {
+    List.filled(if is_long { 7 * Int(size) } else { size % 8 }, boost.0) + [shape]
+  })
+
+  coder = Dictionary.new(frequencies)
+  stream = encode(coder, flight)
+  expect stream == plain.pack(plain.book(frequencies).words(flight))
+  expect decode(coder, stream) == Decoded { observations: flight }
+}
+
+test "every observation can complete a word of its own" {
+  coder = Dictionary.new(Frequencies { plate: 1 })
+  book = plain.book(Frequencies { plate: 1 })
+  flight = List.filled(1000, Shape.needle)
+  var writer = Encoder.new(coder), sent = List<u8>()
+  writer.push(flight[..1], edit sent)
+  writer.push(flight[1..], edit sent)
+  writer.finish(edit sent)
+  expect sent == plain.pack(book.words(flight))
+}
+
 test "decoding undoes encoding" (frequencies: Frequencies, runs: List<(Shape, u8)>) {
   coder = Dictionary.new(frequencies) catch _ { return }
   flight = runs.flat_map(((shape, size)) => List.filled(size, shape))

@@ -1,0 +1,114 @@
+// The table that lets the encoder walk the tree a hop at a time. A hop passes a run of the
+// commonest shape and the rare shape that ends it, so the work goes by the number of rare ones.
+//
+// Between hops the walk is at a base, which is the root or a branch that ends with a rare shape.
+
+import ./packing { Word }
+import ./shapes { Shape, shape_count }
+import ./tree { Branch, Edge, branch_count, edge_count, edge_from }
+
+// Where an edge leads. One that leads back to branch 0 is a leaf, and `word` is its word.
+pub data Step { next: Branch, word: Word }
+
+// A base is named by where its hops start in a column. The root's is 0.
+pub type Base = u32
+
+// A hop completes up to two words, and lands at `next`. `words` has one in each half, and says in
+// its top two bits how many count. The table has to be small to stay in the processor's cache.
+//
+// A hop by the common shape stands for the run alone, with nothing after it. That completes at most
+// one word, so its second says how much of the run is left over past `next`. If it completes none,
+// its first is the closing word for the place where it stops.
+pub data Hop { words: u32, next: Base }
+
+fn Hop.new(first: Word, second: Word, count: Int, next: Base) -> Hop {
+  require 0 <= count <= 2
+
+  Hop { words: u32(first) | (u32(second) << 16) | (u32(count) << 30), next }
+}
+
+pub fn Hop.first(self) -> Word { u16(@words & 0xfff) }
+pub fn Hop.second(self) -> Word { u16((@words >> 16) & 0xfff) }
+pub fn Hop.count(self) -> Int { Int(@words >> 30) }
+
+pub data Hops {
+  common: Shape,
+
+  // The size of the phrase that has only the common shape. A run this long completes exactly one
+  // word from any base, since a run is likelier from the root than from anywhere else.
+  full_run: u16,
+
+  // There's a column for each shape. In it, each base has a hop for each run from 0 to full_run.
+  column_size: u32,
+  table: List<Hop>,
+}
+
+pub fn Hops.new(common: Shape, extended: [Edge], steps: [Step]) -> Hops {
+  require extended.size == branch_count - 1, steps.size == edge_count
+
+  full_run = full_run_of(common, steps)
+  var bases: List<Branch> = [0], base_of: List<Base> = List.filled(branch_count, 0)
+  for i, edge in extended {
+    if edge % shape_count != Int(common) {
+      base_of[i + 1] = u32(bases.size * (full_run + 1))
+      bases.push(i + 1)
+    }
+  }
+
+  column_size = bases.size * (full_run + 1)
+  var table = List.filled(shape_count * column_size, Hop { words: 0, next: 0 })
+  for i, branch in bases {
+    var walk = Walk { at: branch, base: base_of[branch] }
+    for run in 0..=full_run {
+      for shape in Shape.all {
+        step = steps[edge_from(walk.at, shape)]
+        table[Int(shape) * column_size + i * (full_run + 1) + run] = if shape == common {
+          walk.stop()
+        } else {
+          walk.land(step, base_of[step.next])
+        }
+      }
+
+      walk.advance(steps[edge_from(walk.at, common)])
+    }
+  }
+
+  Hops { common, full_run: u16(full_run), column_size: u32(column_size), table }
+}
+
+fn full_run_of(common: Shape, steps: [Step]) -> Int {
+  require steps.size == edge_count
+
+  var at: Branch = 0
+  for size in 1..branch_count {
+    at = steps[edge_from(at, common)].next
+    if at == 0 { return size }
+  }
+
+  branch_count
+}
+
+// A walk along a run. It's at the branch that's `run` steps past `base`, and may have completed a
+// word on the way.
+data Walk { at: Branch, base: Base, run: Word = 0, completed: Word? = none }
+
+fn Walk.advance(edit self, step: Step) {
+  self = if step.next == 0 {
+    Walk { at: 0, base: 0, completed: step.word }
+  } else {
+    Walk { ..self, at: step.next, run: @run + 1 }
+  }
+}
+
+fn Walk.stop(self) -> Hop {
+  Hop.new(@completed else u16(@at), @run, Int(@completed is not none), @base)
+}
+
+fn Walk.land(self, step: Step, next: Base) -> Hop {
+  count = Int(@completed is not none) + Int(step.next == 0)
+  Hop.new(@completed else step.word, step.word, count, next)
+}
+
+pub inline fn Hops.at(self, base: Base, run: Int, shape: Shape) -> Hop {
+  @table.get(Int(shape) * @column_size + run + base) else panic("every base has its hops")
+}
