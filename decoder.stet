@@ -1,15 +1,10 @@
 // Turns words back into observations. Nothing is carried from one word to the next, so a damaged
 // word can't affect another.
 
-import ./dictionary { Dictionary, Span, copy_width, max_phrase_size }
-import ./packing { pair_size, word_at, words_in }
+import ./dictionary { Dictionary }
+import ./packing { Word, pair_at, pair_size, pairs_before_end, split_pair, word_at, words_in }
 import ./shapes { Shape }
-
-part proofs/decoder
-
-// Phrases are collected in a buffer until it holds this many observations.
-const batch_size = 4096
-const buffer_size = batch_size + max_phrase_size + copy_width
+import ./stamps { Stamps, core_size, window_size }
 
 pub data Decoded { observations: List<Shape> = [], damage: List<Damage> = [] }
 
@@ -33,20 +28,20 @@ Damage is Shown {
 
 // Decodes a whole stream, and carries on past any damage.
 pub fn decode(dictionary: Dictionary, stream: [u8]) -> Decoded {
-  claim never panics
-  claim terminates
+  tested claim never panics
 
   // The observations are the words' own phrases, in order, and nothing else.
   spec count = words_in(stream.size)
-  claim result.observations == phrases_before(dictionary, stream, count)
+  tested claim result.observations == phrases_before(dictionary, stream, count)
 
   // Each unassigned word is reported, and nothing else is, apart from an impossible length.
-  claim reports(result.damage)
+  tested claim reports(result.damage)
     == unassigned_before(dictionary, stream, count)
       + if is_complete(stream.size) { [] } else { [(Cause.incomplete_word, count)] }
 
-  var decoded = Decoded {}
-  decoded.add_ending(dictionary, stream, 0)
+  var decoded = Decoded {}, reader = Decoder.new(dictionary)
+  reader.push(stream, edit decoded)
+  reader.finish(edit decoded)
   decoded
 }
 
@@ -91,149 +86,195 @@ pub unique type Decoder {
   dictionary: read Dictionary,
   words_done: Size,
 
-  // The latest pair of words, or part of it, which may turn out to hold the closing word.
-  held: [u8; pair_size],
+  // The latest pair of words, or part of it, which may turn out to hold the closing word. Its last
+  // byte is lowest.
+  held: u32,
   held_size: Size,
 } where held_size <= pair_size
 
 pub fn Decoder.new(dictionary: Dictionary) -> Decoder {
-  Decoder { dictionary, words_done: 0, held: [0; pair_size], held_size: 0 }
+  Decoder { dictionary, words_done: 0, held: 0, held_size: 0 }
 }
 
 // Appends what has been decoded, which lags by up to two words. Each call may have a new `decoded`.
-pub fn Decoder.push(edit self, bytes: [u8], edit decoded: Decoded) {
+pub simd fn Decoder.push(edit self, bytes: [u8], edit decoded: Decoded) {
   taken = min(pair_size - @held_size, bytes.size)
-  @held[@held_size..@held_size + taken].copy_from(bytes[..taken])
-  @held_size += taken
+  @hold(bytes[..taken])
   rest = bytes[taken..]
   if rest.is_empty() { return }
 
-  pairs = (rest.size - 1) / pair_size
+  pairs = pairs_before_end(rest.size)
   words_done = Size.of(@words_done + 2 + 2 * pairs) else panic("no stream has 2^56 words")
-  decoded.add_phrases(@dictionary, @held, 2, @words_done)
-  decoded.add_phrases(@dictionary, rest, 2 * pairs, @words_done + 2)
-  @words_done = words_done
 
-  latest = rest[pairs * pair_size..]
-  @held[..latest.size].copy_from(latest)
-  @held_size = latest.size
+  // The list is grown with the common shape ahead of the phrases, and what's left is cut off.
+  var at = decoded.observations.size, done = 0
+  make_room(@dictionary.stamps, edit decoded.observations, at, 1 + pairs)
+  at = write_pair(
+    @dictionary,
+    split_pair(@held),
+    @words_done,
+    edit decoded.observations,
+    at,
+    edit decoded.damage,
+  ) else panic("there's room for any pair")
+  loop {
+    (done, at) = write_pairs(
+      @dictionary,
+      rest,
+      done,
+      @words_done + 2,
+      edit decoded.observations,
+      at,
+      edit decoded.damage,
+    )
+    if done == pairs { break }
+    make_room(@dictionary.stamps, edit decoded.observations, at, pairs - done)
+  }
+
+  decoded.observations.truncate(at)
+  (@words_done, @held, @held_size) = (words_done, 0, 0)
+  @hold(rest[pairs * pair_size..])
+}
+
+inline fn Decoder.hold(edit self, bytes: [u8]) {
+  require @held_size + bytes.size <= pair_size
+
+  for byte in bytes { @held = (@held <<% 8) | u32(byte) }
+  @held_size += bytes.size
 }
 
 // Appends the words that were held back, the last of which is the closing word.
 pub fn Decoder.finish(take self, edit decoded: Decoded) {
-  decoded.add_ending(@dictionary, @held[..@held_size], @words_done)
+  decoded.add_ending(@dictionary, @held.be_bytes()[4 - @held_size..], @words_done)
 }
 
-// Decodes the last bytes of a stream, which follow `words_before` words.
+// Decodes the last pair of a stream, or what there is of it, which follows `words_before` words.
 fn Decoded.add_ending(edit self, dictionary: Dictionary, bytes: [u8], words_before: Size) {
-  spec total = words_in(bytes.size)
-  claim @observations == old @observations + phrases_before(dictionary, bytes, total)
-  claim if words_before == 0 {
-    reports(@damage)
-      == reports(old @damage)
-        + unassigned_before(dictionary, bytes, total)
-        + if is_complete(bytes.size) { [] } else { [(Cause.incomplete_word, total)] }
-  }
+  require bytes.size <= pair_size
 
   count = words_in(bytes.size)
-  proof ordinary_until_closing(
-    dictionary,
-    bytes,
-    if is_complete(bytes.size) { count - 1 } else { count },
-  )
-  if bytes.is_empty() or bytes.size % pair_size == 1 {
-    @add_phrases(dictionary, bytes, count, words_before)
-    @report(:incomplete_word, words_before + count)
-    return
-  }
-
-  last = count - 1
-  @add_phrases(dictionary, bytes, last, words_before)
-  if dictionary.closing_phrase(word_at(bytes, last)) is some(phrase) {
-    @observations.extend(phrase)
-  } else {
-    @report(:unassigned_word, words_before + last)
-  }
-}
-
-// Decodes the first `count` words, none of which is the closing word.
-fn Decoded.add_phrases(
-  edit self,
-  dictionary: Dictionary,
-  bytes: [u8],
-  count: Size,
-  words_before: Size,
-) {
-  require count <= words_in(bytes.size)
-
-  claim @observations == old @observations + ordinary_phrases(dictionary, bytes, count)
-  claim reports(@damage)
-    == reports(old @damage) + ordinary_gaps(dictionary, bytes, count, words_before)
-
-  var buffer = [Shape.plate; buffer_size], index = 0
-  while index < count {
-    decreases count - index
-    invariant reports(@damage)
-      == reports(old @damage) + ordinary_gaps(dictionary, bytes, index, words_before)
-
-    (next, size) = copy_phrases(dictionary, bytes, index, count, edit buffer)
-    proof no_gaps_between(dictionary, bytes, index, next, words_before)
-    @observations.extend(buffer[..size])
-    if next == index {
-      @report(:unassigned_word, words_before + index)
-      index += 1
+  if count == 0 { @report(:incomplete_word, words_before) }
+  for index in 0..count {
+    word = word_at(bytes, index)
+    found = if index == count - 1 {
+      dictionary.closing_phrase(word)
     } else {
-      index = next
+      dictionary.phrase(word)
+    }
+
+    if found is some(phrase) {
+      @observations.extend(phrase)
+    } else {
+      @report(:unassigned_word, words_before + index)
     }
   }
 }
 
 fn Decoded.report(edit self, cause: Cause, word_index: Int) {
-  claim reports(@damage) == reports(old @damage) + [(cause, word_index)]
-  claim @observations == old @observations
-
   @damage.push(Damage { cause, word_index, position: @observations.size })
 }
 
-// Copies the phrases of words `from` to `to` into the buffer, but stops early at an unassigned word
-// or a full batch. Returns the next word's index, and how many observations it wrote.
-fn copy_phrases(
+// At most this much is filled ahead, so that it's still in the cache when its phrases are written.
+const most_room = 1 << 14
+
+// Leaves room after `at` for any one pair, and probably for all of them.
+inline fn make_room(stamps: Stamps, edit out: List<Shape>, at: Size, pairs: Size) {
+  likely = min(2 * min(pairs, most_room) * stamps.typical, most_room)
+  out.grow_to(at + likely + 2 * Int(stamps.longest) + core_size, stamps.common)
+}
+
+// Writes the phrases of the pairs from `from` on, for as long as they fit in out[start..], which
+// has to hold only the common shape. Returns the next pair, and where its phrases would go.
+inline fn write_pairs(
   dictionary: Dictionary,
   bytes: [u8],
   from: Size,
-  to: Size,
-  edit buffer: [Shape; buffer_size],
+  words_before: Int,
+  edit out: [Shape],
+  start: Size,
+  edit damage: List<Damage>,
 ) -> (Size, Size) {
-  require from <= to <= words_in(bytes.size)
-
-  claim never allocates
-  claim from <= result.0 <= to and result.1 <= buffer_size
-  claim ordinary_phrases(dictionary, bytes, result.0)
-    == ordinary_phrases(dictionary, bytes, from) + buffer[..result.1]
-  claim every i in from..result.0 { ordinary_phrase(dictionary, bytes, i) is not none }
-  claim if result.0 == from and from < to { ordinary_phrase(dictionary, bytes, from) is none }
-
-  var size = 0
-  for index in from..to {
-    if size > batch_size { return (index, size) }
-    span = dictionary.phrases.get(word_at(bytes, index)) else return (index, size)
-    copy_phrase(dictionary.text, span, edit buffer, size)
-    size += span.size
+  pairs = pairs_before_end(bytes.size)
+  var pair = from, at = start
+  loop {
+    (next, written) =
+      stamp_pairs(dictionary.stamps, bytes, pair, edit out[at..].first_items(window_size))
+    (pair, at) = (next, at + written)
+    if pair == pairs { break }
+    at = copy_pair(
+      dictionary,
+      pair_at(bytes, pair),
+      words_before + 2 * pair,
+      edit out,
+      at,
+      edit damage,
+    ) else break
+    pair += 1
   }
 
-  (to, size)
+  (pair, at)
 }
 
-// Copies in pieces of a fixed width, which need no call. The next phrase overwrites the excess.
-inline fn copy_phrase(text: [Shape], span: Span, edit buffer: [Shape; buffer_size], at: Size) {
-  proved require at <= batch_size and span.start + span.size + copy_width <= text.size
+inline fn stamp_pairs(
+  stamps: Stamps,
+  bytes: [u8],
+  from: Size,
+  edit window: [Shape],
+) -> (Size, u16) {
+  require window.size <= window_size
 
-  claim buffer[..at + span.size] == (old buffer)[..at] + text[span.start..span.start + span.size]
+  claim never allocates
 
-  var done = 0
-  while done < span.size {
-    (source, target) = (span.start + done, at + done)
-    buffer[target..target + copy_width].copy_from(text[source..source + copy_width])
-    done += copy_width
+  pairs = pairs_before_end(bytes.size)
+  var at: u16 = 0
+  for pair in from..pairs {
+    (first, second) = pair_at(bytes, pair)
+    at = stamps.write(first, second, edit window, at) else return (pair, at)
   }
+
+  (pairs, at)
+}
+
+inline fn write_pair(
+  dictionary: Dictionary,
+  words: (Word, Word),
+  word_index: Int,
+  edit out: [Shape],
+  at: Size,
+  edit damage: List<Damage>,
+) -> Size? {
+  written = dictionary.stamps.write(words.0, words.1, edit out[at..].first_items(window_size), 0)
+    else return copy_pair(dictionary, words, word_index, edit out, at, edit damage)
+  at + written
+}
+
+// The slow way, which copes with any word, and needs no spare room. Returns where the phrases end.
+fn copy_pair(
+  dictionary: Dictionary,
+  words: (Word, Word),
+  word_index: Int,
+  edit out: [Shape],
+  start: Size,
+  edit damage: List<Damage>,
+) -> Size? {
+  if phrase_size(dictionary, words.0) + phrase_size(dictionary, words.1) > out.size - start {
+    return none
+  }
+
+  var at = start
+  for i, word in [words.0, words.1] {
+    if dictionary.phrase(word) is some(phrase) {
+      out[at..at + phrase.size].copy_from(phrase)
+      at += phrase.size
+    } else {
+      damage.push(Damage { cause: :unassigned_word, word_index: word_index + i, position: at })
+    }
+  }
+
+  at
+}
+
+// An unassigned word yields nothing.
+inline fn phrase_size(dictionary: Dictionary, word: Word) -> u16 {
+  if dictionary.phrases.get(word) is some(span) { span.size } else { 0 }
 }

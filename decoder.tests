@@ -1,4 +1,5 @@
 import ./plain
+import ./shapes { Frequencies }
 
 const coder = Dictionary.new(plain.skewed) catch _ { panic("the frequencies aren't zero") }
 const book = plain.book(plain.skewed)
@@ -125,5 +126,38 @@ test "a gap's position is in the observations that came with it" {
   expect second == Decoded {
     observations: book.phrases[9],
     damage: [Damage { cause: :unassigned_word, word_index: 3, position: book.phrases[9].size }],
+  }
+}
+
+// Every word in turn, twice over, so that each comes in both halves of a pair.
+fn every_word() -> List<u8> { plain.pack(List.filled_by(2 * 4097, i => i % 4097 % 4096)) }
+
+test "every word yields the plain coder's phrase, in every climate" {
+  frequencies = each(plain.climates + plain.cloudy + [Frequencies { plate: 7, needle: 1 }])
+  stream = every_word()
+  expect decode(Dictionary.new(frequencies), stream).observations
+    == joined(plain.book(frequencies).read(stream))
+}
+
+test "any words yield the plain coder's phrases, for any frequencies" (
+  weights: [u8; 7],
+  boost: (Shape, u8),
+  bytes: List<u8>,
+) {
+  set_time_limit(120s)
+  frequencies = plain.lopsided(weights, boost.0, boost.1)
+  expect decode(Dictionary.new(frequencies), bytes).observations
+    == joined(plain.book(frequencies).read(bytes))
+}
+
+test "what a Decoded already holds is left alone" {
+  var reader = Decoder.new(coder), decoded = Decoded { observations: [:needle, :stellar] }
+  reader.push(plain.pack([7, 4095, 8, 9, 0]), edit decoded)
+  reader.finish(edit decoded)
+
+  before = [Shape.needle, :stellar] + book.phrases[7]
+  expect decoded == Decoded {
+    observations: before + book.phrases[8] + book.phrases[9],
+    damage: [Damage { cause: :unassigned_word, word_index: 1, position: before.size }],
   }
 }

@@ -3,23 +3,21 @@
 import ./hops { Hops, Step }
 import ./packing { Word }
 import ./shapes { Frequencies, Shape, shape_count }
+import ./stamps { Stamps }
 import ./tree { Branch, Edge, NoFrequencies, branch_count, edge_count, edge_from }
 
 part proofs/dictionary
 
 // The longest phrase passes through every branch.
-internal const max_phrase_size = branch_count
-
-// The decoder copies this many observations at a time, so it may read past the end of a phrase.
-internal const copy_width = 32
+const max_phrase_size = branch_count
 
 // Where a phrase is in a dictionary's text.
 internal data Span { start: u32, size: u16 } where size <= max_phrase_size
 
 // Both ends of a link need the same dictionary, which they get by using the same frequencies.
 pub type Dictionary {
-  // The phrases, end to end, and then copy_width spare items.
-  internal readonly text: List<Shape>,
+  // The phrases, end to end.
+  text: List<Shape>,
 
   // One for each leaf of the tree, oldest first. A word is an index here.
   internal readonly phrases: List<Span>,
@@ -30,7 +28,10 @@ pub type Dictionary {
 
   // One for each edge.
   internal readonly steps: List<Step>,
+
+  // The same tree, laid out for the encoder and for the decoder.
   internal readonly hops: Hops,
+  internal readonly stamps: Stamps,
 } where steps.size == edge_count
   claim every span in @phrases { is_inside(span, @text) }
   claim every span in @closings { is_inside(span, @text) }
@@ -50,7 +51,8 @@ pub fn Dictionary.new(frequencies: Frequencies) -> Dictionary fails NoFrequencie
   Spellings { text, edges, branches } = take spell(extended)
   (steps, phrases) = assign_words(extended, edges)
   hops = Hops.new(frequencies.commonest(), extended, steps)
-  Dictionary { text, phrases, closings: branches, steps, hops }
+  stamps = Stamps.new(frequencies, steps)
+  Dictionary { text, phrases, closings: branches, steps, hops, stamps }
 }
 
 data Spellings { text: List<Shape>, edges: List<Span>, branches: List<Span> }
@@ -60,7 +62,7 @@ fn spell(extended: [Edge]) -> Spellings {
   proved require tree.is_tree(extended)
 
   claim result.branches.size == branch_count and result.edges.size == edge_count
-  claim result.branches[0] == Span { start: 0, size: 0 } and result.text.size >= copy_width
+  claim result.branches[0] == Span { start: 0, size: 0 }
   claim every i, edge in extended { result.branches[i + 1] == result.edges[edge] }
   claim every span in result.edges { is_inside(span, result.text) }
   claim every span in result.branches { is_inside(span, result.text) }
@@ -89,7 +91,6 @@ fn spell(extended: [Edge]) -> Spellings {
     }
   }
 
-  text.grow_by(copy_width, :plate)
   Spellings { text, edges, branches }
 }
 

@@ -65,6 +65,21 @@ pub fn pack_pair(first: Word, second: Word) -> [u8; pair_size] {
   [u8(first / 16), u8(first % 16 * 16 + second / 256), u8(second % 256)]
 }
 
+// The two words in a pair's 24 bits.
+pub inline fn split_pair(bits: u32) -> (Word, Word) {
+  (u16((bits >> 12) & 0xfff), u16(bits & 0xfff))
+}
+
+// This reads four bytes, so there has to be one more after the pair.
+pub inline fn pair_at(bytes: [u8], pair: Size) -> (Word, Word) {
+  require pair < pairs_before_end(bytes.size)
+
+  split_pair(bytes.load_be32(pair * pair_size) >> 8)
+}
+
+// How many pairs there are before the one that has the last byte.
+pub fn pairs_before_end(size: Size) -> Size { max(size - 1, 0) / pair_size }
+
 // Returns how many whole words there are in this many bytes.
 pub fn words_in(size: Size) -> Size { size * 2 / 3 }
 

@@ -2,9 +2,7 @@
 
 part of dictionary
 
-spec fn is_inside(span: Span, text: [Shape]) -> Bool {
-  span.start + span.size + copy_width <= text.size
-}
+spec fn is_inside(span: Span, text: [Shape]) -> Bool { span.start + span.size <= text.size }
 
 spec fn spelled(text: [Shape], span: Span) -> [Shape] {
   if span.start + span.size <= text.size { text[span.start..span.start + span.size] } else { [] }

@@ -1,0 +1,114 @@
+// The table that lets the decoder write a phrase of any length with two stores. Its output starts
+// out filled with the commonest shape, so only a phrase's rare shapes have to be written.
+
+import ./hops { Step }
+import ./packing { Word, word_count }
+import ./shapes { Frequencies, Shape, shape_count }
+import ./tree { Edge, branch_count, edge_count, edge_from }
+
+pub const core_size = 16
+const cores_size = branch_count * core_size
+
+// Stamps are written in windows that are smaller than this, so a stamp of this size never fits.
+const never_fits = 0xffff
+pub const window_size = never_fits - 1
+
+// A phrase's core starts at its first rare shape, after `lead` common ones. It's padded with the
+// common shape, and leaves out the last shape, so that all the phrases of a branch can share it.
+data Stamp { size: u16, lead: u16, core: u16, last: Shape }
+  where lead < size and core <= cores_size - core_size
+
+// For a word that's unassigned, or one of the few whose rare shapes don't fit in a core.
+const no_stamp = Stamp { size: never_fits, lead: 0, core: 0, last: :plate }
+
+pub type Stamps {
+  pub readonly common: Shape,
+
+  // The size of a phrase on average, and at most.
+  pub readonly typical: u16,
+  pub readonly longest: u16,
+
+  of_word: List<Stamp>,
+  cores: List<Shape>,
+} where of_word.size == word_count and cores.size == cores_size
+
+// A branch's phrase. It has no `lead` until it has a rare shape, and no `core` if that's too small.
+data Stem { size: u16, lead: u16?, core: u16?, likelihood: F64 }
+
+pub fn Stamps.new(frequencies: Frequencies, steps: [Step]) -> Stamps {
+  require steps.size == edge_count
+
+  common = frequencies.commonest()
+  total = Shape.all.sum(shape => F64(frequencies.get(shape)))
+  var of_word = List.filled(word_count, no_stamp), cores = List.filled(cores_size, common)
+  var stems = List.filled(branch_count, Stem { size: 0, lead: none, core: 0, likelihood: 1.0 })
+  var typical = 0.0, longest: u16 = 0
+
+  // A branch always comes before those that extend it.
+  for branch in 0..branch_count {
+    stem = stems[branch]
+    size = stem.size + 1
+    typical += stem.likelihood
+    longest = max(longest, size)
+    for shape in Shape.all {
+      step = steps[edge_from(branch, shape)]
+      if step.next == 0 {
+        if stem.core is some(core) {
+          of_word[step.word] = Stamp { size, lead: stem.lead else 0, core, last: shape }
+        }
+
+        continue
+      }
+
+      likelihood = stem.likelihood * F64(frequencies.get(shape)) / total
+      stems[step.next] = Stem { ..stem, size, likelihood }
+      if shape != common {
+        lead = stem.lead else stem.size
+        stems[step.next].lead = lead
+        stems[step.next].core = add_core(edit cores, stem.core, step.next, stem.size - lead, shape)
+      }
+    }
+  }
+
+  Stamps {
+    common,
+    typical: u16(typical.ceil().to_int_clamped(1, branch_count)),
+    longest,
+    of_word,
+    cores,
+  }
+}
+
+// Gives a branch a core that's its parent's with one more rare shape, if that fits.
+fn add_core(edit cores: [Shape], parent: u16?, branch: Int, at: Int, shape: Shape) -> u16? {
+  if at >= core_size { return none }
+  core = branch * core_size
+  cores.copy_items(try parent, core, core_size)
+  cores[core + at] = shape
+  u16(core)
+}
+
+// Writes two words' phrases at window[at..], which has to hold only the common shape. Returns where
+// they end, or writes nothing if one has no stamp or they come too near the end of the window.
+pub inline fn Stamps.write(self, first: Word, second: Word, edit window: [Shape], at: u16) -> u16? {
+  require window.size <= window_size
+
+  claim never allocates
+
+  (a, b) = (@of_word[first], @of_word[second])
+  middle = Int(at) + a.size
+  end = middle + b.size
+  if end + core_size > window.size { return none }
+
+  @stamp(a, edit window, at)
+  @stamp(b, edit window, middle)
+  u16(end)
+}
+
+inline fn Stamps.stamp(self, stamp: Stamp, edit window: [Shape], at: Size) {
+  require at + stamp.size + core_size <= window.size
+
+  start = at + stamp.lead
+  window[start..start + core_size].copy_from(@cores[stamp.core..Int(stamp.core) + core_size])
+  window[at + stamp.size - 1] = stamp.last
+}
