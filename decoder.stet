@@ -1,6 +1,7 @@
 // Turns words back into observations. Nothing is carried from one word to the next, so a damaged
 // word can't affect another.
 
+import parallel
 import ./dictionary { Dictionary }
 import ./packing { Word, pair_at, pair_size, pairs_before_end, split_pair, word_at, words_in }
 import ./shapes { Shape }
@@ -39,10 +40,75 @@ pub fn decode(dictionary: Dictionary, stream: [u8]) -> Decoded {
     == unassigned_before(dictionary, stream, count)
       + if is_complete(stream.size) { [] } else { [(Cause.incomplete_word, count)] }
 
+  if stream.size > share_pairs * pair_size {
+    return decode_on_all_cores(dictionary, stream, share_pairs)
+  }
+
   var decoded = Decoded {}, reader = Decoder.new(dictionary)
   reader.push(stream, edit decoded)
   reader.finish(edit decoded)
   decoded
+}
+
+// How many pairs of words a core decodes at a time.
+const share_pairs = 1 << 13
+
+// Adds up the size of each share's phrases first, so that they can all be written in place.
+fn decode_on_all_cores(dictionary: Dictionary, stream: [u8], share_size: u16) -> Decoded {
+  require share_size > 0
+
+  // Each share's bytes include the next one's first, since a pair is read as four bytes.
+  pairs = pairs_before_end(stream.size)
+  shares = List.filled_by(pairs.ceil_div(share_size), i => {
+    stream[i * share_size * pair_size..].first_items(Int(share_size) * pair_size + 1)
+  })
+
+  var bounds: List<Int> = [0], total: Size = 0
+  for size in parallel.map(shares, share => phrases_size(dictionary, share)) {
+    total = Size.of(total + size) else out_of_memory()
+    bounds.push(total)
+  }
+
+  // A list of plates is all zeros, so it's made without touching its memory. The spare room is for
+  // the ending.
+  var observations = List.filled(total + 2 * Int(dictionary.stamps.longest), Shape.plate)
+  observations.truncate(total)
+  gaps = parallel.map_parts(edit observations, bounds, (i, edit out) => {
+    decode_share(dictionary, shares[i], 2 * i * share_size, edit out)
+  })
+
+  var decoded = Decoded { observations }
+  for i, share_gaps in gaps {
+    for gap in share_gaps {
+      decoded.damage.push(Damage { ..gap, position: bounds[i] + gap.position })
+    }
+  }
+
+  decoded.add_ending(dictionary, stream[pairs * pair_size..], 2 * pairs)
+  decoded
+}
+
+simd fn phrases_size(dictionary: Dictionary, share: [u8]) -> Int {
+  var size = 0
+  for pair in 0..pairs_before_end(share.size) {
+    (first, second) = pair_at(share, pair)
+    size += Int(phrase_size(dictionary, first)) + phrase_size(dictionary, second)
+  }
+
+  size
+}
+
+// `out` is just big enough, and is full of plates.
+simd fn decode_share(
+  dictionary: Dictionary,
+  share: [u8],
+  words_before: Int,
+  edit out: [Shape],
+) -> List<Damage> {
+  if dictionary.stamps.common != :plate { out.fill(dictionary.stamps.common) }
+  var damage = List<Damage>()
+  _ = write_pairs(dictionary, share, 0, words_before, edit out, 0, edit damage)
+  damage
 }
 
 // Whether whole words fill this many bytes, apart from at most four bits of padding.

@@ -161,3 +161,18 @@ test "what a Decoded already holds is left alone" {
     damage: [Damage { cause: :unassigned_word, word_index: 1, position: before.size }],
   }
 }
+
+test "any bytes are decoded the same in shares of any size" (bytes: List<u8>, share: u8) {
+  dictionary = Dictionary.new(each(plain.cloudy))
+  expect decode_on_all_cores(dictionary, bytes, 1 + share % 8) == decode(dictionary, bytes)
+}
+
+test "damage in a long stream is reported with its place in the whole" {
+  stream = plain.pack(List.filled_by(5 * share_pairs + each(0, 1), i => i * 37 % 4096))
+  for bytes in [stream[..], stream[..stream.size / 3 * 3 - 2]] {
+    var reader = Decoder.new(coder), expected = Decoded {}
+    reader.push(bytes, edit expected)
+    reader.finish(edit expected)
+    expect expected.damage.size > 20 and decode(coder, bytes) == expected
+  }
+}
