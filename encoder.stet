@@ -1,7 +1,8 @@
 // Turns observations into a stream of bytes.
 
+import parallel
 import ./dictionary { Dictionary }
-import ./packing { Word, pack_pair, pack_pairs, word_in }
+import ./packing { Word, append_words, pack_pair, pack_pairs, word_in }
 import ./shapes { Shape }
 import ./walking { Place, batch_size, slots_size }
 
@@ -46,6 +47,84 @@ pub fn Encoder.finish(take self, edit stream: List<u8>) {
   } else {
     stream.extend(pack_pair(closing, 0)[..2])
   }
+}
+
+// How many observations a core encodes at a time, and how many it walks first to find its place.
+const share_size = 1 << 16
+const shares_in_round = 64
+const run_up = 1 << 11
+
+pub fn encode(dictionary: Dictionary, observations: [Shape]) -> List<u8> {
+  if observations.size > share_size {
+    return encode_on_all_cores(dictionary, observations, share_size, run_up)
+  }
+
+  var stream = List<u8>(), writer = Encoder.new(dictionary)
+  writer.push(observations, edit stream)
+  writer.finish(edit stream)
+  stream
+}
+
+// A share's words depend on the place where it starts, which isn't known until all before it are
+// done. But walks from different places soon end a phrase together, and agree from then on. So each
+// share guesses its place from a short run-up, and is done again if the guess proves wrong.
+fn encode_on_all_cores(
+  dictionary: Dictionary,
+  observations: [Shape],
+  size: u32,
+  run_up_size: Size,
+) -> List<u8> {
+  require size > 0
+
+  var stream = List<u8>(), place = Place {}, shares = List<Share>(), finished = List<Share>()
+  for round in observations.chunks(Int(size) * shares_in_round) {
+    pieces = round.chunks(size).list()
+    shares.grow_to(pieces.size, Share {})
+    shares.truncate(pieces.size)
+    first = place
+
+    // The last round's words are appended while this one's are worked out.
+    _ = parallel.both_complete(
+      () => append_shares(edit stream, finished),
+      () => shares.parallel_each((i, edit share) => {
+        share.end = first
+        if i > 0 {
+          share.encode(dictionary, Place {}, pieces[i - 1].last_items(run_up_size))
+        }
+
+        share.encode(dictionary, share.end, pieces[i])
+      }),
+    )
+
+    for i, edit share in shares {
+      if share.start != place { share.encode(dictionary, place, pieces[i]) }
+      place = share.end
+    }
+
+    swap(edit shares, edit finished)
+  }
+
+  append_shares(edit stream, finished)
+  append_words(edit stream, pack_pair(place.closing_word(dictionary.hops), 0)[..2])
+  stream
+}
+
+// The words of a walk from `start` to `end`.
+data Share { start: Place = Place {}, end: Place = Place {}, bytes: List<u8> = [] }
+
+fn append_shares(edit stream: List<u8>, shares: [Share]) {
+  for share in shares { append_words(edit stream, share.bytes) }
+}
+
+// Replaces what the share held, and reuses its memory.
+fn Share.encode(edit self, dictionary: Dictionary, start: Place, observations: [Shape]) {
+  // The list is moved out meanwhile, or the cores would fight over the cache lines of their Shares.
+  var writer = Encoder.new(dictionary), bytes = @bytes.take()
+  writer.place = start
+  bytes.clear()
+  writer.push(observations, edit bytes)
+  if writer.waiting == 1 { bytes.extend(pack_pair(word_in(writer.slots, 0), 0)[..2]) }
+  self = Share { start, end: writer.place, bytes }
 }
 
 // Whether these are assigned words and then a closing word, whose phrases make up the observations.

@@ -65,6 +65,24 @@ pub fn pack_pair(first: Word, second: Word) -> [u8; pair_size] {
   [u8(first / 16), u8(first % 16 * 16 + second / 256), u8(second % 256)]
 }
 
+// Appends the words that are packed in `more` to those in `out`. If those are odd in number, the
+// new ones move up by half a byte, to take the place of the padding.
+pub simd fn append_words(edit out: List<u8>, more: [u8]) {
+  tested claim if old out.size % pair_size != 1 and more.size % pair_size != 1 {
+    unpacked(out) == unpacked(old out) + unpacked(more)
+  }
+
+  if out.size % pair_size == 0 or more.is_empty() {
+    out.extend(more)
+    return
+  }
+
+  last = out.size - 1
+  out[last] = out[last] / 16 * 16 + more[0] / 16
+  for i in 1..more.size { out.push(more[i - 1] % 16 * 16 + more[i] / 16) }
+  if more.size % pair_size == 0 { out.push(more[more.size - 1] % 16 * 16) }
+}
+
 // The two words in a pair's 24 bits.
 pub inline fn split_pair(bits: u32) -> (Word, Word) {
   (u16((bits >> 12) & 0xfff), u16(bits & 0xfff))

@@ -32,3 +32,12 @@ test "words are packed the same however they're split up" (batches: List<List<Wo
   if waiting is [last] { bytes.extend(pack_pair(last, 0)[..2]) }
   expect bytes == plain.pack(batches.flatten().map(word => Int(word)))
 }
+
+test "words that were packed apart can be appended" (batches: List<List<Word>>) {
+  var bytes = List<u8>()
+  for batch in batches {
+    append_words(edit bytes, plain.pack(batch.map(word => Int(word))))
+  }
+
+  expect bytes == plain.pack(batches.flatten().map(word => Int(word)))
+}

@@ -29,10 +29,7 @@ pub fn encode(dictionary: Dictionary, observations: [Shape]) -> List<u8> {
   tested claim result.size % 3 != 1
     and encoder.spells(dictionary, packing.unpacked(result), observations)
 
-  var stream = List<u8>(), writer = Encoder.new(dictionary)
-  writer.push(observations, edit stream)
-  writer.finish(edit stream)
-  stream
+  encoder.encode(dictionary, observations)
 }
 
 // Decodes a whole stream, and carries on past any damage. Only a few words are unassigned, so an
