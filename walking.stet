@@ -36,52 +36,67 @@ pub inline fn Place.walk(
 
   rares = find_rares(batch, hops.common)
   var walk = Walk { base: @base, run_start: -Int(@run), count: start }
-  for block in 0..batch.size.ceil_div(block_size) {
-    var rare = rares[block]
-    while rare != 0 {
-      at = block * block_size + masks.first_set_bit(rare)
-      rare = masks.clear_first_set_bit(rare)
-      _ = walk.hop_to(at, batch.get(at) else panic("only observations are rare"), hops, edit slots)
-      walk.run_start = at + 1
-    }
+  blocks = batch.size.ceil_div(block_size)
+  for block in 0..blocks {
+    walk.pass_rares(hops, batch[block * block_size..], rares[block], edit slots)
+    walk.run_start -= block_size
   }
 
-  stop = walk.hop_to(batch.size, hops.common, hops, edit slots)
+  end = batch.size - blocks * block_size
+  while end - walk.run_start > hops.full_run { walk.pass_full_run(hops, edit slots) }
+  stop = hops.at(walk.base, end - walk.run_start, hops.common)
+  walk.follow(stop, edit slots)
   self = Place { base: walk.base, run: stop.second() }
   walk.count
 }
 
-// A walk through a batch. The run since `base` may have started in an earlier batch.
-data Walk { base: Base, run_start: Int, count: Count } where -(1 << 16) <= run_start <= batch_size
+// A walk through a batch. `run_start` is where the run since `base` began, counting from the start
+// of the current block, so it's negative if that was in an earlier one.
+data Walk { base: Base, run_start: Int, count: Count } where -(1 << 17) <= run_start <= 1 << 17
 
-// Passes the run that ends at `at`, and the shape that's there.
-inline fn Walk.hop_to(
+// Hops to each of the block's rare shapes in turn.
+inline fn Walk.pass_rares(
   edit self,
-  at: Size,
-  shape: Shape,
   hops: Hops,
+  block: [Shape],
+  mask: u64,
   edit slots: [u8; slots_size],
-) -> Hop {
-  require at <= batch_size
+) {
+  var rare = mask
+  loop {
+    // Each lookup waits for the one before, so this loop sets the encoder's speed. It's a tenth
+    // quicker for leaving the long runs to the loop outside.
+    while rare != 0 {
+      at = masks.first_set_bit(rare)
+      if at - @run_start > hops.full_run {
+        hint.cold_path()
+        break
+      }
 
-  while at - @run_start > hops.full_run {
-    decreases at - @run_start
+      rare = masks.clear_first_set_bit(rare)
+      shape = block.get(at) else panic("only observations are rare")
+      @follow(hops.at(@base, at - @run_start, shape), edit slots)
+      @run_start = at + 1
+    }
 
+    if rare == 0 { break }
     hint.cold_path()
-    full = @follow(hops.at(@base, hops.full_run, hops.common), edit slots)
-    if full.second() >= hops.full_run { panic("a full run completes a word") }
-    @run_start += hops.full_run - full.second()
+    @pass_full_run(hops, edit slots)
   }
+}
 
-  @follow(hops.at(@base, at - @run_start, shape), edit slots)
+// Completes one word of a run that's too long for a hop.
+inline fn Walk.pass_full_run(edit self, hops: Hops, edit slots: [u8; slots_size]) {
+  hop = hops.at(@base, hops.full_run, hops.common)
+  @follow(hop, edit slots)
+  @run_start += Int(hops.full_run) - hop.second()
 }
 
 // The end of a phrase can't be predicted, so words are always stored, and only sometimes kept.
-inline fn Walk.follow(edit self, hop: Hop, edit slots: [u8; slots_size]) -> Hop {
+inline fn Walk.follow(edit self, hop: Hop, edit slots: [u8; slots_size]) {
   slots.store_le32(@count * slot_size, hop.words)
   @count = Count.of(@count + hop.count()) else panic("an observation completes at most one word")
   @base = hop.next
-  hop
 }
 
 pub fn Place.closing_word(self, hops: Hops) -> Word { hops.at(@base, @run, hops.common).first() }
