@@ -64,7 +64,7 @@ fn decode_on_all_cores(dictionary: Dictionary, stream: [u8], share_size: u16) ->
   })
 
   var bounds: List<Int> = [0], total: Size = 0
-  for size in parallel.map(shares, share => phrases_size(dictionary, share)) {
+  for size in parallel.map(shares, share => phrases_size(dictionary.stamps, share)) {
     total = Size.of(total + size) else out_of_memory()
     bounds.push(total)
   }
@@ -88,11 +88,11 @@ fn decode_on_all_cores(dictionary: Dictionary, stream: [u8], share_size: u16) ->
   decoded
 }
 
-simd fn phrases_size(dictionary: Dictionary, share: [u8]) -> Int {
+simd fn phrases_size(stamps: Stamps, share: [u8]) -> Int {
   var size = 0
   for pair in 0..pairs_before_end(share.size) {
     (first, second) = pair_at(share, pair)
-    size += Int(phrase_size(dictionary, first)) + phrase_size(dictionary, second)
+    size += stamps.size_of(first) + stamps.size_of(second)
   }
 
   size
@@ -323,7 +323,7 @@ fn copy_pair(
   start: Size,
   edit damage: List<Damage>,
 ) -> Size? {
-  if phrase_size(dictionary, words.0) + phrase_size(dictionary, words.1) > out.size - start {
+  if dictionary.stamps.size_of(words.0) + dictionary.stamps.size_of(words.1) > out.size - start {
     return none
   }
 
@@ -338,9 +338,4 @@ fn copy_pair(
   }
 
   at
-}
-
-// An unassigned word yields nothing.
-inline fn phrase_size(dictionary: Dictionary, word: Word) -> u16 {
-  if dictionary.phrases.get(word) is some(span) { span.size } else { 0 }
 }

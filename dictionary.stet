@@ -12,7 +12,7 @@ part proofs/dictionary
 const max_phrase_size = branch_count
 
 // Where a phrase is in a dictionary's text.
-internal data Span { start: u32, size: u16 } where size <= max_phrase_size
+data Span { start: u32, size: u16 } where size <= max_phrase_size
 
 // Both ends of a link need the same dictionary, which they get by using the same frequencies.
 pub type Dictionary {
@@ -20,7 +20,7 @@ pub type Dictionary {
   text: List<Shape>,
 
   // One for each leaf of the tree, oldest first. A word is an index here.
-  internal readonly phrases: List<Span>,
+  phrases: List<Span>,
 
   // One for each branch, which is any place where a stream can stop. A closing word is an index
   // here.

@@ -29,8 +29,9 @@ pub type Stamps {
   pub readonly longest: u16,
 
   of_word: List<Stamp>,
+  sizes: List<u16>,
   cores: List<Shape>,
-} where of_word.size == word_count and cores.size == cores_size
+} where of_word.size == word_count and sizes.size == word_count and cores.size == cores_size
 
 // A branch's phrase. It has no `lead` until it has a rare shape, and no `core` if that's too small.
 data Stem { size: u16, lead: u16?, core: u16?, likelihood: F64 }
@@ -42,7 +43,7 @@ pub fn Stamps.new(frequencies: Frequencies, steps: [Step]) -> Stamps {
   total = Shape.all.sum(shape => F64(frequencies.get(shape)))
   var of_word = List.filled(word_count, no_stamp), cores = List.filled(cores_size, common)
   var stems = List.filled(branch_count, Stem { size: 0, lead: none, core: 0, likelihood: 1.0 })
-  var typical = 0.0, longest: u16 = 0
+  var sizes = List.filled(word_count, u16(0)), typical = 0.0, longest: u16 = 0
 
   // A branch always comes before those that extend it.
   for branch in 0..branch_count {
@@ -53,6 +54,7 @@ pub fn Stamps.new(frequencies: Frequencies, steps: [Step]) -> Stamps {
     for shape in Shape.all {
       step = steps[edge_from(branch, shape)]
       if step.next == 0 {
+        sizes[step.word] = size
         if stem.core is some(core) {
           of_word[step.word] = Stamp { size, lead: stem.lead else 0, core, last: shape }
         }
@@ -75,6 +77,7 @@ pub fn Stamps.new(frequencies: Frequencies, steps: [Step]) -> Stamps {
     typical: u16(typical.ceil().to_int_clamped(1, branch_count)),
     longest,
     of_word,
+    sizes,
     cores,
   }
 }
@@ -87,6 +90,9 @@ fn add_core(edit cores: [Shape], parent: u16?, branch: Int, at: Int, shape: Shap
   cores[core + at] = shape
   u16(core)
 }
+
+// The size of a word's phrase, which is 0 if it's unassigned.
+pub fn Stamps.size_of(self, word: Word) -> Int { @sizes[word] }
 
 // Writes two words' phrases at window[at..], which has to hold only the common shape. Returns where
 // they end, or writes nothing if one has no stamp or they come too near the end of the window.
