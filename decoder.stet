@@ -53,18 +53,27 @@ pub fn decode(dictionary: Dictionary, stream: [u8]) -> Decoded {
 // How many pairs of words a core decodes at a time.
 const share_pairs = 1 << 13
 
+// Its bytes include the next share's first, since a pair is read as four bytes.
+data Share { words_before: Size, bytes: [u8] } where bytes.size <= 1 << 32
+
 // Adds up the size of each share's phrases first, so that they can all be written in place.
 fn decode_on_all_cores(dictionary: Dictionary, stream: [u8], share_size: u16) -> Decoded {
   require share_size > 0
 
-  // Each share's bytes include the next one's first, since a pair is read as four bytes.
   pairs = pairs_before_end(stream.size)
   shares = List.filled_by(pairs.ceil_div(share_size), i => {
-    stream[i * share_size * pair_size..].first_items(Int(share_size) * pair_size + 1)
+    first = i * share_size
+    Share {
+      words_before: 2 * first,
+      bytes: stream[first * pair_size..].first_items(Int(share_size) * pair_size + 1),
+    }
   })
 
   var bounds: List<Int> = [0], total: Size = 0
-  for size in parallel.map(shares, share => phrases_size(dictionary.stamps, share)) {
+  for size in parallel.map(shares, share => phrases_size(dictionary.stamps, share.bytes)) {
+    invariant bounds.last() == some(total)
+      and every k in 1..bounds.size { 0 <= bounds[k - 1] <= bounds[k] <= total }
+
     total = Size.of(total + size) else out_of_memory()
     bounds.push(total)
   }
@@ -74,13 +83,14 @@ fn decode_on_all_cores(dictionary: Dictionary, stream: [u8], share_size: u16) ->
   var observations = List.filled(total + 2 * Int(dictionary.stamps.longest), Shape.plate)
   observations.truncate(total)
   gaps = parallel.map_parts(edit observations, bounds, (i, edit out) => {
-    decode_share(dictionary, shares[i], 2 * i * share_size, edit out)
+    decode_share(dictionary, shares.get(i) else panic("each part has a share"), edit out)
   })
 
   var decoded = Decoded { observations }
   for i, share_gaps in gaps {
     for gap in share_gaps {
-      decoded.damage.push(Damage { ..gap, position: bounds[i] + gap.position })
+      position = Size.of(i128(bounds[i]) + gap.position) else panic("a gap is inside its share")
+      decoded.damage.push(Damage { ..gap, position })
     }
   }
 
@@ -88,26 +98,26 @@ fn decode_on_all_cores(dictionary: Dictionary, stream: [u8], share_size: u16) ->
   decoded
 }
 
-simd fn phrases_size(stamps: Stamps, share: [u8]) -> Int {
+simd fn phrases_size(stamps: Stamps, share: [u8]) -> Size {
+  require share.size <= 1 << 32
+
   var size = 0
   for pair in 0..pairs_before_end(share.size) {
+    invariant 0 <= size <= pair << 17
+
     (first, second) = pair_at(share, pair)
-    size += stamps.size_of(first) + stamps.size_of(second)
+    size += Int(stamps.size_of(first)) + stamps.size_of(second)
   }
 
   size
 }
 
 // `out` is just big enough, and is full of plates.
-simd fn decode_share(
-  dictionary: Dictionary,
-  share: [u8],
-  words_before: Int,
-  edit out: [Shape],
-) -> List<Damage> {
+simd fn decode_share(dictionary: Dictionary, share: Share, edit out: [Shape]) -> List<Damage> {
   if dictionary.stamps.common != :plate { out.fill(dictionary.stamps.common) }
   var damage = List<Damage>()
-  _ = write_pairs(dictionary, share, 0, words_before, edit out, 0, edit damage)
+  (done, _) = write_pairs(dictionary, share.bytes, 0, share.words_before, edit out, 0, edit damage)
+  if done < pairs_before_end(share.bytes.size) { panic("the share's phrases were measured") }
   damage
 }
 
@@ -164,6 +174,8 @@ pub fn Decoder.new(dictionary: Dictionary) -> Decoder {
 
 // Appends what has been decoded, which lags by up to two words. Each call may have a new `decoded`.
 pub simd fn Decoder.push(edit self, bytes: [u8], edit decoded: Decoded) {
+  claim terminates
+
   taken = min(pair_size - @held_size, bytes.size)
   @hold(bytes[..taken])
   rest = bytes[taken..]
@@ -183,8 +195,15 @@ pub simd fn Decoder.push(edit self, bytes: [u8], edit decoded: Decoded) {
     at,
     edit decoded.damage,
   ) else panic("there's room for any pair")
-  loop {
-    (done, at) = write_pairs(
+  while done < pairs {
+    invariant 0 <= at <= decoded.observations.size and 0 <= done
+    decreases pairs - done
+
+    if decoded.observations.size - at < 2 * Int(@dictionary.stamps.longest) {
+      make_room(@dictionary.stamps, edit decoded.observations, at, pairs - done)
+    }
+
+    (next, end) = write_pairs(
       @dictionary,
       rest,
       done,
@@ -193,8 +212,8 @@ pub simd fn Decoder.push(edit self, bytes: [u8], edit decoded: Decoded) {
       at,
       edit decoded.damage,
     )
-    if done == pairs { break }
-    make_room(@dictionary.stamps, edit decoded.observations, at, pairs - done)
+    if next <= done { panic("there's room for any pair") }
+    (done, at) = (next, end)
   }
 
   decoded.observations.truncate(at)
@@ -260,9 +279,18 @@ inline fn write_pairs(
   start: Size,
   edit damage: List<Damage>,
 ) -> (Size, Size) {
+  proved require start <= out.size,
+    from <= pairs_before_end(bytes.size),
+    0 <= words_before < 1 << 60
+
+  claim result.1 <= out.size
+
   pairs = pairs_before_end(bytes.size)
   var pair = from, at = start
   loop {
+    invariant at <= out.size and pair <= pairs
+    decreases pairs - pair
+
     (next, written) =
       stamp_pairs(dictionary.stamps, bytes, pair, edit out[at..].first_items(window_size))
     (pair, at) = (next, at + written)
@@ -287,13 +315,16 @@ inline fn stamp_pairs(
   from: Size,
   edit window: [Shape],
 ) -> (Size, u16) {
-  require window.size <= window_size
+  proved require window.size <= window_size, from <= pairs_before_end(bytes.size)
 
   claim never allocates
+  claim from <= result.0 <= pairs_before_end(bytes.size) and result.1 <= window.size
 
   pairs = pairs_before_end(bytes.size)
   var at: u16 = 0
   for pair in from..pairs {
+    invariant at <= window.size
+
     (first, second) = pair_at(bytes, pair)
     at = stamps.write(first, second, edit window, at) else return (pair, at)
   }
@@ -323,19 +354,30 @@ fn copy_pair(
   start: Size,
   edit damage: List<Damage>,
 ) -> Size? {
-  if dictionary.stamps.size_of(words.0) + dictionary.stamps.size_of(words.1) > out.size - start {
-    return none
+  require start <= out.size, 0 <= word_index < 1 << 61
+
+  claim if result is some(end) { end <= out.size }
+
+  (first, second) = (dictionary.phrase(words.0), dictionary.phrase(words.1))
+  middle = start + (first else []).size
+  end = middle + (second else []).size
+  if end > out.size { return none }
+
+  if first is some(phrase) {
+    out[start..middle].copy_from(phrase)
+  } else {
+    damage.push(unassigned(word_index, start))
   }
 
-  var at = start
-  for i, word in [words.0, words.1] {
-    if dictionary.phrase(word) is some(phrase) {
-      out[at..at + phrase.size].copy_from(phrase)
-      at += phrase.size
-    } else {
-      damage.push(Damage { cause: :unassigned_word, word_index: word_index + i, position: at })
-    }
+  if second is some(phrase) {
+    out[middle..end].copy_from(phrase)
+  } else {
+    damage.push(unassigned(word_index + 1, middle))
   }
 
-  at
+  end
+}
+
+fn unassigned(word_index: Int, position: Size) -> Damage {
+  Damage { cause: :unassigned_word, word_index, position }
 }

@@ -45,7 +45,7 @@ pub type Dictionary {
 
 pub fn Dictionary.new(frequencies: Frequencies) -> Dictionary fails NoFrequencies {
   claim fails == (frequencies == Frequencies {})
-  tested claim never panics
+  claim never panics
 
   extended = tree.grow(frequencies)
   Spellings { text, edges, branches } = take spell(extended)

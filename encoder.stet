@@ -24,6 +24,8 @@ pub fn Encoder.new(dictionary: Dictionary) -> Encoder {
 
 // Appends the bytes that are ready. The caller may send and remove them between calls.
 pub fn Encoder.push(edit self, observations: [Shape], edit stream: List<u8>) {
+  claim terminates
+
   for batch in observations.chunks(batch_size) { @push_batch(batch, edit stream) }
 }
 

@@ -3,7 +3,7 @@
 //
 // Between hops the walk is at a base, which is the root or a branch that ends with a rare shape.
 
-import ./packing { Word }
+import ./packing { Word, word_count }
 import ./shapes { Shape, shape_count }
 import ./tree { Branch, Edge, branch_count, edge_count, edge_from }
 
@@ -58,18 +58,20 @@ pub fn Hops.new(common: Shape, extended: [Edge], steps: [Step]) -> Hops {
   column_size = bases.size * (full_run + 1)
   var table = List.filled(shape_count * column_size, Hop { words: 0, next: 0 })
   for i, branch in bases {
-    var walk = Walk { at: branch, base: base_of[branch] }
-    for run in 0..=full_run {
+    var spot = Spot { at: branch, base: base_of[branch] }
+    for run in 0..full_run + 1 {
+      invariant spot.run <= run
+
       for shape in Shape.all {
-        step = steps[edge_from(walk.at, shape)]
+        step = steps[edge_from(spot.at, shape)]
         table[Int(shape) * column_size + i * (full_run + 1) + run] = if shape == common {
-          walk.stop()
+          spot.stop()
         } else {
-          walk.land(step, base_of[step.next])
+          spot.land(step, base_of[step.next])
         }
       }
 
-      walk.advance(steps[edge_from(walk.at, common)])
+      spot = spot.after(steps[edge_from(spot.at, common)])
     }
   }
 
@@ -78,6 +80,8 @@ pub fn Hops.new(common: Shape, extended: [Edge], steps: [Step]) -> Hops {
 
 fn full_run_of(common: Shape, steps: [Step]) -> Int {
   require steps.size == edge_count
+
+  claim 1 <= result <= branch_count
 
   var at: Branch = 0
   for size in 1..branch_count {
@@ -88,27 +92,31 @@ fn full_run_of(common: Shape, steps: [Step]) -> Int {
   branch_count
 }
 
-// A walk along a run. It's at the branch that's `run` steps past `base`, and may have completed a
-// word on the way.
-data Walk { at: Branch, base: Base, run: Word = 0, completed: Word? = none }
+// A place on the way along a run. It's the branch that's `run` steps past `base`, and a word may
+// have been completed before it.
+data Spot { at: Branch, base: Base, run: Word = 0, completed: Word? = none }
 
-fn Walk.advance(edit self, step: Step) {
-  self = if step.next == 0 {
-    Walk { at: 0, base: 0, completed: step.word }
+fn Spot.after(self, step: Step) -> Spot {
+  require @run + 1 < word_count
+
+  if step.next == 0 {
+    Spot { at: 0, base: 0, completed: step.word }
   } else {
-    Walk { ..self, at: step.next, run: @run + 1 }
+    Spot { ..self, at: step.next, run: @run + 1 }
   }
 }
 
-fn Walk.stop(self) -> Hop {
+fn Spot.stop(self) -> Hop {
   Hop.new(@completed else u16(@at), @run, Int(@completed is not none), @base)
 }
 
-fn Walk.land(self, step: Step, next: Base) -> Hop {
+fn Spot.land(self, step: Step, next: Base) -> Hop {
   count = Int(@completed is not none) + Int(step.next == 0)
   Hop.new(@completed else step.word, step.word, count, next)
 }
 
 pub inline fn Hops.at(self, base: Base, run: Int, shape: Shape) -> Hop {
+  require -(1 << 20) <= run <= 1 << 20
+
   @table.get(Int(shape) * @column_size + run + base) else panic("every base has its hops")
 }

@@ -24,7 +24,7 @@ pub const group_size = 32
 pub inline fn pack_pairs(slots: [u8], count: Size, edit out: List<u8>) {
   require (count + group_size) * slot_size <= slots.size
 
-  tested claim out.size == old out.size + count / 2 * pair_size and (old out).is_prefix_of(out)
+  claim out.size == old out.size + count / 2 * pair_size and (old out).is_prefix_of(out)
   tested claim every i, word in unpacked(out[old out.size..]) { word == word_in(slots, i) }
 
   // One group is packed even if there are no pairs, which is quicker than guessing wrong.
@@ -68,7 +68,7 @@ pub fn pack_pair(first: Word, second: Word) -> [u8; pair_size] {
 // Appends the words that are packed in `more` to those in `out`. If those are odd in number, the
 // new ones move up by half a byte, to take the place of the padding.
 pub simd fn append_words(edit out: List<u8>, more: [u8]) {
-  tested claim if old out.size % pair_size != 1 and more.size % pair_size != 1 {
+  claim if old out.size % pair_size != 1 and more.size % pair_size != 1 {
     unpacked(out) == unpacked(old out) + unpacked(more)
   }
 

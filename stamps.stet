@@ -4,7 +4,7 @@
 import ./hops { Step }
 import ./packing { Word, word_count }
 import ./shapes { Frequencies, Shape, shape_count }
-import ./tree { Edge, branch_count, edge_count, edge_from }
+import ./tree { Branch, branch_count, edge_count, edge_from }
 
 pub const core_size = 16
 const cores_size = branch_count * core_size
@@ -15,8 +15,10 @@ pub const window_size = never_fits - 1
 
 // A phrase's core starts at its first rare shape, after `lead` common ones. It's padded with the
 // common shape, and leaves out the last shape, so that all the phrases of a branch can share it.
-data Stamp { size: u16, lead: u16, core: u16, last: Shape }
-  where lead < size and core <= cores_size - core_size
+data Stamp { size: u16, lead: u16, core: Core, last: Shape } where lead < size
+
+// Where a core starts. The first is all of the common shape.
+type Core = u16 where it <= cores_size - core_size
 
 // For a word that's unassigned, or one of the few whose rare shapes don't fit in a core.
 const no_stamp = Stamp { size: never_fits, lead: 0, core: 0, last: :plate }
@@ -33,8 +35,8 @@ pub type Stamps {
   cores: List<Shape>,
 } where of_word.size == word_count and sizes.size == word_count and cores.size == cores_size
 
-// A branch's phrase. It has no `lead` until it has a rare shape, and no `core` if that's too small.
-data Stem { size: u16, lead: u16?, core: u16?, likelihood: F64 }
+// A branch's phrase. It has no `core` if its rare shapes don't fit in one.
+data Stem { size: u16, lead: u16, core: Core?, likelihood: F64 } where lead <= size
 
 pub fn Stamps.new(frequencies: Frequencies, steps: [Step]) -> Stamps {
   require steps.size == edge_count
@@ -42,32 +44,45 @@ pub fn Stamps.new(frequencies: Frequencies, steps: [Step]) -> Stamps {
   common = frequencies.commonest()
   total = Shape.all.sum(shape => F64(frequencies.get(shape)))
   var of_word = List.filled(word_count, no_stamp), cores = List.filled(cores_size, common)
-  var stems = List.filled(branch_count, Stem { size: 0, lead: none, core: 0, likelihood: 1.0 })
+  var stems = List.filled(branch_count, Stem { size: 0, lead: 0, core: 0, likelihood: 1.0 })
   var sizes = List.filled(word_count, u16(0)), typical = 0.0, longest: u16 = 0
 
   // A branch always comes before those that extend it.
   for branch in 0..branch_count {
+    invariant stems.size == branch_count and every other in stems { other.size <= branch }
+
     stem = stems[branch]
     size = stem.size + 1
     typical += stem.likelihood
     longest = max(longest, size)
     for shape in Shape.all {
+      invariant stems.size == branch_count and every other in stems { other.size <= branch + 1 }
+
       step = steps[edge_from(branch, shape)]
       if step.next == 0 {
         sizes[step.word] = size
         if stem.core is some(core) {
-          of_word[step.word] = Stamp { size, lead: stem.lead else 0, core, last: shape }
+          of_word[step.word] = Stamp { size, lead: stem.lead, core, last: shape }
         }
 
         continue
       }
 
       likelihood = stem.likelihood * F64(frequencies.get(shape)) / total
-      stems[step.next] = Stem { ..stem, size, likelihood }
-      if shape != common {
-        lead = stem.lead else stem.size
-        stems[step.next].lead = lead
-        stems[step.next].core = add_core(edit cores, stem.core, step.next, stem.size - lead, shape)
+      stems[step.next] = if shape == common {
+        Stem {
+          size,
+          lead: if stem.lead == stem.size { size } else { stem.lead },
+          core: stem.core,
+          likelihood,
+        }
+      } else {
+        Stem {
+          size,
+          lead: stem.lead,
+          core: add_core(edit cores, stem, shape, step.next),
+          likelihood,
+        }
       }
     }
   }
@@ -83,16 +98,19 @@ pub fn Stamps.new(frequencies: Frequencies, steps: [Step]) -> Stamps {
 }
 
 // Gives a branch a core that's its parent's with one more rare shape, if that fits.
-fn add_core(edit cores: [Shape], parent: u16?, branch: Int, at: Int, shape: Shape) -> u16? {
+fn add_core(edit cores: [Shape], parent: Stem, shape: Shape, branch: Branch) -> Core? {
+  require cores.size == cores_size
+
+  at = parent.size - parent.lead
   if at >= core_size { return none }
   core = branch * core_size
-  cores.copy_items(try parent, core, core_size)
+  cores.copy_items(try parent.core, core, core_size)
   cores[core + at] = shape
   u16(core)
 }
 
 // The size of a word's phrase, which is 0 if it's unassigned.
-pub fn Stamps.size_of(self, word: Word) -> Int { @sizes[word] }
+pub fn Stamps.size_of(self, word: Word) -> u16 { @sizes[word] }
 
 // Writes two words' phrases at window[at..], which has to hold only the common shape. Returns where
 // they end, or writes nothing if one has no stamp or they come too near the end of the window.

@@ -38,12 +38,19 @@ pub inline fn Place.walk(
   var walk = Walk { base: @base, run_start: -Int(@run), count: start }
   blocks = batch.size.ceil_div(block_size)
   for block in 0..blocks {
+    invariant -(1 << 16) - block * block_size <= walk.run_start <= block_size
+
     walk.pass_rares(hops, batch[block * block_size..], rares[block], edit slots)
     walk.run_start -= block_size
   }
 
   end = batch.size - blocks * block_size
-  while end - walk.run_start > hops.full_run { walk.pass_full_run(hops, edit slots) }
+  while end - walk.run_start > hops.full_run {
+    decreases end - walk.run_start
+
+    walk.pass_full_run(hops, edit slots)
+  }
+
   stop = hops.at(walk.base, end - walk.run_start, hops.common)
   walk.follow(stop, edit slots)
   self = Place { base: walk.base, run: stop.second() }
@@ -52,7 +59,7 @@ pub inline fn Place.walk(
 
 // A walk through a batch. `run_start` is where the run since `base` began, counting from the start
 // of the current block, so it's negative if that was in an earlier one.
-data Walk { base: Base, run_start: Int, count: Count } where -(1 << 17) <= run_start <= 1 << 17
+data Walk { base: Base, run_start: Int, count: Count } where -(1 << 17) <= run_start <= block_size
 
 // Hops to each of the block's rare shapes in turn.
 inline fn Walk.pass_rares(
@@ -62,11 +69,22 @@ inline fn Walk.pass_rares(
   mask: u64,
   edit slots: [u8; slots_size],
 ) {
+  claim @run_start >= min(old @run_start, 0)
+
   var rare = mask
   loop {
+    invariant @run_start >= min(old @run_start, 0)
+    decreases (rare, block_size - @run_start)
+
+    spec before = (rare, @run_start)
+
     // Each lookup waits for the one before, so this loop sets the encoder's speed. It's a tenth
     // quicker for leaving the long runs to the loop outside.
     while rare != 0 {
+      invariant @run_start >= min(old @run_start, 0)
+      invariant rare < before.0 or (rare, @run_start) == before
+      decreases rare
+
       at = masks.first_set_bit(rare)
       if at - @run_start > hops.full_run {
         hint.cold_path()
@@ -87,7 +105,12 @@ inline fn Walk.pass_rares(
 
 // Completes one word of a run that's too long for a hop.
 inline fn Walk.pass_full_run(edit self, hops: Hops, edit slots: [u8; slots_size]) {
+  proved require @run_start + hops.full_run <= block_size
+
+  claim @run_start > old @run_start
+
   hop = hops.at(@base, hops.full_run, hops.common)
+  if hop.second() >= hops.full_run { panic("a full run completes a word") }
   @follow(hop, edit slots)
   @run_start += Int(hops.full_run) - hop.second()
 }
