@@ -117,9 +117,9 @@ test "a long flight comes back whole, even with the wrong climate's dictionary" 
   }
 }
 
-test "the longest phrase fits however full the decoder's buffer is" {
+test "the longest phrase fits however little room the decoder has left" {
   coder = Dictionary.new(Frequencies { plate: 1 })
-  for lead in 4090..4100 {
+  for lead in List.filled_by(10, i => 4090 + i) + [16_400, 17_090, 17_763] {
     flight = List.filled(lead, Shape.needle) + List.filled(3 * 682, Shape.plate)
     expect decode(coder, encode(coder, flight)) == Decoded { observations: flight }
   }
