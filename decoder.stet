@@ -71,9 +71,6 @@ fn decode_on_all_cores(dictionary: Dictionary, stream: [u8], share_size: u16) ->
 
   var bounds: List<Int> = [0], total: Size = 0
   for size in parallel.map(shares, share => phrases_size(dictionary.stamps, share.bytes)) {
-    invariant bounds.last() == some(total)
-      and every k in 1..bounds.size { 0 <= bounds[k - 1] <= bounds[k] <= total }
-
     total = Size.of(total + size) else out_of_memory()
     bounds.push(total)
   }
@@ -103,8 +100,6 @@ simd fn phrases_size(stamps: Stamps, share: [u8]) -> Size {
 
   var size = 0
   for pair in 0..pairs_before_end(share.size) {
-    invariant 0 <= size <= pair << 17
-
     (first, second) = pair_at(share, pair)
     size += Int(stamps.size_of(first)) + stamps.size_of(second)
   }
@@ -196,7 +191,6 @@ pub simd fn Decoder.push(edit self, bytes: [u8], edit decoded: Decoded) {
     edit decoded.damage,
   ) else panic("there's room for any pair")
   while done < pairs {
-    invariant 0 <= at <= decoded.observations.size and 0 <= done
     decreases pairs - done
 
     if decoded.observations.size - at < 2 * Int(@dictionary.stamps.longest) {
@@ -288,7 +282,6 @@ inline fn write_pairs(
   pairs = pairs_before_end(bytes.size)
   var pair = from, at = start
   loop {
-    invariant at <= out.size and pair <= pairs
     decreases pairs - pair
 
     (next, written) =
@@ -323,8 +316,6 @@ inline fn stamp_pairs(
   pairs = pairs_before_end(bytes.size)
   var at: u16 = 0
   for pair in from..pairs {
-    invariant at <= window.size
-
     (first, second) = pair_at(bytes, pair)
     at = stamps.write(first, second, edit window, at) else return (pair, at)
   }

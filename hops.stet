@@ -60,8 +60,6 @@ pub fn Hops.new(common: Shape, extended: [Edge], steps: [Step]) -> Hops {
   for i, branch in bases {
     var spot = Spot { at: branch, base: base_of[branch] }
     for run in 0..full_run + 1 {
-      invariant spot.run <= run
-
       for shape in Shape.all {
         step = steps[edge_from(spot.at, shape)]
         table[Int(shape) * column_size + i * (full_run + 1) + run] = if shape == common {

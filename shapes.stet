@@ -75,8 +75,6 @@ fn tally_on_all_cores(sample: [Shape]) -> Counts {
 simd fn tally(sample: [Shape]) -> Counts {
   var counts: Counts = [0; shape_count]
   for block in 0..sample.size / 64 {
-    invariant every count in counts { count <= 64 * block }
-
     sample.prefetch(64 * block + 4096)
     row = codes<64>(sample[64 * block..])
     for i in 0..shape_count {

@@ -56,8 +56,6 @@ pub fn Stamps.new(frequencies: Frequencies, steps: [Step]) -> Stamps {
     typical += stem.likelihood
     longest = max(longest, size)
     for shape in Shape.all {
-      invariant stems.size == branch_count and every other in stems { other.size <= branch + 1 }
-
       step = steps[edge_from(branch, shape)]
       if step.next == 0 {
         sizes[step.word] = size

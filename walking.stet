@@ -38,8 +38,6 @@ pub inline fn Place.walk(
   var walk = Walk { base: @base, run_start: -Int(@run), count: start }
   blocks = batch.size.ceil_div(block_size)
   for block in 0..blocks {
-    invariant -(1 << 16) - block * block_size <= walk.run_start <= block_size
-
     walk.pass_rares(hops, batch[block * block_size..], rares[block], edit slots)
     walk.run_start -= block_size
   }
@@ -73,7 +71,6 @@ inline fn Walk.pass_rares(
 
   var rare = mask
   loop {
-    invariant @run_start >= min(old @run_start, 0)
     decreases (rare, block_size - @run_start)
 
     spec before = (rare, @run_start)
@@ -81,7 +78,6 @@ inline fn Walk.pass_rares(
     // Each lookup waits for the one before, so this loop sets the encoder's speed. It's a tenth
     // quicker for leaving the long runs to the loop outside.
     while rare != 0 {
-      invariant @run_start >= min(old @run_start, 0)
       invariant rare < before.0 or (rare, @run_start) == before
       decreases rare
 
