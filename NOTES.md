@@ -24,5 +24,6 @@
   incomplete word, and the whole words before it are decoded as ordinary ones. A stream that's cut at
   any other length has its last word read as a closing word, which may go unreported.
 - Streams can't be joined end to end, since only the last word is read as a closing word.
+- An Encoder's `push` appends every pair of words that's complete. Only an odd word waits.
 - A Decoder holds back up to two words until it has more bytes or is finished. A report's `position`
   is in the `Decoded` that the call was given, and its `word_index` is from the start of the stream.

@@ -27,7 +27,7 @@ unassigned. If you need to know that a stream arrived intact, send a checksum wi
 | Call | What it does |
 |-|-|
 | `Frequencies { plate: 90, … }`, `Frequencies.of(sample)` | Says how often each class is seen. One that's left at zero can still be sent. |
-| `Dictionary.new(frequencies)` | Grows the dictionary, in under a millisecond. It fails if every frequency is zero. |
+| `Dictionary.new(frequencies)` | Grows the dictionary, in about a millisecond or less. It fails if every frequency is zero. |
 | `encode(dictionary, observations)` | Returns a whole stream's bytes. |
 | `decode(dictionary, stream)` | Returns the `observations`, and a `damage` list with the place of each gap. |
 | `Encoder.new(dictionary)`, `push`, `finish` | Encodes observations as they're made. |
@@ -51,30 +51,49 @@ Build and run it with `stet build demo/main.stet -o tmp/demo && tmp/demo`.
   followed by four zero bits.
 
 ## Speed
-test/hundred_million.stet times 100,000,000 observations. These are typical figures for one core.
+bench/flights.stet times flights of 100,000,000 observations. These are typical times on four cores,
+in milliseconds. The payload pushes 1 to 200 observations at a time, and the ground 64 bytes.
 
-| Plates | Bits each | Entropy | Encode | Decode |
-|-|-:|-:|-:|-:|
-| 99% | 0.120 | 0.100 | 0.14 s | 0.05 s |
-| 90% | 0.756 | 0.659 | 0.16 s | 0.06 s |
-| One in seven | 2.914 | 2.807 | 0.25 s | 0.13 s |
+| Commonest class | Bits each | Count | `encode` | `decode` | Payload | Ground |
+|-|-:|-:|-:|-:|-:|-:|
+| 99% | 0.120 | 3 | 7 | 6 | 42 | 21 |
+| 90% | 0.756 | 3 | 15 | 8 | 74 | 30 |
+| 75% | 1.416 | 3 | 26 | 11 | 108 | 37 |
+| One in seven | 2.914 | 3 | 80 | 20 | 320 | 60 |
+
+- `Frequencies.of`, `encode` and `decode` use every core on a long input, and give the same answers
+  on any number. On one core they take about three and a half times as long. An Encoder or a Decoder
+  stays on the caller's thread.
+- The encoder makes one lookup for each observation that isn't of the commonest class (hops.stet), so
+  the more skewed a flight is, the quicker it goes.
+- The decoder fills its output with the commonest class, and then writes the rest of each phrase with
+  two stores (stamps.stet). Half or more of the ground's time above goes on getting memory for a
+  whole flight, which a caller avoids by clearing its `Decoded` after each packet.
 
 ## What's proved
 These hold for every dictionary and every input, short of running out of memory.
-- `decode` returns exactly what `encode` was given, with no damage, wherever the stream ends.
-- For any bytes, `decode` returns each word's phrase, in order, and nothing else. That phrase depends
-  only on the word's own twelve bits and on whether it's the last, so flipped bits spoil only the
-  words that they land in.
-- `decode` reports every unassigned word by its index, and nothing else but an impossible length.
-- `encode` and `decode` always finish, and can't panic. An Encoder can't panic either, and a Decoder
-  only after 2^56 words.
 - `Dictionary.new` can't panic, and fails only if every frequency is zero.
-- The loops that walk the tree, pack words and copy phrases never allocate. The output lists grow
-  outside them, as any List does.
+- The dictionary's phrases form a tree, in which each step adds its own class to the phrase so far.
+- The phrase that the format gives a word depends only on its own twelve bits, and on whether it's
+  the last. That `decode` returns those phrases is only tested.
+- No index or sum in the package can fail. The only panics are those that are written out, which
+  check the coder's own tables and sizes, or stop a Decoder after 2^56 words.
+- An Encoder's or a Decoder's `push` always ends.
+- The loops that walk the tree, pack a group of words and write phrases from the decoder's table never
+  allocate. The output lists grow outside them, as any List does.
 
 ## What's only tested
-- That the likeliest phrase is the one extended, and that the words are numbered as above. The tests
-  compare the dictionary and the bytes with a plain coder, in plain.tests.
-- That an Encoder or a Decoder that's fed in pieces gives the same as `encode` or `decode`.
+The tests compare the coder with a plain one, in plain.tests, on chosen and generated inputs. The
+first four of these are `tested` claims, which have yet to be proved of the tuned code.
+- `decode` returns exactly what `encode` was given, with no damage, wherever the stream ends.
+- For any bytes, `decode` returns each word's phrase, in order, and nothing else, so flipped bits
+  spoil only the words that they land in. It reports every unassigned word by its index, and nothing
+  else but an impossible length.
+- `encode` and `decode` never reach one of the panics above.
+- `Frequencies.of` counts correctly.
+- `encode` and `decode` always finish.
+- The likeliest phrase is the one extended, and the words are numbered as above.
+- An Encoder or a Decoder that's fed in pieces gives the same as `encode` or `decode`, and doesn't
+  panic.
 - The `position` in a damage report.
-- The speed.
+- The speed, and the answers on several cores, by test/hundred_million.stet.

@@ -26,7 +26,8 @@ pub type Dictionary {
   // here.
   closings: List<Span>,
 
-  // One for each edge.
+  // One for each edge. The claims below are about these, and the next two tables are built from
+  // them.
   internal readonly steps: List<Step>,
 
   // The same tree, laid out for the encoder and for the decoder.
