@@ -67,8 +67,8 @@ in milliseconds. The payload pushes 1 to 200 observations at a time, and the gro
 - The encoder makes one lookup for each observation that isn't of the commonest class (hops.stet), so
   the more skewed a flight is, the quicker it goes.
 - The decoder fills its output with the commonest class, and then writes the rest of each phrase with
-  two stores (stamps.stet). Half or more of the ground's time above goes on getting memory for a
-  whole flight, which a caller avoids by clearing its `Decoded` after each packet.
+  two stores (stamps.stet). Much of the ground's time above goes on getting memory for a whole
+  flight, which a caller avoids by clearing its `Decoded` after each packet.
 
 ## What's proved
 These hold for every dictionary and every input, short of running out of memory.

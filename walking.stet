@@ -1,6 +1,5 @@
 // Walks the tree over some observations, and writes the words that they complete.
 
-import hint
 import masks
 import ./hops { Base, Hop, Hops }
 import ./packing { Word, group_size, slot_size }
@@ -82,10 +81,7 @@ inline fn Walk.pass_rares(
       decreases rare
 
       at = masks.first_set_bit(rare)
-      if at - @run_start > hops.full_run {
-        hint.cold_path()
-        break
-      }
+      if at - @run_start > hops.full_run { break }
 
       rare = masks.clear_first_set_bit(rare)
       shape = block.get(at) else panic("only observations are rare")
@@ -94,7 +90,6 @@ inline fn Walk.pass_rares(
     }
 
     if rare == 0 { break }
-    hint.cold_path()
     @pass_full_run(hops, edit slots)
   }
 }
