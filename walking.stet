@@ -76,13 +76,11 @@ inline fn Walk.pass_rares(
 
     // Each lookup waits for the one before, so this loop sets the encoder's speed. It's a tenth
     // quicker for leaving the long runs to the loop outside.
-    while rare != 0 {
+    while rare != 0 and masks.first_set_bit(rare) - @run_start <= hops.full_run {
       invariant rare < before.0 or (rare, @run_start) == before
       decreases rare
 
       at = masks.first_set_bit(rare)
-      if at - @run_start > hops.full_run { break }
-
       rare = masks.clear_first_set_bit(rare)
       shape = block.get(at) else panic("only observations are rare")
       @follow(hops.at(@base, at - @run_start, shape), edit slots)
