@@ -22,7 +22,7 @@ pub data Frequencies {
 
 // Counts the classes in a sample, such as an earlier flight.
 pub fn Frequencies.of(sample: [Shape]) -> Frequencies {
-  tested claim every shape: Shape { result.get(shape) == sample.count(seen => seen == shape) }
+  claim every shape: Shape { result.get(shape) == sample.count(seen => seen == shape) }
 
   counts = if sample.size <= share_size { tally(sample) } else { tally_on_all_cores(sample) }
   Frequencies {
@@ -62,34 +62,76 @@ const share_size = 1 << 18
 
 type Counts = [Size; shape_count]
 
+spec fn are_counts(counts: Counts, sample: [Shape]) -> Bool {
+  every i in 0..shape_count { counts[i] == sample.count(seen => Int(seen) == i) }
+}
+
 fn tally_on_all_cores(sample: [Shape]) -> Counts {
-  shares = parallel.map(sample.chunks(share_size).list(), share => tally(share))
+  claim are_counts(result, sample)
+
+  shares = parallel.filled_by(sample.size.ceil_div(share_size), i => {
+    tally(sample[i * share_size..].first_items(share_size))
+  })
+
   var counts: Counts = [0; shape_count]
-  for i in 0..shape_count {
-    counts[i] = Size.of(shares.sum(share => i128(share[i]))) else panic("the sample has a size")
+  for done, share in shares {
+    invariant are_counts(counts, sample[..min(done * share_size, sample.size)])
+
+    spec from = done * share_size
+    spec to = min(from + share_size, sample.size)
+    prove are_counts(share, sample[from..to])
+    for i in 0..shape_count { counts[i] += share[i] }
   }
 
   counts
 }
 
 simd fn tally(sample: [Shape]) -> Counts {
+  claim are_counts(result, sample)
+
   var counts: Counts = [0; shape_count]
   for block in 0..sample.size / 64 {
+    invariant are_counts(counts, sample[..64 * block])
+
     sample.prefetch(64 * block + 4096)
     row = codes<64>(sample[64 * block..])
     for i in 0..shape_count {
-      counts[i] += masks.bitmask_x64(k => row[k] == u8(i)).count_ones()
+      invariant every j in 0..shape_count {
+        counts[j] == sample[..64 * (block + Int(j < i))].count(seen => Int(seen) == j)
+      }
+
+      mask = masks.bitmask_x64(k => row[k] == u8(i))
+      proof ones_are_counted(mask, sample[64 * block..64 * block + 64], i)
+      counts[i] += mask.count_ones()
     }
   }
 
-  for shape in sample[sample.size / 64 * 64..] { counts[Int(shape)] += 1 }
+  for at in sample.size / 64 * 64..sample.size {
+    invariant are_counts(counts, sample[..at])
+
+    counts[Int(sample[at])] += 1
+  }
+
   counts
+}
+
+proof fn ones_are_counted(mask: u64, row: [Shape], code: Int) {
+  require row.size == 64, every k in 0..64 { has_bit(mask, k) == (Int(row[k]) == code) }
+
+  claim mask.count_ones() == row.count(seen => Int(seen) == code)
+
+  prove mask.count_ones() == range_list(0, 64).count(k => has_bit(mask, k))
+  prove every n in 0..65 {
+    range_list(0, n).count(k => has_bit(mask, k)) == row[..n].count(seen => Int(seen) == code)
+  }
 }
 
 // The first n shapes as bytes. Vector code that compares the Shapes themselves widens each to 64
 // bits, and is over ten times slower.
 internal inline fn codes<n>(shapes: [Shape]) -> [u8; n] {
   require n <= shapes.size
+
+  claim every k in 0..n { result[k] == Int(shapes[k]) }
 
   var row = [u8(0); n]
   for k in 0..n { row[k] = u8(Int(shapes[k])) }
