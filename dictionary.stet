@@ -1,10 +1,12 @@
 // The tables that say which phrase each word names.
 
 import ./hops { Hops, Step }
-import ./packing { Word }
+import ./packing { Word, word_count }
 import ./shapes { Frequencies, Shape, shape_count }
 import ./stamps { Stamps }
-import ./tree { Branch, Edge, NoFrequencies, branch_count, edge_count, edge_from }
+import ./tree {
+  Branch, Edge, NoFrequencies, branch_count, edge_count, edge_from, leaf_count, likelihood_of,
+}
 
 part proofs/dictionary
 
@@ -47,13 +49,36 @@ pub type Dictionary {
 pub fn Dictionary.new(frequencies: Frequencies) -> Dictionary fails NoFrequencies {
   claim fails == (frequencies == Frequencies {})
   claim never panics
+  claim terminates
+  claim if succeeds { result.is_full() and result.extends_likeliest(frequencies) }
 
   extended = tree.grow(frequencies)
   Spellings { text, edges, branches } = take spell(extended)
   (steps, phrases) = assign_words(extended, edges)
   hops = Hops.new(frequencies.commonest(), extended, steps)
   stamps = Stamps.new(frequencies, steps)
-  Dictionary { text, phrases, closings: branches, steps, hops, stamps }
+  dictionary = Dictionary { text, phrases, closings: branches, steps, hops, stamps }
+  proof grown_greedily(dictionary, frequencies, extended, edges)
+  dictionary
+}
+
+// Whether all the words are assigned but for a few, which are too few for another extension.
+spec fn Dictionary.is_full(self) -> Bool {
+  every word: Word { (@phrase(word) is not none) == (word < leaf_count) }
+}
+
+claim leaf_count <= word_count < leaf_count + shape_count - 1
+
+// Whether no phrase that has a word is likelier than any that was extended. Those are the phrases
+// that the closing words name.
+spec fn Dictionary.extends_likeliest(self, frequencies: Frequencies) -> Bool {
+  every word: Word {
+    every closing: Word {
+      if @phrase(word) is some(left) and @closing_phrase(closing) is some(chosen) {
+        likelihood_of(frequencies, left) <= likelihood_of(frequencies, chosen)
+      }
+    }
+  }
 }
 
 data Spellings { text: List<Shape>, edges: List<Span>, branches: List<Span> }
@@ -113,8 +138,9 @@ fn add_phrase(edit text: List<Shape>, stem: Span, shape: Shape) -> Span {
 fn assign_words(extended: [Edge], edges: [Span]) -> (List<Step>, List<Span>) {
   proved require tree.is_tree(extended), edges.size == edge_count
 
-  claim result.0.size == edge_count
-  claim every span in result.1 { edges.has(span) }
+  claim result.0.size == edge_count and result.1.size == leaf_count
+  claim every span in result.1 { is_leaf(span, extended, edges) }
+  claim every i, edge in extended { result.0[edge].next == i + 1 }
   claim every edge, step in result.0 {
     if step.next == 0 {
       result.1.get(step.word) == edges[edge]
@@ -128,6 +154,7 @@ fn assign_words(extended: [Edge], edges: [Span]) -> (List<Step>, List<Span>) {
     invariant next_of.size == edge_count and next_of.count_of(0) == edge_count - i
     invariant every next in next_of { next <= i }
     invariant every at, next in next_of { next == 0 or extended[next - 1] == at }
+    invariant every j in 0..i { next_of[extended[j]] == j + 1 }
 
     prove next_of[edge] == 0
     next_of[edge] = i + 1
@@ -140,7 +167,10 @@ fn assign_words(extended: [Edge], edges: [Span]) -> (List<Step>, List<Span>) {
       step.next == next_of[at] and (step.next != 0 or phrases.get(step.word) == edges[at])
     }
 
+    invariant every span in phrases { is_leaf(span, extended, edges) }
+
     if next == 0 {
+      prove not extended.has(edge) and is_leaf(edges[edge], extended, edges)
       steps.push(Step { next, word: u16(phrases.size) })
       phrases.push(edges[edge])
     } else {
