@@ -1,9 +1,10 @@
 // The tables that say which phrase each word names.
 
-import ./hops { Hops, Step }
+import ./hops { Hops }
 import ./packing { Word, word_count }
 import ./shapes { Frequencies, Shape, shape_count }
 import ./stamps { Stamps }
+import ./steps { Step }
 import ./tree {
   Branch, Edge, NoFrequencies, branch_count, edge_count, edge_from, leaf_count, likelihood_of,
 }
@@ -55,7 +56,7 @@ pub fn Dictionary.new(frequencies: Frequencies) -> Dictionary fails NoFrequencie
   extended = tree.grow(frequencies)
   Spellings { text, edges, branches } = take spell(extended)
   (steps, phrases) = assign_words(extended, edges)
-  hops = Hops.new(frequencies.commonest(), extended, steps)
+  hops = Hops.new(frequencies, extended, steps)
   stamps = Stamps.new(frequencies, steps)
   dictionary = Dictionary { text, phrases, closings: branches, steps, hops, stamps }
   proof grown_greedily(dictionary, frequencies, extended, edges)

@@ -4,11 +4,9 @@
 // Between hops the walk is at a base, which is the root or a branch that ends with a rare shape.
 
 import ./packing { Word, word_count }
-import ./shapes { Shape, shape_count }
+import ./shapes { Frequencies, Shape, shape_count }
+import ./steps as plain { Step, run_of, trail }
 import ./tree { Branch, Edge, branch_count, edge_count, edge_from }
-
-// Where an edge leads. One that leads back to branch 0 is a leaf, and `word` is its word.
-pub data Step { next: Branch, word: Word }
 
 // A base is named by where its hops start in a column. The root's is 0.
 pub type Base = u32
@@ -43,10 +41,17 @@ pub data Hops {
   table: List<Hop>,
 }
 
-pub fn Hops.new(common: Shape, extended: [Edge], steps: [Step]) -> Hops {
+pub fn Hops.new(frequencies: Frequencies, extended: [Edge], steps: [Step]) -> Hops {
   require extended.size == branch_count - 1, steps.size == edge_count
+  proved require plain.are_steps_of(steps, extended), tree.is_greedy(frequencies, extended)
 
-  full_run = full_run_of(common, steps)
+  claim every branch: Branch {
+    trail(steps, branch, run_of(result.common, result.full_run)).words.size == 1
+  }
+
+  common = frequencies.commonest()
+  full_run = full_run_of(common, proof_only(extended), steps)
+  proof plain.full_run_makes_one_word(frequencies, extended, steps, common, full_run)
   var bases: List<Branch> = [0], base_of: List<Base> = List.filled(branch_count, 0)
   for i, edge in extended {
     if edge % shape_count != Int(common) {
@@ -76,17 +81,28 @@ pub fn Hops.new(common: Shape, extended: [Edge], steps: [Step]) -> Hops {
   Hops { common, full_run: u16(full_run), column_size: u32(column_size), table }
 }
 
-fn full_run_of(common: Shape, steps: [Step]) -> Int {
+fn full_run_of(common: Shape, extended: ProofOnly<List<Edge>>, steps: [Step]) -> Int {
   require steps.size == edge_count
 
+  proved require plain.are_steps_of(steps, extended)
+
   claim 1 <= result <= branch_count
+  claim trail(steps, 0, run_of(common, result - 1)).words.size == 0
+  claim trail(steps, 0, run_of(common, result)).words.size == 1
 
   var at: Branch = 0
   for size in 1..branch_count {
+    invariant at >= size - 1
+    invariant trail(steps, 0, run_of(common, size - 1)).words.size == 0
+    invariant trail(steps, 0, run_of(common, size - 1)).end == at
+
+    proof plain.run_grows(steps, 0, common, size - 1)
     at = steps[edge_from(at, common)].next
     if at == 0 { return size }
   }
 
+  // Every step leads to a later branch, and there's none after this one.
+  proof plain.run_grows(steps, 0, common, branch_count - 1)
   branch_count
 }
 

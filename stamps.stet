@@ -1,9 +1,9 @@
 // The table that lets the decoder write a phrase of any length with two stores. Its output starts
 // out filled with the commonest shape, so only a phrase's rare shapes have to be written.
 
-import ./hops { Step }
 import ./packing { Word, word_count }
 import ./shapes { Frequencies, Shape, shape_count }
+import ./steps { Step }
 import ./tree { Branch, branch_count, edge_count, edge_from }
 
 pub const core_size = 16

@@ -136,3 +136,56 @@ proof fn product_shrinks(likelihood: F64, chance: F64) {
 
   claim likelihood * chance <= likelihood
 }
+
+// Whether a branch is at least as old as another, and at least as likely.
+pub spec fn is_ahead(frequencies: Frequencies, extended: [Edge], branch: Int, other: Int) -> Bool {
+  branch <= other
+    and likelihood_of(frequencies, stem_of(extended, branch))
+      >= likelihood_of(frequencies, stem_of(extended, other))
+}
+
+// If `behind` and a shape became the branch `next`, then `ahead` and that shape became one too.
+pub proof fn stays_ahead(
+  frequencies: Frequencies,
+  extended: [Edge],
+  ahead: Branch,
+  behind: Branch,
+  shape: Shape,
+  next: Branch,
+) {
+  require is_tree(extended),
+    is_greedy(frequencies, extended),
+    is_ahead(frequencies, extended, ahead, behind)
+  require next > 0, extended[next - 1] == edge_from(behind, shape)
+
+  claim any i in 0..next {
+    extended[i] == edge_from(ahead, shape) and is_ahead(frequencies, extended, i + 1, next)
+  }
+
+  (edge, other) = (edge_from(ahead, shape), edge_from(behind, shape))
+  if ahead < behind {
+    prove edge / shape_count == ahead and other / shape_count == behind
+    prove shape_of(edge) == shape and shape_of(other) == shape
+    products_keep_order(
+      likelihood_of(frequencies, stem_of(extended, behind)),
+      likelihood_of(frequencies, stem_of(extended, ahead)),
+      chance_of(frequencies, shape),
+    )
+    prove outranks(frequencies, extended, edge, other)
+    prove extended[..next - 1].has(edge)
+    if extended[..next - 1].find(edge) is some(i) {
+      branch_is_as_likely_as_its_edge(frequencies, extended, i + 1)
+      branch_is_as_likely_as_its_edge(frequencies, extended, next)
+      prove extended[i] == edge and is_ahead(frequencies, extended, i + 1, next)
+    }
+  } else {
+    prove extended[next - 1] == edge and is_ahead(frequencies, extended, next, next)
+  }
+}
+
+// Rounding may turn a lead into a tie, but never reverses it.
+proof fn products_keep_order(less: F64, more: F64, chance: F64) {
+  require 0.0 <= less <= more <= 1.0, 0.0 <= chance <= 1.0
+
+  claim less * chance <= more * chance
+}
