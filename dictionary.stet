@@ -40,6 +40,8 @@ pub type Dictionary {
   claim every span in @phrases { is_inside(span, @text) }
   claim every span in @closings { is_inside(span, @text) }
 
+  claim @hops.layout.steps == @steps
+
   // Every step adds its shape to the phrase so far, starting from nothing.
   claim @closings.size == branch_count and @closings[0].size == 0
   claim every edge, step in @steps {

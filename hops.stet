@@ -5,8 +5,10 @@
 
 import ./packing { Word, word_count }
 import ./shapes { Frequencies, Shape, shape_count }
-import ./steps as plain { Step, run_of, trail }
+import ./steps as plain { Step, Trail, run_of, trail }
 import ./tree { Branch, Edge, branch_count, edge_count, edge_from }
+
+part proofs/hops
 
 // A base is named by where its hops start in a column. The root's is 0.
 pub type Base = u32
@@ -22,6 +24,9 @@ pub data Hop { words: u32, next: Base }
 fn Hop.new(first: Word, second: Word, count: Int, next: Base) -> Hop {
   require 0 <= count <= 2
 
+  claim result.first() == first and result.second() == second and result.count() == count
+  claim result.next == next
+
   Hop { words: u32(first) | (u32(second) << 16) | (u32(count) << 30), next }
 }
 
@@ -29,56 +34,129 @@ pub fn Hop.first(self) -> Word { u16(@words & 0xfff) }
 pub fn Hop.second(self) -> Word { u16((@words >> 16) & 0xfff) }
 pub fn Hop.count(self) -> Int { Int(@words >> 30) }
 
-pub data Hops {
-  common: Shape,
+pub spec fn Hop.completed(self) -> [Word] { [@first(), @second()][..min(@count(), 2)] }
+
+pub type Hops {
+  pub readonly common: Shape,
 
   // The size of the phrase that has only the common shape. A run this long completes exactly one
   // word from any base, since a run is likelier from the root than from anywhere else.
-  full_run: u16,
+  pub readonly full_run: u16,
 
   // There's a column for each shape. In it, each base has a hop for each run from 0 to full_run.
   column_size: u32,
   table: List<Hop>,
+
+  pub readonly layout: ProofOnly<Layout>,
+}
+  claim @layout.common == @common and @layout.full_run == @full_run and @layout.branch_at(0) == 0
+  claim is_table(@layout, @column_size, @table)
+
+// What a table was made from. `bases` has the branch of each base, in order.
+pub spec data Layout { steps: List<Step>, common: Shape, full_run: Int, bases: List<Branch> }
+
+// The branch that a base stands for, or none if there's no such base.
+pub spec fn Layout.branch_at(self, base: Int) -> Branch? {
+  opaque
+
+  if @full_run < 1 or base < 0 or base % (@full_run + 1) != 0 { return none }
+  @bases.get(base / (@full_run + 1))
+}
+
+pub spec fn Layout.after_run(self, start: Branch, run: Int) -> Trail {
+  trail(@steps, start, run_of(@common, run))
+}
+
+// Whether a hop does what the plain walk would, for a run from `start` and then the shape.
+pub spec fn Layout.is_hop(self, start: Branch, run: Int, shape: Shape, hop: Hop) -> Bool {
+  next = @branch_at(hop.next) else return false
+  landing = Trail { words: hop.completed(), end: next }
+  if shape != @common {
+    return hop.count() <= 2 and landing == @after_run(start, run).then(@steps, shape)
+  }
+
+  left = Int(hop.second())
+  rest = @after_run(next, left)
+  left <= run
+    and landing == @after_run(start, run - left)
+    and rest.words.size == 0
+    and if hop.count() == 0 {
+      left == run and run < @full_run and hop.first() == rest.end
+    } else {
+      left < run and hop.count() == 1
+    }
 }
 
 pub fn Hops.new(frequencies: Frequencies, extended: [Edge], steps: [Step]) -> Hops {
   require extended.size == branch_count - 1, steps.size == edge_count
   proved require plain.are_steps_of(steps, extended), tree.is_greedy(frequencies, extended)
 
-  claim every branch: Branch {
-    trail(steps, branch, run_of(result.common, result.full_run)).words.size == 1
-  }
+  claim result.layout.steps == steps
 
   common = frequencies.commonest()
   full_run = full_run_of(common, proof_only(extended), steps)
   proof plain.full_run_makes_one_word(frequencies, extended, steps, common, full_run)
+  (bases, base_of) = find_bases(common, full_run, extended)
+  layout: ProofOnly<Layout> = proof_only(Layout { steps, common, full_run, bases })
+  proof bases_are_named(layout, extended, base_of)
+
+  column_size = bases.size * (full_run + 1)
+  var table = List.filled(shape_count * column_size, Hop { words: 0, next: 0 })
+  for i, branch in bases {
+    invariant table.size == shape_count * column_size
+    invariant has_rows(layout, column_size, table, i * (full_run + 1))
+
+    proof rows_of_base(layout, i, 0)
+    var spot = Spot { at: branch, base: u32(i * (full_run + 1)) }
+    for run in 0..full_run + 1 {
+      invariant table.size == shape_count * column_size
+      invariant has_rows(layout, column_size, table, i * (full_run + 1) + run)
+      invariant run > full_run or layout.is_spot(branch, run, spot)
+
+      row = i * (full_run + 1) + run
+      proof rows_of_base(layout, i, run)
+      for column, shape in Shape.all {
+        invariant table.size == shape_count * column_size
+        invariant has_rows(layout, column_size, table, row)
+        invariant every done in 0..column {
+          layout.is_in_row(row, Shape.all[done], table[done * column_size + row])
+        }
+
+        step = steps[edge_from(spot.at, shape)]
+        hop = if shape == common { spot.stop() } else { spot.land(step, base_of[step.next]) }
+        proof spot_gives_hop(layout, branch, run, spot, shape, base_of[step.next])
+        prove layout.is_in_row(row, shape, hop)
+        table[column * column_size + row] = hop
+      }
+
+      proof if run < full_run { spot_moves_on(layout, branch, run, spot) }
+      spot = spot.after(steps[edge_from(spot.at, common)])
+    }
+  }
+
+  Hops { common, full_run: u16(full_run), column_size: u32(column_size), table, layout }
+}
+
+// Returns the branch of each base, and the base of each branch that is one.
+fn find_bases(common: Shape, full_run: Int, extended: [Edge]) -> (List<Branch>, List<Base>) {
+  require extended.size == branch_count - 1, 1 <= full_run <= branch_count
+
+  claim 1 <= result.0.size <= branch_count and result.1.size == branch_count
+  claim are_bases(common, full_run, extended, result.0, result.1)
+
   var bases: List<Branch> = [0], base_of: List<Base> = List.filled(branch_count, 0)
   for i, edge in extended {
+    invariant 1 <= bases.size <= i + 1 and base_of.size == branch_count
+    invariant are_bases(common, full_run, extended[..i], bases, base_of)
+
     if edge % shape_count != Int(common) {
+      proof division_is_exact(bases.size, full_run + 1, 0)
       base_of[i + 1] = u32(bases.size * (full_run + 1))
       bases.push(i + 1)
     }
   }
 
-  column_size = bases.size * (full_run + 1)
-  var table = List.filled(shape_count * column_size, Hop { words: 0, next: 0 })
-  for i, branch in bases {
-    var spot = Spot { at: branch, base: base_of[branch] }
-    for run in 0..full_run + 1 {
-      for shape in Shape.all {
-        step = steps[edge_from(spot.at, shape)]
-        table[Int(shape) * column_size + i * (full_run + 1) + run] = if shape == common {
-          spot.stop()
-        } else {
-          spot.land(step, base_of[step.next])
-        }
-      }
-
-      spot = spot.after(steps[edge_from(spot.at, common)])
-    }
-  }
-
-  Hops { common, full_run: u16(full_run), column_size: u32(column_size), table }
+  (bases, base_of)
 }
 
 fn full_run_of(common: Shape, extended: ProofOnly<List<Edge>>, steps: [Step]) -> Int {
@@ -131,6 +209,14 @@ fn Spot.land(self, step: Step, next: Base) -> Hop {
 
 pub inline fn Hops.at(self, base: Base, run: Int, shape: Shape) -> Hop {
   require -(1 << 20) <= run <= 1 << 20
+
+  claim if @layout.branch_at(base) is some(start) and 0 <= run <= @full_run {
+    @layout.is_hop(start, run, shape, result)
+  }
+
+  proof if @layout.branch_at(base) is some(start) and 0 <= run <= @full_run {
+    hop_is_in_table(@layout, @column_size, @table, base, start, run, shape)
+  }
 
   @table.get(Int(shape) * @column_size + run + base) else panic("every base has its hops")
 }
