@@ -1,6 +1,8 @@
 // Packs twelve-bit words into bytes, highest bit first, so that the words ABC and DEF make the
 // bytes AB CD EF. After an odd number of words, the last byte is padded with four zero bits.
 
+part proofs/packing
+
 pub const word_count = 1 << 12
 
 pub type Word = u16 where it < word_count
@@ -14,7 +16,21 @@ pub const slot_size = 2
 pub fn word_in(slots: [u8], index: Size) -> Word {
   require (index + 1) * slot_size <= slots.size
 
+  claim result == plain_slot(slots, index)
+
   slots.load_le16(index * slot_size) % word_count
+}
+
+// The words in the first `count` slots.
+pub spec fn slotted(slots: [u8], count: Int) -> [Word] {
+  claim result.size == max(count, 0)
+  claim every i in 0..result.size { result[i] == plain_slot(slots, i) }
+
+  range_list(0, max(count, 0)).map(i => plain_slot(slots, i))
+}
+
+pub spec fn plain_slot(slots: [u8], index: Int) -> Word {
+  u16(Int(slots.get(2 * index) else 0) + Int(slots.get(2 * index + 1) else 0) % 16 * 256)
 }
 
 // Words are packed this many at a time, so there have to be this many spare slots after them.
@@ -25,17 +41,29 @@ pub inline fn pack_pairs(slots: [u8], count: Size, edit out: List<u8>) {
   require (count + group_size) * slot_size <= slots.size
 
   claim out.size == old out.size + count / 2 * pair_size and (old out).is_prefix_of(out)
-  tested claim every i, word in unpacked(out[old out.size..]) { word == word_in(slots, i) }
+  claim unpacked(out[old out.size..]) == slotted(slots, count / 2 * 2)
 
   // One group is packed even if there are no pairs, which is quicker than guessing wrong.
   end = out.size + count / 2 * pair_size
+  spec start = out.size
   var done = 0
   loop {
-    out.extend(pack_group(slots[done * slot_size..(done + group_size) * slot_size]))
+    invariant done % group_size == 0 and 0 <= done <= count
+    invariant out.size == start + done / 2 * pair_size and (old out).is_prefix_of(out)
+    invariant unpacked(out[start..]) == slotted(slots, done)
+
+    group = pack_group(slots[done * slot_size..(done + group_size) * slot_size])
+    proof unpacked_join(out[start..], group)
+    proof slotted_join(slots, done, group_size)
+    spec before = out[start..]
+    out.extend(group)
+    prove out[start..] == before + group
     done += group_size
     if done >= count { break }
   }
 
+  proof unpacked_split(out[start..], count / 2)
+  prove out[start..][..count / 2 * pair_size] == out[..end][start..]
   out.truncate(end)
 }
 
@@ -43,17 +71,31 @@ inline fn pack_group(slots: [u8]) -> [u8; group_size / 2 * pair_size] {
   require slots.size == group_size * slot_size
 
   claim never allocates
+  claim unpacked(result) == slotted(slots, group_size)
 
   var pairs = [u32(0); group_size / 2], bytes = [u8(0); group_size / 2 * pair_size]
   for k in 0..group_size / 2 {
+    invariant every j in 0..k {
+      pairs[j] == plain_slot(slots, 2 * j) * word_count + plain_slot(slots, 2 * j + 1)
+    }
+
     both = slots.load_le32(2 * slot_size * k)
+    proof halves_are_slots(slots, k, both)
     pairs[k] = ((both & 0xfff) << 12) | ((both >> 16) & 0xfff)
   }
 
   for k in 0..group_size / 2 {
+    invariant every j in 0..k {
+      bytes[3 * j] * 65_536 + bytes[3 * j + 1] * 256 + bytes[3 * j + 2] == pairs[j]
+    }
+
     bytes[3 * k] = u8.wrap(pairs[k] >> 16)
     bytes[3 * k + 1] = u8.wrap(pairs[k] >> 8)
     bytes[3 * k + 2] = u8.wrap(pairs[k])
+  }
+
+  prove every i in 0..group_size { plain_word(bytes, i) == plain_slot(slots, i) } by {
+    pair_reads_back(bytes, i / 2, plain_slot(slots, i / 2 * 2), plain_slot(slots, i / 2 * 2 + 1))
   }
 
   bytes
@@ -61,6 +103,7 @@ inline fn pack_group(slots: [u8]) -> [u8; group_size / 2 * pair_size] {
 
 pub fn pack_pair(first: Word, second: Word) -> [u8; pair_size] {
   claim unpacked(result) == [first, second]
+  claim if second == 0 { is_packed(result[..2], [first]) }
 
   [u8(first / 16), u8(first % 16 * 16 + second / 256), u8(second % 256)]
 }
@@ -71,6 +114,8 @@ pub simd fn append_words(edit out: List<u8>, more: [u8]) {
   claim if old out.size % pair_size != 1 and more.size % pair_size != 1 {
     unpacked(out) == unpacked(old out) + unpacked(more)
   }
+
+  claim if is_padded(old out) and is_padded(more) { is_padded(out) }
 
   if out.size % pair_size == 0 or more.is_empty() {
     out.extend(more)
@@ -114,6 +159,15 @@ pub fn word_at(bytes: [u8], index: Size) -> Word {
 
 pub spec fn bit_at(bytes: [u8], position: Int) -> Int {
   Int((bytes.get(position / 8) else 0) >> (7 - position % 8)) % 2
+}
+
+// Whether the bytes are these words, and nothing else but the padding.
+pub spec fn is_packed(bytes: [u8], words: [Word]) -> Bool {
+  is_padded(bytes) and unpacked(bytes) == words
+}
+
+pub spec fn is_padded(bytes: [u8]) -> Bool {
+  bytes.size % pair_size == 0 or (bytes.size % pair_size == 2 and bytes[bytes.size - 1] % 16 == 0)
 }
 
 // The words in some bytes.
