@@ -50,7 +50,7 @@ pub type Hops {
   pub readonly layout: ProofOnly<Layout>,
 }
   claim @layout.common == @common and @layout.full_run == @full_run and @layout.branch_at(0) == 0
-  claim is_table(@layout, @column_size, @table)
+  claim @full_run >= 1 and is_table(@layout, @column_size, @table)
 
 // What a table was made from. `bases` has the branch of each base, in order.
 pub spec data Layout { steps: List<Step>, common: Shape, full_run: Int, bases: List<Branch> }
@@ -209,14 +209,18 @@ fn Spot.land(self, step: Step, next: Base) -> Hop {
 
 pub inline fn Hops.at(self, base: Base, run: Int, shape: Shape) -> Hop {
   require -(1 << 20) <= run <= 1 << 20
+  proved require @layout.branch_at(base) is not none, 0 <= run <= @full_run
 
-  claim if @layout.branch_at(base) is some(start) and 0 <= run <= @full_run {
-    @layout.is_hop(start, run, shape, result)
-  }
+  claim @layout.is_hop(@layout.branch_at(base) else 0, run, shape, result)
 
-  proof if @layout.branch_at(base) is some(start) and 0 <= run <= @full_run {
-    hop_is_in_table(@layout, @column_size, @table, base, start, run, shape)
-  }
-
-  @table.get(Int(shape) * @column_size + run + base) else panic("every base has its hops")
+  proof hop_is_in_table(
+    @layout,
+    @column_size,
+    @table,
+    base,
+    @layout.branch_at(base) else 0,
+    run,
+    shape,
+  )
+  @table[Int(shape) * @column_size + run + base]
 }

@@ -38,3 +38,9 @@ pub spec fn are_steps_of(steps: [Step], extended: [Edge]) -> Bool {
     and (every i, edge in extended { steps[edge].next == i + 1 })
     and every edge, step in steps { step.next == 0 or extended[step.next - 1] == edge }
 }
+
+// Carries a walk on over more observations.
+pub spec fn Trail.along(self, steps: [Step], seen: [Shape]) -> Trail {
+  more = trail(steps, @end, seen)
+  Trail { words: @words + more.words, end: more.end }
+}

@@ -103,3 +103,9 @@ proof fn root_stays_ahead(
       and steps[edge_from(ahead, shape)].next > 0
   }
 }
+
+pub proof fn along_join(steps: [Step], start: Trail, front: [Shape], back: [Shape]) {
+  claim start.along(steps, front).along(steps, back) == start.along(steps, front + back)
+
+  trails_join(steps, start.end, front, back)
+}
