@@ -1,10 +1,16 @@
 // Turns observations into a stream of bytes.
 
 import parallel
-import ./dictionary { Dictionary }
-import ./packing { Word, append_words, pack_pair, pack_pairs, word_in }
+import ./dictionary { Dictionary, step_adds_shape }
+import ./packing {
+  Word, append_words, is_packed, is_padded, pack_pair, pack_pairs, pair_size, slotted, unpacked,
+  word_in,
+}
 import ./shapes { Shape }
+import ./steps { Trail, along_join, trail }
 import ./walking { Place, batch_size, slots_size }
+
+part proofs/encoder
 
 // Encodes one stream, a few observations at a time. It's unique so that it can't be used once it
 // has been finished.
@@ -17,25 +23,67 @@ pub unique type Encoder {
   slots: [u8; slots_size],
   waiting: Size,
 } where waiting <= 1
+  claim @place.branch(@dictionary.hops.layout) is not none
+
+// The word that's waiting, if there is one, and the branch that the walk has reached.
+internal spec fn Encoder.unsent(self) -> Trail {
+  @place.trail(@dictionary.hops.layout, @slots, @waiting)
+}
+
+// Whether an encoder that had `unsent` is right to have appended these bytes for these
+// observations.
+internal spec fn Encoder.has_sent(self, unsent: Trail, observations: [Shape], bytes: [u8]) -> Bool {
+  goal = unsent.along(@dictionary.steps, observations)
+  bytes.size % pair_size == 0
+    and unpacked(bytes) + @unsent().words == goal.words
+    and @unsent().end == goal.end
+}
 
 pub fn Encoder.new(dictionary: Dictionary) -> Encoder {
+  claim identical(result.dictionary, dictionary)
+  claim result.unsent() == Trail { words: [], end: 0 }
+
   Encoder { dictionary, place: Place {}, slots: [0; slots_size], waiting: 0 }
 }
 
 // Appends the bytes that are ready. The caller may send and remove them between calls.
 pub fn Encoder.push(edit self, observations: [Shape], edit stream: List<u8>) {
+  claim never panics
   claim terminates
+  claim identical(@dictionary, old @dictionary) and (old stream).is_prefix_of(stream)
+  claim @has_sent((old self).unsent(), observations, stream[old stream.size..])
 
-  for batch in observations.chunks(batch_size) { @push_batch(batch, edit stream) }
+  spec start = stream.size
+  spec unsent = @unsent()
+  var done = 0
+  while done < observations.size {
+    invariant identical(@dictionary, old @dictionary) and (old stream).is_prefix_of(stream)
+    invariant @has_sent(unsent, observations[..done], stream[start..])
+
+    batch = observations[done..].first_items(batch_size)
+    spec middle = stream.size
+    spec sent = stream[start..]
+    @push_batch(batch, edit stream)
+    proof along_join(@dictionary.steps, unsent, observations[..done], batch)
+    proof packing.unpacked_join(sent, stream[middle..])
+    prove stream[start..] == sent + stream[middle..]
+    prove observations[..done + batch.size] == observations[..done] + batch
+    done += batch.size
+  }
 }
 
 simd fn Encoder.push_batch(edit self, batch: [Shape], edit stream: List<u8>) {
   require batch.size <= batch_size
 
+  claim identical(@dictionary, old @dictionary) and (old stream).is_prefix_of(stream)
+  claim @has_sent((old self).unsent(), batch, stream[old stream.size..])
+
   count = @place.walk(@dictionary.hops, batch, edit @slots, @waiting)
   pack_pairs(@slots, count, edit stream)
+  spec words = slotted(@slots, count)
   @slots.store_le16(0, word_in(@slots, count / 2 * 2))
   @waiting = count % 2
+  prove slotted(@slots, @waiting) == words[count / 2 * 2..]
 }
 
 // Ends the stream with a closing word, which names the branch where the walk stopped.
@@ -43,6 +91,11 @@ simd fn Encoder.push_batch(edit self, batch: [Shape], edit stream: List<u8>) {
 // Padding the last phrase and sending a length would be the usual way, but then a flipped bit in
 // the length would spoil a word that it didn't land in.
 pub fn Encoder.finish(take self, edit stream: List<u8>) {
+  claim never panics
+  claim terminates
+  claim (old stream).is_prefix_of(stream)
+  claim is_packed(stream[old stream.size..], @unsent().closed())
+
   closing = @place.closing_word(@dictionary.hops)
   if @waiting == 1 {
     stream.extend(pack_pair(word_in(@slots, 0), closing))
@@ -57,13 +110,18 @@ const shares_in_round = 64
 const run_up = 1 << 11
 
 pub fn encode(dictionary: Dictionary, observations: [Shape]) -> List<u8> {
+  claim is_packed(result, words_for(dictionary, observations))
+
   if observations.size > share_size {
     return encode_on_all_cores(dictionary, observations, share_size, run_up)
   }
 
   var stream = List<u8>(), writer = Encoder.new(dictionary)
   writer.push(observations, edit stream)
+  spec sent = stream
   writer.finish(edit stream)
+  proof packing.unpacked_join(sent, stream[sent.size..])
+  prove stream == sent + stream[sent.size..]
   stream
 }
 
@@ -77,6 +135,8 @@ fn encode_on_all_cores(
   run_up_size: Size,
 ) -> List<u8> {
   require size > 0
+
+  tested claim is_packed(result, words_for(dictionary, observations))
 
   var stream = List<u8>(), place = Place {}, shares = List<Share>(), finished = List<Share>()
   for round in observations.chunks(Int(size) * shares_in_round) {
@@ -127,6 +187,11 @@ fn Share.encode(edit self, dictionary: Dictionary, start: Place, observations: [
   writer.push(observations, edit bytes)
   if writer.waiting == 1 { bytes.extend(pack_pair(word_in(writer.slots, 0), 0)[..2]) }
   self = Share { start, end: writer.place, bytes }
+}
+
+// The words of a whole stream.
+internal spec fn words_for(dictionary: Dictionary, observations: [Shape]) -> [Word] {
+  trail(dictionary.steps, 0, observations).closed()
 }
 
 // Whether these are assigned words and then a closing word, whose phrases make up the observations.

@@ -44,3 +44,6 @@ pub spec fn Trail.along(self, steps: [Step], seen: [Shape]) -> Trail {
   more = trail(steps, @end, seen)
   Trail { words: @words + more.words, end: more.end }
 }
+
+// A walk's words, and then the closing word for where it stopped.
+pub spec fn Trail.closed(self) -> [Word] { @words + [u16(@end)] }
