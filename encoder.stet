@@ -2,6 +2,7 @@
 
 import parallel
 import ./dictionary { Dictionary, step_adds_shape }
+import ./hops { Layout }
 import ./packing {
   Word, append_words, is_packed, is_padded, pack_pair, pack_pairs, pair_size, slotted, unpacked,
   word_in,
@@ -110,6 +111,8 @@ const shares_in_round = 64
 const run_up = 1 << 11
 
 pub fn encode(dictionary: Dictionary, observations: [Shape]) -> List<u8> {
+  claim never panics
+  claim terminates
   claim is_packed(result, words_for(dictionary, observations))
 
   if observations.size > share_size {
@@ -136,34 +139,33 @@ fn encode_on_all_cores(
 ) -> List<u8> {
   require size > 0
 
-  tested claim is_packed(result, words_for(dictionary, observations))
+  claim is_packed(result, words_for(dictionary, observations))
 
+  spec layout = dictionary.hops.layout
   var stream = List<u8>(), place = Place {}, shares = List<Share>(), finished = List<Share>()
-  for round in observations.chunks(Int(size) * shares_in_round) {
-    pieces = round.chunks(size).list()
-    shares.grow_to(pieces.size, Share {})
-    shares.truncate(pieces.size)
-    first = place
+  var done = 0
+  while done < observations.size {
+    invariant is_padded(stream) and are_padded(finished)
+    invariant leads_to(
+      layout,
+      trail(layout.steps, 0, observations[..done]),
+      unpacked(stream) + words_in_shares(finished),
+      place,
+    )
+
+    round = observations[done..].first_items(Int(size) * shares_in_round)
 
     // The last round's words are appended while this one's are worked out.
     _ = parallel.both_complete(
       () => append_shares(edit stream, finished),
-      () => shares.parallel_each((i, edit share) => {
-        share.end = first
-        if i > 0 {
-          share.encode(dictionary, Place {}, pieces[i - 1].last_items(run_up_size))
-        }
-
-        share.encode(dictionary, share.end, pieces[i])
-      }),
+      () => guess_shares(dictionary, place, round, size, run_up_size, edit shares),
     )
 
-    for i, edit share in shares {
-      if share.start != place { share.encode(dictionary, place, pieces[i]) }
-      place = share.end
-    }
-
+    place = correct_shares(dictionary, place, round, size, edit shares)
+    proof steps.trails_join(layout.steps, 0, observations[..done], round)
+    prove observations[..done + round.size] == observations[..done] + round
     swap(edit shares, edit finished)
+    done += round.size
   }
 
   append_shares(edit stream, finished)
@@ -174,17 +176,134 @@ fn encode_on_all_cores(
 // The words of a walk from `start` to `end`.
 data Share { start: Place = Place {}, end: Place = Place {}, bytes: List<u8> = [] }
 
+// The observations of one of a round's shares.
+fn piece(round: [Shape], size: u32, index: Size) -> [Shape] {
+  require size > 0, index < round.size.ceil_div(size)
+
+  claim result == round[index * size..min((index + 1) * size, round.size)]
+
+  round[index * size..].first_items(size)
+}
+
+// Encodes each piece of the round from a guess at its place. The first piece's is `first`.
+fn guess_shares(
+  dictionary: Dictionary,
+  first: Place,
+  round: [Shape],
+  size: u32,
+  run_up_size: Size,
+  edit shares: List<Share>,
+) {
+  require size > 0
+  proved require first.branch(dictionary.hops.layout) is not none
+
+  claim shares.size == round.size.ceil_div(size)
+  claim every i, share in shares { share.encodes_piece(dictionary.hops.layout, round, size, i) }
+
+  count = round.size.ceil_div(size)
+  shares.grow_to(count, Share {})
+  shares.truncate(count)
+  shares.parallel_each((i, edit share) => {
+    invariant every j in 0..i {
+      shares[j].encodes_piece(dictionary.hops.layout, round, size, j)
+    }
+
+    share.guess(dictionary, first, round, size, run_up_size, i)
+  })
+}
+
+fn Share.guess(
+  edit self,
+  dictionary: Dictionary,
+  first: Place,
+  round: [Shape],
+  size: u32,
+  run_up_size: Size,
+  index: Size,
+) {
+  require size > 0, index < round.size.ceil_div(size)
+  proved require first.branch(dictionary.hops.layout) is not none
+
+  claim never panics
+  claim terminates
+  claim @encodes_piece(dictionary.hops.layout, round, size, index)
+
+  @end = first
+  if index > 0 {
+    @encode(dictionary, Place {}, piece(round, size, index - 1).last_items(run_up_size))
+  }
+
+  @encode(dictionary, @end, piece(round, size, index))
+}
+
+// Encodes each piece again whose guess was wrong. Returns the place where the round ends.
+fn correct_shares(
+  dictionary: Dictionary,
+  first: Place,
+  round: [Shape],
+  size: u32,
+  edit shares: [Share],
+) -> Place {
+  spec layout = dictionary.hops.layout
+  spec start = first.branch(layout) else 0
+  require size > 0, shares.size == round.size.ceil_div(size)
+  proved require first.branch(layout) is not none
+  proved require every i, share in shares { share.encodes_piece(layout, round, size, i) }
+
+  claim are_padded(shares)
+  claim leads_to(layout, trail(layout.steps, start, round), words_in_shares(shares), result)
+
+  var place = first
+  for i in 0..shares.size {
+    spec done = round[..min(i * size, round.size)]
+
+    invariant are_padded(shares[..i])
+      and every j in i..shares.size { identical(shares[j], (old shares)[j]) }
+    invariant leads_to(
+      layout,
+      trail(layout.steps, start, done),
+      words_in_shares(shares[..i]),
+      place,
+    )
+
+    spec earlier = shares[..i]
+    if shares[i].start != place { shares[i].encode(dictionary, place, piece(round, size, i)) }
+    prove shares[i].start == place and shares[i].encodes(layout, piece(round, size, i))
+    prove identical(shares[..i + 1][..i], earlier)
+    prove done + piece(round, size, i) == round[..min((i + 1) * size, round.size)]
+    proof steps.trails_join(layout.steps, start, done, piece(round, size, i))
+    place = shares[i].end
+  }
+
+  prove shares.size * size >= round.size
+  place
+}
+
 fn append_shares(edit stream: List<u8>, shares: [Share]) {
-  for share in shares { append_words(edit stream, share.bytes) }
+  proved require is_padded(stream), are_padded(shares)
+
+  claim is_packed(stream, unpacked(old stream) + words_in_shares(shares))
+
+  for i, share in shares {
+    invariant is_packed(stream, unpacked(old stream) + words_in_shares(shares[..i]))
+
+    prove identical(shares[..i + 1][..i], shares[..i])
+    append_words(edit stream, share.bytes)
+  }
 }
 
 // Replaces what the share held, and reuses its memory.
 fn Share.encode(edit self, dictionary: Dictionary, start: Place, observations: [Shape]) {
+  proved require start.branch(dictionary.hops.layout) is not none
+
+  claim @start == start and @encodes(dictionary.hops.layout, observations)
+
   // The list is moved out meanwhile, or the cores would fight over the cache lines of their Shares.
   var writer = Encoder.new(dictionary), bytes = @bytes.take()
   writer.place = start
   bytes.clear()
   writer.push(observations, edit bytes)
+  proof packing.unpacked_join(bytes, pack_pair(word_in(writer.slots, 0), 0)[..2])
   if writer.waiting == 1 { bytes.extend(pack_pair(word_in(writer.slots, 0), 0)[..2]) }
   self = Share { start, end: writer.place, bytes }
 }

@@ -25,10 +25,12 @@ pub type Cause = decoder.Cause
 
 // Encodes a whole stream at once.
 pub fn encode(dictionary: Dictionary, observations: [Shape]) -> List<u8> {
-  tested claim never panics
-  tested claim result.size % 3 != 1
-    and encoder.spells(dictionary, packing.unpacked(result), observations)
+  claim never panics
+  claim terminates
+  claim packing.is_packed(result, encoder.words_for(dictionary, observations))
+  claim result.size % 3 != 1 and encoder.spells(dictionary, packing.unpacked(result), observations)
 
+  proof encoder.words_spell_observations(dictionary, observations)
   encoder.encode(dictionary, observations)
 }
 

@@ -27,3 +27,31 @@ proof fn trail_spells(dictionary: Dictionary, seen: [Shape]) {
     prove walked.words[..before.words.size] == before.words
   }
 }
+
+// Whether a walk wrote these words, and stopped at this place.
+spec fn leads_to(layout: Layout, walked: Trail, words: [Word], place: Place) -> Bool {
+  walked.words == words and place.branch(layout) == walked.end
+}
+
+// Whether a share is right for these observations, supposing that they start where it says.
+spec fn Share.encodes(self, layout: Layout, observations: [Shape]) -> Bool {
+  start = @start.branch(layout) else return false
+  is_padded(@bytes)
+    and leads_to(layout, trail(layout.steps, start, observations), unpacked(@bytes), @end)
+}
+
+spec fn are_padded(shares: [Share]) -> Bool {
+  every share in shares { is_padded(share.bytes) }
+}
+
+spec fn words_in_shares(shares: [Share]) -> [Word] {
+  last = shares.last() else return []
+  words_in_shares(shares[..shares.size - 1]) + unpacked(last.bytes)
+}
+
+spec fn Share.encodes_piece(self, layout: Layout, round: [Shape], size: Int, index: Int) -> Bool {
+  opaque
+
+  (from, to) = (index * size, min((index + 1) * size, round.size))
+  0 <= from <= to and @encodes(layout, round[from..to])
+}
