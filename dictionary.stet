@@ -3,7 +3,7 @@
 import ./hops { Hops }
 import ./packing { Word, word_count }
 import ./shapes { Frequencies, Shape, shape_count }
-import ./stamps { Stamps }
+import ./stamps { Source, Stamps }
 import ./steps { Step }
 import ./tree {
   Branch, Edge, NoFrequencies, branch_count, edge_count, edge_from, leaf_count, likelihood_of,
@@ -40,7 +40,7 @@ pub type Dictionary {
   claim every span in @phrases { is_inside(span, @text) }
   claim every span in @closings { is_inside(span, @text) }
 
-  claim @hops.layout.steps == @steps
+  claim @hops.layout.steps == @steps and @stamps.phrases == all_spelled(@text, @phrases)
 
   // Every step adds its shape to the phrase so far, starting from nothing.
   claim @closings.size == branch_count and @closings[0].size == 0
@@ -59,7 +59,10 @@ pub fn Dictionary.new(frequencies: Frequencies) -> Dictionary fails NoFrequencie
   Spellings { text, edges, branches } = take spell(extended)
   (steps, phrases) = assign_words(extended, edges)
   hops = Hops.new(frequencies, extended, steps)
-  stamps = Stamps.new(frequencies, steps)
+  source: ProofOnly<Source> =
+    proof_only(Source { extended, steps, phrases: all_spelled(text, phrases) })
+  proof words_name_their_leaves(source, text, branches, edges, phrases)
+  stamps = Stamps.new(frequencies, steps, source)
   dictionary = Dictionary { text, phrases, closings: branches, steps, hops, stamps }
   proof grown_greedily(dictionary, frequencies, extended, edges)
   dictionary
@@ -144,6 +147,10 @@ fn assign_words(extended: [Edge], edges: [Span]) -> (List<Step>, List<Span>) {
   claim result.0.size == edge_count and result.1.size == leaf_count
   claim every span in result.1 { is_leaf(span, extended, edges) }
   claim every i, edge in extended { result.0[edge].next == i + 1 }
+  claim every word in 0..result.1.size {
+    any step in result.0 { step.next == 0 and step.word == word }
+  }
+
   claim every edge, step in result.0 {
     if step.next == 0 {
       result.1.get(step.word) == edges[edge]
@@ -171,6 +178,9 @@ fn assign_words(extended: [Edge], edges: [Span]) -> (List<Step>, List<Span>) {
     }
 
     invariant every span in phrases { is_leaf(span, extended, edges) }
+    invariant every word in 0..phrases.size {
+      any step in steps { step.next == 0 and step.word == word }
+    }
 
     if next == 0 {
       prove not extended.has(edge) and is_leaf(edges[edge], extended, edges)

@@ -29,23 +29,30 @@ spec fn is_leaf(span: Span, extended: [Edge], edges: [Span]) -> Bool {
   any edge in 0..edges.size { edges[edge] == span and not extended.has(edge) }
 }
 
-// Whether the dictionary's phrases are those that `spell` and `assign_words` made from this tree.
-spec fn Dictionary.is_spelled_from(self, extended: [Edge], edges: [Span]) -> Bool {
+// Whether these spans are what `spell` made from this tree.
+spec fn spells_tree(text: [Shape], closings: [Span], extended: [Edge], edges: [Span]) -> Bool {
   tree.is_tree(extended)
     and edges.size == edge_count
-    and all_extend(@text, @closings, edges)
-    and (every i, edge in extended { @closings[i + 1] == edges[edge] })
-    and every span in @phrases { is_leaf(span, extended, edges) }
+    and closings.size == branch_count
+    and closings[0].size == 0
+    and all_extend(text, closings, edges)
+    and every i, edge in extended { closings[i + 1] == edges[edge] }
 }
 
-proof fn closing_is_stem(dictionary: Dictionary, extended: [Edge], edges: [Span], branch: Branch) {
-  require dictionary.is_spelled_from(extended, edges)
+proof fn closing_is_stem(
+  text: [Shape],
+  closings: [Span],
+  extended: [Edge],
+  edges: [Span],
+  branch: Branch,
+) {
+  require spells_tree(text, closings, extended, edges)
   decreases branch
 
-  claim spelled(dictionary.text, dictionary.closings[branch]) == tree.stem_of(extended, branch)
+  claim spelled(text, closings[branch]) == tree.stem_of(extended, branch)
 
   if branch > 0 {
-    closing_is_stem(dictionary, extended, edges, extended[branch - 1] / shape_count)
+    closing_is_stem(text, closings, extended, edges, extended[branch - 1] / shape_count)
   }
 }
 
@@ -55,7 +62,9 @@ proof fn grown_greedily(
   extended: [Edge],
   edges: [Span],
 ) {
-  require dictionary.is_spelled_from(extended, edges), tree.is_greedy(frequencies, extended)
+  require spells_tree(dictionary.text, dictionary.closings, extended, edges)
+  require every span in dictionary.phrases { is_leaf(span, extended, edges) }
+  require tree.is_greedy(frequencies, extended)
 
   claim dictionary.extends_likeliest(frequencies)
 
@@ -69,8 +78,8 @@ proof fn grown_greedily(
     }
   } by {
     if not extended.has(edge) {
-      closing_is_stem(dictionary, extended, edges, branch)
-      closing_is_stem(dictionary, extended, edges, edge / shape_count)
+      closing_is_stem(text, dictionary.closings, extended, edges, branch)
+      closing_is_stem(text, dictionary.closings, extended, edges, edge / shape_count)
       tree.leaf_is_less_likely(frequencies, extended, edge, branch)
       prove spelled(text, edges[edge])
         == tree.stem_of(extended, edge / shape_count) + [tree.shape_of(edge)]
@@ -79,5 +88,34 @@ proof fn grown_greedily(
         tree.edge_likelihood(frequencies, extended, edge),
       )
     }
+  }
+}
+
+spec fn all_spelled(text: [Shape], spans: [Span]) -> [List<Shape>] {
+  claim result.size == spans.size and every i, span in spans { result[i] == spelled(text, span) }
+
+  spans.map(span => spelled(text, span))
+}
+
+proof fn words_name_their_leaves(
+  source: Source,
+  text: [Shape],
+  closings: [Span],
+  edges: [Span],
+  phrases: [Span],
+) {
+  require spells_tree(text, closings, source.extended, edges),
+    source.phrases == all_spelled(text, phrases)
+  require source.steps.size == edge_count
+  require every edge, step in source.steps {
+    step.next != 0 or phrases.get(step.word) == edges[edge]
+  }
+
+  claim every edge, step in source.steps {
+    step.next != 0
+      or source.phrases.get(step.word)
+        == tree.stem_of(source.extended, edge / shape_count) + [tree.shape_of(edge)]
+  } by {
+    closing_is_stem(text, closings, source.extended, edges, edge / shape_count)
   }
 }
