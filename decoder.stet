@@ -2,10 +2,14 @@
 // word can't affect another.
 
 import parallel
-import ./dictionary { Dictionary }
-import ./packing { Word, pair_at, pair_size, pairs_before_end, split_pair, word_at, words_in }
+import ./dictionary { Dictionary, all_assigned, phrases_join, phrases_of, stamps_have_phrase }
+import ./packing {
+  Word, pair_at, pair_size, pairs_before_end, split_pair, unpacked, word_at, words_in,
+}
 import ./shapes { Shape }
-import ./stamps { Stamps, core_size, window_size }
+import ./stamps { Stamps, core_size, is_blank, window_size }
+
+part proofs/decoder
 
 pub data Decoded { observations: List<Shape> = [], damage: List<Damage> = [] }
 
@@ -151,6 +155,35 @@ spec fn reports(damage: [Damage]) -> [(Cause, Int)] {
   damage.map(each => (each.cause, each.word_index))
 }
 
+// What has been decoded. Each report is a Damage's cause, word_index and position.
+internal spec data Reading { observations: List<Shape> = [], reports: List<(Cause, Int, Int)> = [] }
+
+internal spec fn reading(observations: [Shape], damage: [Damage]) -> Reading {
+  Reading {
+    observations,
+    reports: damage.map(each => (each.cause, each.word_index, Int(each.position))),
+  }
+}
+
+// Adds some words that don't include the closing word. The first is word `first` of its stream.
+internal spec fn Reading.after(self, dictionary: Dictionary, words: [Word], first: Int) -> Reading {
+  claim result.observations == @observations + phrases_of(dictionary, words)
+
+  last = words.last() else return self
+  @after(dictionary, words[..words.size - 1], first)
+    .then(dictionary.phrase(last), first + words.size - 1)
+}
+
+// Adds a word's phrase, or else a report that it has none.
+internal spec fn Reading.then(self, phrase: [Shape]?, word_index: Int) -> Reading {
+  shapes = phrase else return @reporting(:unassigned_word, word_index)
+  Reading { ..self, observations: @observations + shapes }
+}
+
+internal spec fn Reading.reporting(self, cause: Cause, word_index: Int) -> Reading {
+  Reading { ..self, reports: @reports + [(cause, word_index, @observations.size)] }
+}
+
 // Decodes one stream as its bytes arrive. It's unique so that it can't be used once it has been
 // finished.
 pub unique type Decoder {
@@ -189,7 +222,7 @@ pub simd fn Decoder.push(edit self, bytes: [u8], edit decoded: Decoded) {
     edit decoded.observations,
     at,
     edit decoded.damage,
-  ) else panic("there's room for any pair")
+  )
   while done < pairs {
     decreases pairs - done
 
@@ -276,18 +309,42 @@ inline fn write_pairs(
   proved require start <= out.size,
     from <= pairs_before_end(bytes.size),
     0 <= words_before < 1 << 60
+  proved require is_blank(out, start, dictionary.stamps.common)
 
-  claim result.1 <= out.size
+  spec before = reading((old out)[..start], old damage)
+  claim from <= result.0 <= pairs_before_end(bytes.size)
+    and is_blank(out, result.1, dictionary.stamps.common)
+  claim reading(out[..result.1], damage)
+    == before.after(dictionary, pairs_in(bytes, from, result.0), words_before + 2 * from)
+  claim result.0 == pairs_before_end(bytes.size)
+    or result.1 + phrases_of(dictionary, pairs_in(bytes, result.0, result.0 + 1)).size > out.size
 
   pairs = pairs_before_end(bytes.size)
   var pair = from, at = start
   loop {
+    invariant from <= pair <= pairs and is_blank(out, at, dictionary.stamps.common)
+    invariant reading(out[..at], damage)
+      == before.after(dictionary, pairs_in(bytes, from, pair), words_before + 2 * from)
     decreases pairs - pair
 
-    (next, written) =
-      stamp_pairs(dictionary.stamps, bytes, pair, edit out[at..].first_items(window_size))
+    spec so_far = reading(out[..at], damage)
+    (next, written) = stamp_pairs(dictionary, bytes, pair, edit out[at..].first_items(window_size))
+    prove out[..at + written]
+      == so_far.observations + phrases_of(dictionary, pairs_in(bytes, pair, next))
+    proof no_reports_if_assigned(
+      so_far,
+      dictionary,
+      pairs_in(bytes, pair, next),
+      words_before + 2 * pair,
+    )
+    proof pairs_join(before, dictionary, bytes, from, pair, next, words_before)
     (pair, at) = (next, at + written)
+    prove is_blank(out, at, dictionary.stamps.common)
+    prove reading(out[..at], damage)
+      == before.after(dictionary, pairs_in(bytes, from, pair), words_before + 2 * from)
     if pair == pairs { break }
+    proof pairs_join(before, dictionary, bytes, from, pair, pair + 1, words_before)
+    prove pairs_in(bytes, pair, pair + 1) == [pair_at(bytes, pair).0, pair_at(bytes, pair).1]
     at = copy_pair(
       dictionary,
       pair_at(bytes, pair),
@@ -303,21 +360,28 @@ inline fn write_pairs(
 }
 
 inline fn stamp_pairs(
-  stamps: Stamps,
+  dictionary: Dictionary,
   bytes: [u8],
   from: Size,
   edit window: [Shape],
 ) -> (Size, u16) {
   proved require window.size <= window_size, from <= pairs_before_end(bytes.size)
+  proved require is_blank(window, 0, dictionary.stamps.common)
 
   claim never allocates
   claim from <= result.0 <= pairs_before_end(bytes.size) and result.1 <= window.size
+  claim is_stamped(dictionary, pairs_in(bytes, from, result.0), window, result.1)
 
   pairs = pairs_before_end(bytes.size)
   var at: u16 = 0
   for pair in from..pairs {
+    invariant is_stamped(dictionary, pairs_in(bytes, from, pair), window, at)
+
     (first, second) = pair_at(bytes, pair)
-    at = stamps.write(first, second, edit window, at) else return (pair, at)
+    proof pair_is_spelled(dictionary, first, second)
+    proof phrases_join(dictionary, pairs_in(bytes, from, pair), [first, second])
+    prove pairs_in(bytes, from, pair + 1) == pairs_in(bytes, from, pair) + [first, second]
+    at = dictionary.stamps.write(first, second, edit window, at) else return (pair, at)
   }
 
   (pairs, at)
@@ -330,9 +394,18 @@ inline fn write_pair(
   edit out: [Shape],
   at: Size,
   edit damage: List<Damage>,
-) -> Size? {
+) -> Size {
+  proved require is_blank(out, at, dictionary.stamps.common), 0 <= word_index < 1 << 61
+  proved require at + 2 * dictionary.stamps.longest <= out.size
+
+  claim is_blank(out, result, dictionary.stamps.common)
+  claim reading(out[..result], damage)
+    == reading((old out)[..at], old damage).after(dictionary, [words.0, words.1], word_index)
+
+  proof pair_is_spelled(dictionary, words.0, words.1)
+  proof pair_is_read(reading(out[..at], damage), dictionary, words.0, words.1, word_index)
   written = dictionary.stamps.write(words.0, words.1, edit out[at..].first_items(window_size), 0)
-    else return copy_pair(dictionary, words, word_index, edit out, at, edit damage)
+    else return copy_pair(dictionary, words, word_index, edit out, at, edit damage) else never
   at + written
 }
 
@@ -347,8 +420,18 @@ fn copy_pair(
 ) -> Size? {
   require start <= out.size, 0 <= word_index < 1 << 61
 
-  claim if result is some(end) { end <= out.size }
+  spec before = reading((old out)[..start], old damage)
+  claim if result is some(end) {
+    start <= end <= out.size
+      and out[end..] == (old out)[end..]
+      and reading(out[..end], damage) == before.after(dictionary, [words.0, words.1], word_index)
+  } else {
+    out == old out
+      and damage == old damage
+      and start + phrases_of(dictionary, [words.0, words.1]).size > out.size
+  }
 
+  proof pair_is_read(before, dictionary, words.0, words.1, word_index)
   (first, second) = (dictionary.phrase(words.0), dictionary.phrase(words.1))
   middle = start + (first else []).size
   end = middle + (second else []).size
@@ -360,6 +443,7 @@ fn copy_pair(
     damage.push(unassigned(word_index, start))
   }
 
+  prove reading(out[..middle], damage) == before.then(first, word_index)
   if second is some(phrase) {
     out[middle..end].copy_from(phrase)
   } else {

@@ -221,3 +221,12 @@ internal proof fn step_adds_shape(dictionary: Dictionary, branch: Branch, shape:
     }) is some(longer)
     and longer == stem + [shape]
 }
+
+internal spec fn all_assigned(dictionary: Dictionary, words: [Word]) -> Bool {
+  every word in words { dictionary.phrase(word) is not none }
+}
+
+internal spec fn phrases_of(dictionary: Dictionary, words: [Word]) -> [Shape] {
+  last = words.last() else return []
+  phrases_of(dictionary, words[..words.size - 1]) + (dictionary.phrase(last) else [])
+}

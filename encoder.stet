@@ -1,7 +1,7 @@
 // Turns observations into a stream of bytes.
 
 import parallel
-import ./dictionary { Dictionary, step_adds_shape }
+import ./dictionary { Dictionary, all_assigned, phrases_of, step_adds_shape }
 import ./hops { Layout }
 import ./packing {
   Word, append_words, is_packed, is_padded, pack_pair, pack_pairs, pair_size, slotted, unpacked,
@@ -319,13 +319,4 @@ internal spec fn spells(dictionary: Dictionary, words: [Word], observations: [Sh
   body = words[..words.size - 1]
   ending = dictionary.closing_phrase(last) else return false
   all_assigned(dictionary, body) and phrases_of(dictionary, body) + ending == observations
-}
-
-internal spec fn all_assigned(dictionary: Dictionary, words: [Word]) -> Bool {
-  every word in words { dictionary.phrase(word) is not none }
-}
-
-internal spec fn phrases_of(dictionary: Dictionary, words: [Word]) -> [Shape] {
-  last = words.last() else return []
-  phrases_of(dictionary, words[..words.size - 1]) + (dictionary.phrase(last) else [])
 }

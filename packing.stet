@@ -130,6 +130,8 @@ pub simd fn append_words(edit out: List<u8>, more: [u8]) {
 
 // The two words in a pair's 24 bits.
 pub inline fn split_pair(bits: u32) -> (Word, Word) {
+  claim result.0 * word_count + result.1 == bits % (1 << 24)
+
   (u16((bits >> 12) & 0xfff), u16(bits & 0xfff))
 }
 
@@ -137,7 +139,11 @@ pub inline fn split_pair(bits: u32) -> (Word, Word) {
 pub inline fn pair_at(bytes: [u8], pair: Size) -> (Word, Word) {
   require pair < pairs_before_end(bytes.size)
 
-  split_pair(bytes.load_be32(pair * pair_size) >> 8)
+  claim result.0 == plain_word(bytes, 2 * pair) and result.1 == plain_word(bytes, 2 * pair + 1)
+
+  words = split_pair(bytes.load_be32(pair * pair_size) >> 8)
+  proof pair_reads_back(bytes, pair, words.0, words.1)
+  words
 }
 
 // How many pairs there are before the one that has the last byte.

@@ -1,0 +1,97 @@
+// Why words can be decoded a few at a time, and the readings joined.
+
+part of decoder
+
+// The words of the pairs from `from` up to `to`.
+spec fn pairs_in(bytes: [u8], from: Int, to: Int) -> [Word] {
+  words = unpacked(bytes)
+  if 0 <= from <= to and 2 * to <= words.size { words[2 * from..2 * to] } else { [] }
+}
+
+// Whether the window has these words' phrases up to `end`, and only the common shape after that.
+spec fn is_stamped(dictionary: Dictionary, words: [Word], window: [Shape], end: Int) -> Bool {
+  is_blank(window, end, dictionary.stamps.common)
+    and all_assigned(dictionary, words)
+    and window[..end] == phrases_of(dictionary, words)
+}
+
+internal proof fn readings_join(
+  start: Reading,
+  dictionary: Dictionary,
+  front: [Word],
+  back: [Word],
+  first: Int,
+) {
+  decreases back.size
+
+  claim start.after(dictionary, front + back, first)
+    == start.after(dictionary, front, first).after(dictionary, back, first + front.size)
+
+  if back.size > 0 {
+    readings_join(start, dictionary, front, back[..back.size - 1], first)
+    prove (front + back)[..front.size + back.size - 1] == front + back[..back.size - 1]
+  }
+}
+
+proof fn pairs_join(
+  start: Reading,
+  dictionary: Dictionary,
+  bytes: [u8],
+  from: Int,
+  middle: Int,
+  to: Int,
+  words_before: Int,
+) {
+  require 0 <= from <= middle <= to, to * pair_size <= bytes.size
+
+  spec (front, back) = (pairs_in(bytes, from, middle), pairs_in(bytes, middle, to))
+  claim start.after(dictionary, pairs_in(bytes, from, to), words_before + 2 * from)
+    == start
+      .after(dictionary, front, words_before + 2 * from)
+      .after(dictionary, back, words_before + 2 * middle)
+
+  prove pairs_in(bytes, from, to) == front + back
+  readings_join(start, dictionary, front, back, words_before + 2 * from)
+}
+
+internal proof fn no_reports_if_assigned(
+  start: Reading,
+  dictionary: Dictionary,
+  words: [Word],
+  first: Int,
+) {
+  require all_assigned(dictionary, words)
+
+  claim start.after(dictionary, words, first).reports == start.reports
+
+  if words.size > 0 {
+    no_reports_if_assigned(start, dictionary, words[..words.size - 1], first)
+  }
+}
+
+proof fn pair_is_spelled(dictionary: Dictionary, first: Word, second: Word) {
+  spec (one, other) = (dictionary.phrase(first), dictionary.phrase(second))
+  claim dictionary.stamps.phrases.get(first) == one
+    and dictionary.stamps.phrases.get(second) == other
+  claim phrases_of(dictionary, [first, second]) == (one else []) + (other else [])
+  claim phrases_of(dictionary, [first, second]).size <= 2 * dictionary.stamps.longest
+
+  stamps_have_phrase(dictionary, first)
+  stamps_have_phrase(dictionary, second)
+  unfold phrases_of(dictionary, [first, second]) 3
+}
+
+proof fn pair_is_read(
+  start: Reading,
+  dictionary: Dictionary,
+  first: Word,
+  second: Word,
+  word_index: Int,
+) {
+  claim start.after(dictionary, [first, second], word_index)
+    == start
+      .then(dictionary.phrase(first), word_index)
+      .then(dictionary.phrase(second), word_index + 1)
+
+  unfold start.after(dictionary, [first, second], word_index) 3
+}
