@@ -165,6 +165,20 @@ internal spec fn reading(observations: [Shape], damage: [Damage]) -> Reading {
   }
 }
 
+internal spec fn Decoded.reading(self) -> Reading { reading(@observations, @damage) }
+
+// Adds all the bytes that are left of a stream, which start with its word `first`.
+internal spec fn Reading.ended(self, dictionary: Dictionary, bytes: [u8], first: Int) -> Reading {
+  words = unpacked(bytes)
+  if not is_complete(bytes.size) {
+    return @after(dictionary, words, first).reporting(:incomplete_word, first + words.size)
+  }
+
+  last = words.size - 1
+  @after(dictionary, words[..last], first)
+    .then(dictionary.closing_phrase(words[last]), first + last)
+}
+
 // Adds some words that don't include the closing word. The first is word `first` of its stream.
 internal spec fn Reading.after(self, dictionary: Dictionary, words: [Word], first: Int) -> Reading {
   claim result.observations == @observations + phrases_of(dictionary, words)
@@ -187,8 +201,8 @@ internal spec fn Reading.reporting(self, cause: Cause, word_index: Int) -> Readi
 // Decodes one stream as its bytes arrive. It's unique so that it can't be used once it has been
 // finished.
 pub unique type Decoder {
-  dictionary: read Dictionary,
-  words_done: Size,
+  internal readonly dictionary: read Dictionary,
+  internal readonly words_done: Size,
 
   // The latest pair of words, or part of it, which may turn out to hold the closing word. Its last
   // byte is lowest.
@@ -196,13 +210,27 @@ pub unique type Decoder {
   held_size: Size,
 } where held_size <= pair_size
 
+internal spec fn Decoder.held_bytes(self) -> [u8] { @held.be_bytes()[4 - @held_size..] }
+
 pub fn Decoder.new(dictionary: Dictionary) -> Decoder {
+  claim identical(result.dictionary, dictionary)
+  claim result.words_done == 0 and result.held_bytes() == []
+
   Decoder { dictionary, words_done: 0, held: 0, held_size: 0 }
 }
 
 // Appends what has been decoded, which lags by up to two words. Each call may have a new `decoded`.
 pub simd fn Decoder.push(edit self, bytes: [u8], edit decoded: Decoded) {
+  claim never panics except [stream_is_too_long]
   claim terminates
+  claim identical(@dictionary, old @dictionary)
+
+  // It decodes every pair that has a byte after it, and holds the rest.
+  spec pending = (old self).held_bytes() + bytes
+  spec ready = max(pending.size - 1, 0) / pair_size
+  claim @held_bytes() == pending[ready * pair_size..] and @words_done == old @words_done + 2 * ready
+  claim decoded.reading()
+    == (old decoded).reading().after(@dictionary, unpacked(pending)[..2 * ready], old @words_done)
 
   taken = min(pair_size - @held_size, bytes.size)
   @hold(bytes[..taken])
@@ -210,7 +238,20 @@ pub simd fn Decoder.push(edit self, bytes: [u8], edit decoded: Decoded) {
   if rest.is_empty() { return }
 
   pairs = pairs_before_end(rest.size)
-  words_done = Size.of(@words_done + 2 + 2 * pairs) else panic("no stream has 2^56 words")
+  words_done = Size.of(@words_done + 2 + 2 * pairs) else stream_is_too_long()
+  spec held = @held_bytes()
+  prove pending == held + rest and held.size == pair_size and ready == pairs + 1
+  proof held_pair_is_split(@held)
+  proof packing.unpacked_join(held, rest)
+  prove unpacked(pending)[..2 * ready] == unpacked(held) + pairs_in(rest, 0, pairs)
+  proof readings_join(
+    decoded.reading(),
+    @dictionary,
+    unpacked(held),
+    pairs_in(rest, 0, pairs),
+    @words_done,
+  )
+  spec after_held = decoded.reading().after(@dictionary, unpacked(held), @words_done)
 
   // The list is grown with the common shape ahead of the phrases, and what's left is cut off.
   var at = decoded.observations.size, done = 0
@@ -224,6 +265,9 @@ pub simd fn Decoder.push(edit self, bytes: [u8], edit decoded: Decoded) {
     edit decoded.damage,
   )
   while done < pairs {
+    invariant 0 <= done <= pairs and is_blank(decoded.observations, at, @dictionary.stamps.common)
+    invariant reading(decoded.observations[..at], decoded.damage)
+      == after_held.after(@dictionary, pairs_in(rest, 0, done), @words_done + 2)
     decreases pairs - done
 
     if decoded.observations.size - at < 2 * Int(@dictionary.stamps.longest) {
@@ -239,7 +283,12 @@ pub simd fn Decoder.push(edit self, bytes: [u8], edit decoded: Decoded) {
       at,
       edit decoded.damage,
     )
-    if next <= done { panic("there's room for any pair") }
+    proof pairs_join(after_held, @dictionary, rest, 0, done, next, @words_done + 2)
+
+    // There was room for any one pair.
+    proof pair_is_spelled(@dictionary, unpacked(rest)[2 * done], unpacked(rest)[2 * done + 1])
+    prove pairs_in(rest, done, done + 1) == [unpacked(rest)[2 * done], unpacked(rest)[2 * done + 1]]
+    prove next > done
     (done, at) = (next, end)
   }
 
@@ -248,15 +297,30 @@ pub simd fn Decoder.push(edit self, bytes: [u8], edit decoded: Decoded) {
   @hold(rest[pairs * pair_size..])
 }
 
+fn stream_is_too_long() -> never { panic("no stream has 2^56 words") }
+
 inline fn Decoder.hold(edit self, bytes: [u8]) {
   require @held_size + bytes.size <= pair_size
 
-  for byte in bytes { @held = (@held <<% 8) | u32(byte) }
+  claim @held_bytes() == (old self).held_bytes() + bytes
+  claim identical(@dictionary, old @dictionary) and @words_done == old @words_done
+
+  for i, byte in bytes {
+    invariant @held.be_bytes()[4 - @held_size - i..] == (old self).held_bytes() + bytes[..i]
+
+    proof byte_is_shifted_in(@held, byte)
+    @held = (@held <<% 8) | u32(byte)
+  }
+
   @held_size += bytes.size
 }
 
 // Appends the words that were held back, the last of which is the closing word.
 pub fn Decoder.finish(take self, edit decoded: Decoded) {
+  claim never panics
+  claim terminates
+  claim decoded.reading() == (old decoded).reading().ended(@dictionary, @held_bytes(), @words_done)
+
   decoded.add_ending(@dictionary, @held.be_bytes()[4 - @held_size..], @words_done)
 }
 
@@ -264,9 +328,23 @@ pub fn Decoder.finish(take self, edit decoded: Decoded) {
 fn Decoded.add_ending(edit self, dictionary: Dictionary, bytes: [u8], words_before: Size) {
   require bytes.size <= pair_size
 
+  spec before = (old self).reading()
+  claim @reading() == before.ended(dictionary, bytes, words_before)
+
   count = words_in(bytes.size)
-  if count == 0 { @report(:incomplete_word, words_before) }
+  if count == 0 {
+    @report(:incomplete_word, words_before)
+    return
+  }
+
   for index in 0..count {
+    invariant @reading()
+      == if index < count {
+        before.after(dictionary, unpacked(bytes)[..index], words_before)
+      } else {
+        before.ended(dictionary, bytes, words_before)
+      }
+
     word = word_at(bytes, index)
     found = if index == count - 1 {
       dictionary.closing_phrase(word)
@@ -283,6 +361,8 @@ fn Decoded.add_ending(edit self, dictionary: Dictionary, bytes: [u8], words_befo
 }
 
 fn Decoded.report(edit self, cause: Cause, word_index: Int) {
+  claim @reading() == (old self).reading().reporting(cause, word_index)
+
   @damage.push(Damage { cause, word_index, position: @observations.size })
 }
 
@@ -291,6 +371,11 @@ const most_room = 1 << 14
 
 // Leaves room after `at` for any one pair, and probably for all of them.
 inline fn make_room(stamps: Stamps, edit out: List<Shape>, at: Size, pairs: Size) {
+  proved require is_blank(out, at, stamps.common)
+
+  claim is_blank(out, at, stamps.common) and out[..at] == (old out)[..at]
+  claim at + 2 * stamps.longest <= out.size
+
   likely = min(2 * min(pairs, most_room) * stamps.typical, most_room)
   out.grow_to(at + likely + 2 * Int(stamps.longest) + core_size, stamps.common)
 }

@@ -95,3 +95,14 @@ proof fn pair_is_read(
 
   unfold start.after(dictionary, [first, second], word_index) 3
 }
+
+proof fn byte_is_shifted_in(held: u32, byte: u8) {
+  claim ((held <<% 8) | u32(byte)).be_bytes() == held.be_bytes()[1..] + [byte]
+}
+
+proof fn held_pair_is_split(held: u32) {
+  spec words = split_pair(held)
+  claim unpacked(held.be_bytes()[1..]) == [words.0, words.1]
+
+  packing.pair_reads_back(held.be_bytes()[1..], 0, words.0, words.1)
+}

@@ -40,7 +40,7 @@ proof fn halves_are_slots(slots: [u8], pair: Int, both: u32) {
   prove (both >> 16) & 0xfff == plain_slot(slots, 2 * pair + 1)
 }
 
-proof fn pair_reads_back(bytes: [u8], pair: Int, first: Word, second: Word) {
+pub proof fn pair_reads_back(bytes: [u8], pair: Int, first: Word, second: Word) {
   require 0 <= pair, 3 * pair + 3 <= bytes.size
   require bytes[3 * pair] * 65_536 + bytes[3 * pair + 1] * 256 + bytes[3 * pair + 2]
     == first * word_count + second
