@@ -9,7 +9,7 @@ import ./packing {
 import ./shapes { Shape }
 import ./stamps { Stamps, core_size, is_blank, window_size }
 
-part proofs/decoder
+part proofs/decoder, proofs/decoder_shares
 
 pub data Decoded { observations: List<Shape> = [], damage: List<Damage> = [] }
 
@@ -33,23 +33,33 @@ Damage is Shown {
 
 // Decodes a whole stream, and carries on past any damage.
 pub fn decode(dictionary: Dictionary, stream: [u8]) -> Decoded {
-  tested claim never panics
+  claim never panics
+  claim terminates
 
   // The observations are the words' own phrases, in order, and nothing else.
   spec count = words_in(stream.size)
-  tested claim result.observations == phrases_before(dictionary, stream, count)
+  claim result.observations == phrases_before(dictionary, stream, count)
 
   // Each unassigned word is reported, and nothing else is, apart from an impossible length.
-  tested claim reports(result.damage)
+  claim reports(result.damage)
     == unassigned_before(dictionary, stream, count)
-      + if is_complete(stream.size) { [] } else { [(Cause.incomplete_word, count)] }
+      + if is_complete(stream.size) {
+        []
+      } else {
+        [(Cause.incomplete_word, count, result.observations.size)]
+      }
 
+  // That's also what a Decoder's claims add up to.
+  claim result.reading() == Reading {}.ended(dictionary, stream, 0)
+
+  proof reading_is_word_by_word(dictionary, stream)
   if stream.size > share_pairs * pair_size {
     return decode_on_all_cores(dictionary, stream, share_pairs)
   }
 
   var decoded = Decoded {}, reader = Decoder.new(dictionary)
   reader.push(stream, edit decoded)
+  proof ends_after_pairs(Reading {}, dictionary, stream, pairs_before_end(stream.size), 0)
   reader.finish(edit decoded)
   decoded
 }
@@ -64,60 +74,148 @@ data Share { words_before: Size, bytes: [u8] } where bytes.size <= 1 << 32
 fn decode_on_all_cores(dictionary: Dictionary, stream: [u8], share_size: u16) -> Decoded {
   require share_size > 0
 
+  claim result.reading() == Reading {}.ended(dictionary, stream, 0)
+
   pairs = pairs_before_end(stream.size)
-  shares = List.filled_by(pairs.ceil_div(share_size), i => {
+  shares = cut_shares(stream, share_size)
+  bounds = measure_shares(dictionary, shares)
+  total = bounds[shares.size]
+
+  // A list of plates is all zeros, so it's made without touching its memory. The spare room is for
+  // the ending.
+  var observations = List.filled(total + 2 * Int(dictionary.stamps.longest), Shape.plate)
+  observations.truncate(total)
+  gaps = decode_shares(dictionary, shares, bounds, edit observations)
+
+  var damage = List<Damage>()
+  for i, share_gaps in gaps {
+    spec done = min(i * share_size, pairs)
+
+    invariant reading(observations[..bounds[i]], damage)
+      == Reading {}.after(dictionary, pairs_in(stream, 0, done), 0)
+
+    spec so_far = reading(observations[..bounds[i]], damage)
+    spec own = reading(observations[bounds[i]..bounds[i + 1]], share_gaps)
+    prove shares[i].is_cut_from(stream, share_size, i) and own == shares[i].reading(dictionary)
+    proof share_carries_on(dictionary, stream, share_size, i, shares[i])
+    prove observations[..bounds[i + 1]] == so_far.observations + own.observations
+    prove every k, gap in share_gaps {
+      gap.position == own.reports[k].2 and gap.position <= bounds[i + 1] - bounds[i]
+    }
+
+    add_gaps(edit damage, share_gaps, bounds[i])
+  }
+
+  prove shares.size * share_size >= pairs
+  var decoded = Decoded { observations, damage }
+  proof ends_after_pairs(Reading {}, dictionary, stream, pairs, 0)
+  decoded.add_ending(dictionary, stream[pairs * pair_size..], 2 * pairs)
+  decoded
+}
+
+// Shares out all the pairs but the last.
+fn cut_shares(stream: [u8], share_size: u16) -> List<Share> {
+  require share_size > 0
+
+  claim result.size == pairs_before_end(stream.size).ceil_div(share_size)
+  claim every i, share in result { share.is_cut_from(stream, share_size, i) }
+
+  List.filled_by(pairs_before_end(stream.size).ceil_div(share_size), i => {
     first = i * share_size
     Share {
       words_before: 2 * first,
       bytes: stream[first * pair_size..].first_items(Int(share_size) * pair_size + 1),
     }
   })
+}
+
+// Returns where each share's phrases start, and then where the last one's end.
+fn measure_shares(dictionary: Dictionary, shares: [Share]) -> List<Int> {
+  claim are_bounds(dictionary, shares, result)
 
   var bounds: List<Int> = [0], total: Size = 0
-  for size in parallel.map(shares, share => phrases_size(dictionary.stamps, share.bytes)) {
+  sizes = parallel.map(shares, share => phrases_size(dictionary, share))
+  for i, size in sizes {
+    invariant are_bounds(dictionary, shares[..i], bounds) and bounds[i] == total
+
     total = Size.of(total + size) else out_of_memory()
     bounds.push(total)
   }
 
-  // A list of plates is all zeros, so it's made without touching its memory. The spare room is for
-  // the ending.
-  var observations = List.filled(total + 2 * Int(dictionary.stamps.longest), Shape.plate)
-  observations.truncate(total)
-  gaps = parallel.map_parts(edit observations, bounds, (i, edit out) => {
-    decode_share(dictionary, shares.get(i) else panic("each part has a share"), edit out)
-  })
-
-  var decoded = Decoded { observations }
-  for i, share_gaps in gaps {
-    for gap in share_gaps {
-      position = Size.of(i128(bounds[i]) + gap.position) else panic("a gap is inside its share")
-      decoded.damage.push(Damage { ..gap, position })
-    }
-  }
-
-  decoded.add_ending(dictionary, stream[pairs * pair_size..], 2 * pairs)
-  decoded
+  bounds
 }
 
-simd fn phrases_size(stamps: Stamps, share: [u8]) -> Size {
-  require share.size <= 1 << 32
+simd fn phrases_size(dictionary: Dictionary, share: Share) -> Size {
+  claim never allocates
+  claim result == phrases_of(dictionary, share.words()).size
 
   var size = 0
-  for pair in 0..pairs_before_end(share.size) {
-    (first, second) = pair_at(share, pair)
-    size += Int(stamps.size_of(first)) + stamps.size_of(second)
+  for pair in 0..pairs_before_end(share.bytes.size) {
+    invariant size == phrases_of(dictionary, pairs_in(share.bytes, 0, pair)).size
+      and size <= pair << 17
+
+    (first, second) = pair_at(share.bytes, pair)
+    proof pair_is_spelled(dictionary, first, second)
+    proof phrases_join(dictionary, pairs_in(share.bytes, 0, pair), [first, second])
+    prove pairs_in(share.bytes, 0, pair + 1) == pairs_in(share.bytes, 0, pair) + [first, second]
+    size += Int(dictionary.stamps.size_of(first)) + dictionary.stamps.size_of(second)
   }
 
   size
 }
 
-// `out` is just big enough, and is full of plates.
+// Returns each share's damage, with positions from the start of that share's phrases.
+fn decode_shares(
+  dictionary: Dictionary,
+  shares: [Share],
+  bounds: [Int],
+  edit observations: [Shape],
+) -> List<List<Damage>> {
+  proved require are_bounds(dictionary, shares, bounds), bounds[shares.size] == observations.size
+  proved require is_blank(observations, 0, :plate)
+
+  claim result.size == shares.size
+  claim every i, share in shares {
+    observations[bounds[i]..bounds[i + 1]] == share.reading(dictionary).observations
+  }
+
+  claim every i, share in shares { reports(result[i]) == share.reading(dictionary).reports }
+
+  parallel.map_parts(edit observations, bounds, (i, edit out) => {
+    invariant is_blank(observations, bounds[i], :plate)
+    invariant every j in 0..i {
+      observations[bounds[j]..bounds[j + 1]] == shares[j].reading(dictionary).observations
+    }
+
+    decode_share(dictionary, shares[i], edit out)
+  })
+}
+
 simd fn decode_share(dictionary: Dictionary, share: Share, edit out: [Shape]) -> List<Damage> {
+  proved require out.size == phrases_of(dictionary, share.words()).size, is_blank(out, 0, :plate)
+
+  claim out == share.reading(dictionary).observations
+  claim reports(result) == share.reading(dictionary).reports
+
   if dictionary.stamps.common != :plate { out.fill(dictionary.stamps.common) }
   var damage = List<Damage>()
-  (done, _) = write_pairs(dictionary, share.bytes, 0, share.words_before, edit out, 0, edit damage)
-  if done < pairs_before_end(share.bytes.size) { panic("the share's phrases were measured") }
+  (_done, _) = write_pairs(dictionary, share.bytes, 0, share.words_before, edit out, 0, edit damage)
+  proof next_pair_fits(dictionary, share.bytes, _done, pairs_before_end(share.bytes.size))
+  prove _done == pairs_before_end(share.bytes.size)
   damage
+}
+
+// Appends the gaps of a share whose phrases start at `start`.
+fn add_gaps(edit damage: List<Damage>, gaps: [Damage], start: Size) {
+  proved require every gap in gaps { start + gap.position <= 1 << 56 }
+
+  claim reports(damage) == reports(old damage) + moved(reports(gaps), start)
+
+  for i, gap in gaps {
+    invariant reports(damage) == reports(old damage) + moved(reports(gaps[..i]), start)
+
+    damage.push(Damage { ..gap, position: start + gap.position })
+  }
 }
 
 // Whether whole words fill this many bytes, apart from at most four bits of padding.
@@ -137,32 +235,30 @@ internal spec fn phrases_before(dictionary: Dictionary, stream: [u8], count: Int
   phrases_before(dictionary, stream, count - 1) + (phrase_at(dictionary, stream, count - 1) else [])
 }
 
-internal spec fn unassigned_before(
-  dictionary: Dictionary,
-  stream: [u8],
-  count: Int,
-) -> [(Cause, Int)] {
+// A report for each unassigned word, at the place where its phrase would have been.
+internal spec fn unassigned_before(dictionary: Dictionary, stream: [u8], count: Int) -> [Report] {
   if count <= 0 { return [] }
   earlier = unassigned_before(dictionary, stream, count - 1)
   if phrase_at(dictionary, stream, count - 1) is none {
-    earlier + [(Cause.unassigned_word, count - 1)]
+    earlier
+      + [(Cause.unassigned_word, count - 1, phrases_before(dictionary, stream, count - 1).size)]
   } else {
     earlier
   }
 }
 
-spec fn reports(damage: [Damage]) -> [(Cause, Int)] {
-  damage.map(each => (each.cause, each.word_index))
+// A Damage's cause, word_index and position.
+internal type Report = (Cause, Int, Int)
+
+internal spec fn reports(damage: [Damage]) -> [Report] {
+  damage.map(each => (each.cause, each.word_index, Int(each.position)))
 }
 
-// What has been decoded. Each report is a Damage's cause, word_index and position.
-internal spec data Reading { observations: List<Shape> = [], reports: List<(Cause, Int, Int)> = [] }
+// What has been decoded so far.
+internal spec data Reading { observations: List<Shape> = [], reports: List<Report> = [] }
 
 internal spec fn reading(observations: [Shape], damage: [Damage]) -> Reading {
-  Reading {
-    observations,
-    reports: damage.map(each => (each.cause, each.word_index, Int(each.position))),
-  }
+  Reading { observations, reports: reports(damage) }
 }
 
 internal spec fn Decoded.reading(self) -> Reading { reading(@observations, @damage) }
