@@ -16,7 +16,7 @@ part proofs/encoder
 // Encodes one stream, a few observations at a time. It's unique so that it can't be used once it
 // has been finished.
 pub unique type Encoder {
-  dictionary: read Dictionary,
+  internal readonly dictionary: read Dictionary,
   place: Place,
 
   // An odd word waits in the first slot until there's another to share its last byte. The rest is

@@ -2,8 +2,10 @@
 // can't import it.
 
 import ./decoder { Reading, phrase_at, phrases_before, reports, unassigned_before }
-import ./packing { bit_at, unpacked, words_in }
-import ./tunstall { Dictionary, Shape }
+import ./encoder
+import ./packing { bit_at, pair_size, unpacked, words_in }
+import ./steps { Trail }
+import ./tunstall { Decoded, Decoder, Dictionary, Encoder, Shape }
 
 part proofs/proved
 
@@ -60,4 +62,77 @@ spec fn kept_before(dictionary: Dictionary, sent: [u8], received: [u8], count: I
   source = if is_intact(sent, received, count - 1) { sent } else { received }
   kept_before(dictionary, sent, received, count - 1)
     + (phrase_at(dictionary, source, count - 1) else [])
+}
+
+// A payload that pushes its observations in pieces of any sizes, and sends what's ready after each,
+// sends the bytes that `encode` would.
+pub fn encode_in_pieces(dictionary: Dictionary, observations: [Shape], sizes: [Size]) -> List<u8> {
+  claim result == tunstall.encode(dictionary, observations)
+  claim never panics
+
+  spec start = Trail { words: [], end: 0 }
+  var writer = Encoder.new(dictionary), sent = List<u8>(), done: Size = 0
+  for i in 0..sizes.size + 1 {
+    invariant done <= observations.size and (i <= sizes.size or done == observations.size)
+    invariant identical(writer.dictionary, dictionary)
+      and writer.has_sent(start, observations[..done], sent)
+
+    piece = observations[done..].first_items(sizes.get(i) else observations.size)
+    var ready = List<u8>()
+    writer.push(piece, edit ready)
+    proof steps.along_join(dictionary.steps, start, observations[..done], piece)
+    proof packing.unpacked_join(sent, ready)
+    prove observations[..done + piece.size] == observations[..done] + piece
+    sent.extend(ready)
+    done += piece.size
+  }
+
+  var last = List<u8>()
+  writer.finish(edit last)
+  proof packing.unpacked_join(sent, last)
+  sent.extend(last)
+  proof packing.packing_is_unique(
+    sent,
+    tunstall.encode(dictionary, observations),
+    encoder.words_for(dictionary, observations),
+  )
+  sent
+}
+
+// A ground station that pushes any bytes in pieces of any sizes gets the observations and the
+// reports that `decode` would give it.
+pub fn decode_in_pieces(dictionary: Dictionary, stream: [u8], sizes: [Size]) -> Decoded {
+  claim result == tunstall.decode(dictionary, stream)
+  claim never panics
+
+  var reader = Decoder.new(dictionary), decoded = Decoded {}, done: Size = 0
+  for i in 0..sizes.size + 1 {
+    invariant done <= stream.size and (i <= sizes.size or done == stream.size)
+    invariant identical(reader.dictionary, dictionary)
+    invariant has_read(
+      dictionary,
+      stream[..done],
+      reader.words_done,
+      reader.held_bytes(),
+      decoded.reading(),
+    )
+
+    piece = stream[done..].first_items(sizes.get(i) else stream.size)
+    proof push_reads_on(
+      dictionary,
+      stream[..done],
+      reader.words_done,
+      reader.held_bytes(),
+      decoded.reading(),
+      piece,
+    )
+    prove stream[..done + piece.size] == stream[..done] + piece
+    reader.push(piece, edit decoded)
+    done += piece.size
+  }
+
+  proof decoder.ends_after_pairs(Reading {}, dictionary, stream, reader.words_done / 2, 0)
+  reader.finish(edit decoded)
+  proof reading_says_all(decoded, tunstall.decode(dictionary, stream))
+  decoded
 }

@@ -21,3 +21,60 @@ proof fn intact_words_are_kept(dictionary: Dictionary, sent: [u8], received: [u8
     }
   }
 }
+
+// What a Decoder holds and has appended once it has been given these bytes, in whatever pieces.
+spec fn has_read(
+  dictionary: Dictionary,
+  bytes: [u8],
+  words_done: Int,
+  held: [u8],
+  so_far: Reading,
+) -> Bool {
+  pairs = max(bytes.size - 1, 0) / pair_size
+  words_done == 2 * pairs
+    and held == bytes[pairs * pair_size..]
+    and so_far == Reading {}.after(dictionary, unpacked(bytes)[..2 * pairs], 0)
+}
+
+proof fn push_reads_on(
+  dictionary: Dictionary,
+  bytes: [u8],
+  words_done: Int,
+  held: [u8],
+  so_far: Reading,
+  piece: [u8],
+) {
+  require has_read(dictionary, bytes, words_done, held, so_far)
+
+  spec pending = held + piece
+  spec ready = max(pending.size - 1, 0) / pair_size
+  spec words = unpacked(pending)[..2 * ready]
+  claim has_read(
+    dictionary,
+    bytes + piece,
+    words_done + 2 * ready,
+    pending[ready * pair_size..],
+    so_far.after(dictionary, words, words_done),
+  )
+
+  pairs = words_done / 2
+  front = bytes[..pairs * pair_size]
+  prove bytes + piece == front + pending
+  prove max((bytes + piece).size - 1, 0) / pair_size == pairs + ready
+  packing.unpacked_split(bytes, pairs)
+  packing.unpacked_join(front, pending)
+  prove unpacked(bytes + piece)[..2 * (pairs + ready)] == unpacked(front) + words
+  decoder.readings_join(Reading {}, dictionary, unpacked(front), words, 0)
+}
+
+proof fn reading_says_all(one: Decoded, other: Decoded) {
+  require one.reading() == other.reading()
+
+  claim one == other
+
+  prove one.damage.size == reports(one.damage).size
+    and other.damage.size == reports(other.damage).size
+  prove every i in 0..one.damage.size { one.damage[i] == other.damage[i] } by {
+    prove reports(one.damage)[i] == reports(other.damage)[i]
+  }
+}
