@@ -35,24 +35,8 @@ Damage is Shown {
 pub fn decode(dictionary: Dictionary, stream: [u8]) -> Decoded {
   claim never panics
   claim terminates
-
-  // The observations are the words' own phrases, in order, and nothing else.
-  spec count = words_in(stream.size)
-  claim result.observations == phrases_before(dictionary, stream, count)
-
-  // Each unassigned word is reported, and nothing else is, apart from an impossible length.
-  claim reports(result.damage)
-    == unassigned_before(dictionary, stream, count)
-      + if is_complete(stream.size) {
-        []
-      } else {
-        [(Cause.incomplete_word, count, result.observations.size)]
-      }
-
-  // That's also what a Decoder's claims add up to.
   claim result.reading() == Reading {}.ended(dictionary, stream, 0)
 
-  proof reading_is_word_by_word(dictionary, stream)
   if stream.size > share_pairs * pair_size {
     return decode_on_all_cores(dictionary, stream, share_pairs)
   }
@@ -309,6 +293,7 @@ pub unique type Decoder {
 internal spec fn Decoder.held_bytes(self) -> [u8] { @held.be_bytes()[4 - @held_size..] }
 
 pub fn Decoder.new(dictionary: Dictionary) -> Decoder {
+  claim never panics
   claim identical(result.dictionary, dictionary)
   claim result.words_done == 0 and result.held_bytes() == []
 

@@ -70,7 +70,10 @@ pub fn Dictionary.new(frequencies: Frequencies) -> Dictionary fails NoFrequencie
 
 // Whether all the words are assigned but for a few, which are too few for another extension.
 spec fn Dictionary.is_full(self) -> Bool {
-  every word: Word { (@phrase(word) is not none) == (word < leaf_count) }
+  every word: Word {
+    (@phrase(word) is not none) == (word < leaf_count)
+      and (@closing_phrase(word) is not none) == (word < branch_count)
+  }
 }
 
 claim leaf_count <= word_count < leaf_count + shape_count - 1

@@ -41,6 +41,7 @@ internal spec fn Encoder.has_sent(self, unsent: Trail, observations: [Shape], by
 }
 
 pub fn Encoder.new(dictionary: Dictionary) -> Encoder {
+  claim never panics
   claim identical(result.dictionary, dictionary)
   claim result.unsent() == Trail { words: [], end: 0 }
 

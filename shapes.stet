@@ -22,6 +22,8 @@ pub data Frequencies {
 
 // Counts the classes in a sample, such as an earlier flight.
 pub fn Frequencies.of(sample: [Shape]) -> Frequencies {
+  claim never panics
+  claim terminates
   claim every shape: Shape { result.get(shape) == sample.count(seen => seen == shape) }
 
   counts = if sample.size <= share_size { tally(sample) } else { tally_on_all_cores(sample) }
@@ -37,6 +39,8 @@ pub fn Frequencies.of(sample: [Shape]) -> Frequencies {
 }
 
 pub fn Frequencies.get(self, shape: Shape) -> Size {
+  claim never panics
+
   match shape {
     :plate => @plate
     :column => @column
@@ -49,6 +53,9 @@ pub fn Frequencies.get(self, shape: Shape) -> Size {
 }
 
 internal fn Frequencies.commonest(self) -> Shape {
+  // Any shape would give the same bytes, so a slip here would only show as a slower coder.
+  claim every shape: Shape { @get(shape) <= @get(result) }
+
   var best = Shape.plate
   for shape in Shape.all {
     if @get(shape) > @get(best) { best = shape }

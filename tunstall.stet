@@ -2,7 +2,8 @@
 
 pub module
 
-// This covers the modules below too, so no bytes can crash a Decoder, however they arrive.
+// No index or sum can fail, here or in the modules below. This allows a `panic` that's written out,
+// so each call that users make also claims that it never panics.
 must only panic explicitly
 
 import ./decoder
@@ -37,5 +38,22 @@ pub fn encode(dictionary: Dictionary, observations: [Shape]) -> List<u8> {
 // Decodes a whole stream, and carries on past any damage. Only a few words are unassigned, so an
 // empty `damage` list doesn't show that no bits were flipped.
 pub fn decode(dictionary: Dictionary, stream: [u8]) -> Decoded {
+  claim never panics
+  claim terminates
+
+  // The observations are the words' own phrases, in order, and nothing else.
+  spec count = packing.words_in(stream.size)
+  claim result.observations == decoder.phrases_before(dictionary, stream, count)
+
+  // Each unassigned word is reported, and nothing else is, apart from an impossible length.
+  claim decoder.reports(result.damage)
+    == decoder.unassigned_before(dictionary, stream, count)
+      + if decoder.is_complete(stream.size) {
+        []
+      } else {
+        [(Cause.incomplete_word, count, result.observations.size)]
+      }
+
+  proof decoder.reading_is_word_by_word(dictionary, stream)
   decoder.decode(dictionary, stream)
 }

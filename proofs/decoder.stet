@@ -129,7 +129,7 @@ internal proof fn ends_after_pairs(
   readings_join(start, dictionary, words[..2 * pairs], rest[..rest.size - closing], first)
 }
 
-proof fn reading_is_word_by_word(dictionary: Dictionary, stream: [u8]) {
+internal proof fn reading_is_word_by_word(dictionary: Dictionary, stream: [u8]) {
   require stream.size <= 1 << 48
 
   spec count = words_in(stream.size)
