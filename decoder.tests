@@ -1,3 +1,4 @@
+import sim
 import ./plain
 import ./shapes { Frequencies }
 
@@ -175,4 +176,36 @@ test "damage in a long stream is reported with its place in the whole" {
     reader.finish(edit expected)
     expect expected.damage.size > 20 and decode(coder, bytes) == expected
   }
+}
+
+// Every word has its turn, so some pairs are stamped, and others go the slow way because they're
+// unassigned, have too many rare shapes or come near the end of the room.
+test "a Decoder allocates nothing once its Decoded has grown, however the bytes arrive" {
+  dictionary = Dictionary.new(each(plain.climates + plain.cloudy))
+  packet_size = each(1, 64, 20_000)
+  stream = every_word()
+  var decoded = Decoded {}
+  receive(dictionary, stream, packet_size, edit decoded)
+  expect decoded.damage.size >= 6
+
+  decoded.observations.clear()
+  decoded.damage.clear()
+  expect sim.bytes_allocated(() => receive(dictionary, stream, packet_size, edit decoded)) == 0
+}
+
+fn receive(dictionary: Dictionary, stream: [u8], packet_size: Size, edit decoded: Decoded) {
+  var reader = Decoder.new(dictionary)
+  for packet in stream.chunks(packet_size) { reader.push(packet, edit decoded) }
+  reader.finish(edit decoded)
+}
+
+// The allowance is for the lists that have an item for each share, and is under a byte for every
+// fifty words.
+test "decoding a long stream allocates its observations, and next to nothing else" {
+  dictionary = Dictionary.new(each(plain.cloudy))
+  words = 16 * share_pairs
+  stream = plain.pack(List.filled_by(words, i => i * 37 % 4093) + [0])
+  var decoded = Decoded {}
+  allocated = sim.bytes_allocated(() => { decoded = decode(dictionary, stream) })
+  expect allocated - decoded.observations.size < words / 50
 }

@@ -1,3 +1,4 @@
+import sim
 import ./plain
 
 // With no run-up nearly every guess is wrong, and with a long one nearly every guess is right.
@@ -28,4 +29,38 @@ test "a flight that's long enough to be shared out is encoded as it is in pieces
   writer.push(flight, edit sent)
   writer.finish(edit sent)
   expect encode(skewed, flight) == sent
+}
+
+test "an Encoder allocates nothing once its stream has grown, whatever the size of the pieces" {
+  frequencies = each(plain.climates + plain.cloudy)
+  piece_size = each(1, 40, 5000)
+  coder = Dictionary.new(frequencies)
+  flight = plain.flight(frequencies, 5000, 7)
+  var sent = List<u8>()
+  send(coder, flight, piece_size, edit sent)
+
+  sent.clear()
+  expect sim.bytes_allocated(() => send(coder, flight, piece_size, edit sent)) == 0
+}
+
+fn send(coder: Dictionary, flight: [Shape], piece_size: Size, edit sent: List<u8>) {
+  var writer = Encoder.new(coder)
+  for part in flight.chunks(piece_size) { writer.push(part, edit sent) }
+  writer.finish(edit sent)
+}
+
+// With no run-up, most of the shares are encoded twice.
+test "a round of shares allocates nothing once the round before has grown its lists" {
+  flight = plain.flight(plain.skewed, 20_000, 8)
+  var shares = List<Share>(), stream = List<u8>()
+  encode_round(flight, edit shares, edit stream)
+
+  stream.clear()
+  expect sim.bytes_allocated(() => encode_round(flight, edit shares, edit stream)) == 0
+}
+
+fn encode_round(flight: [Shape], edit shares: List<Share>, edit stream: List<u8>) {
+  guess_shares(skewed, Place {}, flight, 1000, 0, edit shares)
+  _ = correct_shares(skewed, Place {}, flight, 1000, edit shares)
+  append_shares(edit stream, shares)
 }
