@@ -2,7 +2,7 @@
 // word can't affect another.
 
 import parallel
-import ./dictionary { Dictionary, all_assigned, phrases_join, phrases_of, stamps_have_phrase }
+import ./dictionary { Dictionary, all_assigned, phrases_of }
 import ./packing {
   Word, pair_at, pair_size, pairs_before_end, split_pair, unpacked, word_at, words_in,
 }
@@ -139,9 +139,6 @@ simd fn phrases_size(dictionary: Dictionary, share: Share) -> Size {
       and size <= pair << 17
 
     (first, second) = pair_at(share.bytes, pair)
-    proof pair_is_spelled(dictionary, first, second)
-    proof phrases_join(dictionary, pairs_in(share.bytes, 0, pair), [first, second])
-    prove pairs_in(share.bytes, 0, pair + 1) == pairs_in(share.bytes, 0, pair) + [first, second]
     size += Int(dictionary.stamps.size_of(first)) + dictionary.stamps.size_of(second)
   }
 
@@ -166,7 +163,6 @@ fn decode_shares(
   claim every i, share in shares { reports(result[i]) == share.reading(dictionary).reports }
 
   parallel.map_parts(edit observations, bounds, (i, edit out) => {
-    invariant is_blank(observations, bounds[i], :plate)
     invariant every j in 0..i {
       observations[bounds[j]..bounds[j + 1]] == shares[j].reading(dictionary).observations
     }
@@ -185,6 +181,8 @@ simd fn decode_share(dictionary: Dictionary, share: Share, edit out: [Shape]) ->
   var damage = List<Damage>()
   (_done, _) = write_pairs(dictionary, share.bytes, 0, share.words_before, edit out, 0, edit damage)
   proof next_pair_fits(dictionary, share.bytes, _done, pairs_before_end(share.bytes.size))
+
+  // It only stops early for lack of room, and `out` was measured for all of the share's phrases.
   prove _done == pairs_before_end(share.bytes.size)
   damage
 }
@@ -195,9 +193,7 @@ fn add_gaps(edit damage: List<Damage>, gaps: [Damage], start: Size) {
 
   claim reports(damage) == reports(old damage) + moved(reports(gaps), start)
 
-  for i, gap in gaps {
-    invariant reports(damage) == reports(old damage) + moved(reports(gaps[..i]), start)
-
+  for gap in gaps {
     damage.push(Damage { ..gap, position: start + gap.position })
   }
 }
@@ -323,7 +319,6 @@ pub simd fn Decoder.push(edit self, bytes: [u8], edit decoded: Decoded) {
   spec held = @held_bytes()
   prove pending == held + rest and held.size == pair_size and ready == pairs + 1
   proof held_pair_is_split(@held)
-  proof packing.unpacked_join(held, rest)
   prove unpacked(pending)[..2 * ready] == unpacked(held) + pairs_in(rest, 0, pairs)
   proof readings_join(
     decoded.reading(),
@@ -368,8 +363,6 @@ pub simd fn Decoder.push(edit self, bytes: [u8], edit decoded: Decoded) {
 
     // There was room for any one pair.
     proof pair_is_spelled(@dictionary, unpacked(rest)[2 * done], unpacked(rest)[2 * done + 1])
-    prove pairs_in(rest, done, done + 1) == [unpacked(rest)[2 * done], unpacked(rest)[2 * done + 1]]
-    prove next > done
     (done, at) = (next, end)
   }
 
@@ -386,9 +379,7 @@ inline fn Decoder.hold(edit self, bytes: [u8]) {
   claim @held_bytes() == (old self).held_bytes() + bytes
   claim identical(@dictionary, old @dictionary) and @words_done == old @words_done
 
-  for i, byte in bytes {
-    invariant @held.be_bytes()[4 - @held_size - i..] == (old self).held_bytes() + bytes[..i]
-
+  for byte in bytes {
     proof byte_is_shifted_in(@held, byte)
     @held = (@held <<% 8) | u32(byte)
   }
@@ -506,8 +497,6 @@ inline fn write_pairs(
     proof pairs_join(before, dictionary, bytes, from, pair, next, words_before)
     (pair, at) = (next, at + written)
     prove is_blank(out, at, dictionary.stamps.common)
-    prove reading(out[..at], damage)
-      == before.after(dictionary, pairs_in(bytes, from, pair), words_before + 2 * from)
     if pair == pairs { break }
     proof pairs_join(before, dictionary, bytes, from, pair, pair + 1, words_before)
     prove pairs_in(bytes, pair, pair + 1) == [pair_at(bytes, pair).0, pair_at(bytes, pair).1]
@@ -545,8 +534,6 @@ inline fn stamp_pairs(
 
     (first, second) = pair_at(bytes, pair)
     proof pair_is_spelled(dictionary, first, second)
-    proof phrases_join(dictionary, pairs_in(bytes, from, pair), [first, second])
-    prove pairs_in(bytes, from, pair + 1) == pairs_in(bytes, from, pair) + [first, second]
     at = dictionary.stamps.write(first, second, edit window, at) else return (pair, at)
   }
 
@@ -568,8 +555,6 @@ inline fn write_pair(
   claim reading(out[..result], damage)
     == reading((old out)[..at], old damage).after(dictionary, [words.0, words.1], word_index)
 
-  proof pair_is_spelled(dictionary, words.0, words.1)
-  proof pair_is_read(reading(out[..at], damage), dictionary, words.0, words.1, word_index)
   written = dictionary.stamps.write(words.0, words.1, edit out[at..].first_items(window_size), 0)
     else return copy_pair(dictionary, words, word_index, edit out, at, edit damage) else never
   at + written
@@ -597,7 +582,6 @@ fn copy_pair(
       and start + phrases_of(dictionary, [words.0, words.1]).size > out.size
   }
 
-  proof pair_is_read(before, dictionary, words.0, words.1, word_index)
   (first, second) = (dictionary.phrase(words.0), dictionary.phrase(words.1))
   middle = start + (first else []).size
   end = middle + (second else []).size
@@ -609,7 +593,6 @@ fn copy_pair(
     damage.push(unassigned(word_index, start))
   }
 
-  prove reading(out[..middle], damage) == before.then(first, word_index)
   if second is some(phrase) {
     out[middle..end].copy_from(phrase)
   } else {

@@ -29,8 +29,8 @@ pub type Dictionary {
   // here.
   closings: List<Span>,
 
-  // One for each edge. The claims below are about these, and the next two tables are built from
-  // them.
+  // One for each edge. The next two tables are built from these, and the claims below tie them all
+  // to the phrases.
   internal readonly steps: List<Step>,
 
   // The same tree, laid out for the encoder and for the decoder.
@@ -180,13 +180,7 @@ fn assign_words(extended: [Edge], edges: [Span]) -> (List<Step>, List<Span>) {
       step.next == next_of[at] and (step.next != 0 or phrases.get(step.word) == edges[at])
     }
 
-    invariant every span in phrases { is_leaf(span, extended, edges) }
-    invariant every word in 0..phrases.size {
-      any step in steps { step.next == 0 and step.word == word }
-    }
-
     if next == 0 {
-      prove not extended.has(edge) and is_leaf(edges[edge], extended, edges)
       steps.push(Step { next, word: u16(phrases.size) })
       phrases.push(edges[edge])
     } else {

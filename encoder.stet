@@ -59,7 +59,6 @@ pub fn Encoder.push(edit self, observations: [Shape], edit stream: List<u8>) {
   spec unsent = @unsent()
   var done = 0
   while done < observations.size {
-    invariant identical(@dictionary, old @dictionary) and (old stream).is_prefix_of(stream)
     invariant @has_sent(unsent, observations[..done], stream[start..])
 
     batch = observations[done..].first_items(batch_size)
@@ -68,7 +67,6 @@ pub fn Encoder.push(edit self, observations: [Shape], edit stream: List<u8>) {
     @push_batch(batch, edit stream)
     proof along_join(@dictionary.steps, unsent, observations[..done], batch)
     proof packing.unpacked_join(sent, stream[middle..])
-    prove stream[start..] == sent + stream[middle..]
     prove observations[..done + batch.size] == observations[..done] + batch
     done += batch.size
   }
@@ -82,10 +80,8 @@ simd fn Encoder.push_batch(edit self, batch: [Shape], edit stream: List<u8>) {
 
   count = @place.walk(@dictionary.hops, batch, edit @slots, @waiting)
   pack_pairs(@slots, count, edit stream)
-  spec words = slotted(@slots, count)
   @slots.store_le16(0, word_in(@slots, count / 2 * 2))
   @waiting = count % 2
-  prove slotted(@slots, @waiting) == words[count / 2 * 2..]
 }
 
 // Ends the stream with a closing word, which names the branch where the walk stopped.
@@ -125,7 +121,6 @@ pub fn encode(dictionary: Dictionary, observations: [Shape]) -> List<u8> {
   spec sent = stream
   writer.finish(edit stream)
   proof packing.unpacked_join(sent, stream[sent.size..])
-  prove stream == sent + stream[sent.size..]
   stream
 }
 
@@ -258,8 +253,6 @@ fn correct_shares(
   for i in 0..shares.size {
     spec done = round[..min(i * size, round.size)]
 
-    invariant are_padded(shares[..i])
-      and every j in i..shares.size { identical(shares[j], (old shares)[j]) }
     invariant leads_to(
       layout,
       trail(layout.steps, start, done),
@@ -267,16 +260,12 @@ fn correct_shares(
       place,
     )
 
-    spec earlier = shares[..i]
     if shares[i].start != place { shares[i].encode(dictionary, place, piece(round, size, i)) }
     prove shares[i].start == place and shares[i].encodes(layout, piece(round, size, i))
-    prove identical(shares[..i + 1][..i], earlier)
-    prove done + piece(round, size, i) == round[..min((i + 1) * size, round.size)]
     proof steps.trails_join(layout.steps, start, done, piece(round, size, i))
     place = shares[i].end
   }
 
-  prove shares.size * size >= round.size
   place
 }
 
@@ -288,7 +277,6 @@ fn append_shares(edit stream: List<u8>, shares: [Share]) {
   for i, share in shares {
     invariant is_packed(stream, unpacked(old stream) + words_in_shares(shares[..i]))
 
-    prove identical(shares[..i + 1][..i], shares[..i])
     append_words(edit stream, share.bytes)
   }
 }

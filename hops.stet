@@ -103,20 +103,13 @@ pub fn Hops.new(frequencies: Frequencies, extended: [Edge], steps: [Step]) -> Ho
   column_size = bases.size * (full_run + 1)
   var table = List.filled(shape_count * column_size, Hop { words: 0, next: 0 })
   for i, branch in bases {
-    invariant table.size == shape_count * column_size
-    invariant has_rows(layout, column_size, table, i * (full_run + 1))
-
-    proof rows_of_base(layout, i, 0)
     var spot = Spot { at: branch, base: u32(i * (full_run + 1)) }
     for run in 0..full_run + 1 {
-      invariant table.size == shape_count * column_size
-      invariant has_rows(layout, column_size, table, i * (full_run + 1) + run)
       invariant run > full_run or layout.is_spot(branch, run, spot)
 
       row = i * (full_run + 1) + run
       proof rows_of_base(layout, i, run)
       for column, shape in Shape.all {
-        invariant table.size == shape_count * column_size
         invariant has_rows(layout, column_size, table, row)
         invariant every done in 0..column {
           layout.is_in_row(row, Shape.all[done], table[done * column_size + row])
@@ -146,11 +139,7 @@ fn find_bases(common: Shape, full_run: Int, extended: [Edge]) -> (List<Branch>, 
 
   var bases: List<Branch> = [0], base_of: List<Base> = List.filled(branch_count, 0)
   for i, edge in extended {
-    invariant 1 <= bases.size <= i + 1 and base_of.size == branch_count
-    invariant are_bases(common, full_run, extended[..i], bases, base_of)
-
     if edge % shape_count != Int(common) {
-      proof division_is_exact(bases.size, full_run + 1, 0)
       base_of[i + 1] = u32(bases.size * (full_run + 1))
       bases.push(i + 1)
     }
@@ -171,10 +160,8 @@ fn full_run_of(common: Shape, extended: ProofOnly<List<Edge>>, steps: [Step]) ->
   var at: Branch = 0
   for size in 1..branch_count {
     invariant at >= size - 1
-    invariant trail(steps, 0, run_of(common, size - 1)).words.size == 0
     invariant trail(steps, 0, run_of(common, size - 1)).end == at
 
-    proof plain.run_grows(steps, 0, common, size - 1)
     at = steps[edge_from(at, common)].next
     if at == 0 { return size }
   }

@@ -48,22 +48,15 @@ pub inline fn pack_pairs(slots: [u8], count: Size, edit out: List<u8>) {
   spec start = out.size
   var done = 0
   loop {
-    invariant done % group_size == 0 and 0 <= done <= count
-    invariant out.size == start + done / 2 * pair_size and (old out).is_prefix_of(out)
     invariant unpacked(out[start..]) == slotted(slots, done)
 
     group = pack_group(slots[done * slot_size..(done + group_size) * slot_size])
     proof unpacked_join(out[start..], group)
-    proof slotted_join(slots, done, group_size)
-    spec before = out[start..]
     out.extend(group)
-    prove out[start..] == before + group
     done += group_size
     if done >= count { break }
   }
 
-  proof unpacked_split(out[start..], count / 2)
-  prove out[start..][..count / 2 * pair_size] == out[..end][start..]
   out.truncate(end)
 }
 
@@ -80,7 +73,6 @@ inline fn pack_group(slots: [u8]) -> [u8; group_size / 2 * pair_size] {
     }
 
     both = slots.load_le32(2 * slot_size * k)
-    proof halves_are_slots(slots, k, both)
     pairs[k] = ((both & 0xfff) << 12) | ((both >> 16) & 0xfff)
   }
 
@@ -92,10 +84,6 @@ inline fn pack_group(slots: [u8]) -> [u8; group_size / 2 * pair_size] {
     bytes[3 * k] = u8.wrap(pairs[k] >> 16)
     bytes[3 * k + 1] = u8.wrap(pairs[k] >> 8)
     bytes[3 * k + 2] = u8.wrap(pairs[k])
-  }
-
-  prove every i in 0..group_size { plain_word(bytes, i) == plain_slot(slots, i) } by {
-    pair_reads_back(bytes, i / 2, plain_slot(slots, i / 2 * 2), plain_slot(slots, i / 2 * 2 + 1))
   }
 
   bytes
@@ -141,9 +129,7 @@ pub inline fn pair_at(bytes: [u8], pair: Size) -> (Word, Word) {
 
   claim result.0 == plain_word(bytes, 2 * pair) and result.1 == plain_word(bytes, 2 * pair + 1)
 
-  words = split_pair(bytes.load_be32(pair * pair_size) >> 8)
-  proof pair_reads_back(bytes, pair, words.0, words.1)
-  words
+  split_pair(bytes.load_be32(pair * pair_size) >> 8)
 }
 
 // How many pairs there are before the one that has the last byte.

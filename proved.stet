@@ -81,7 +81,6 @@ pub fn encode_in_pieces(dictionary: Dictionary, observations: [Shape], sizes: [S
     var ready = List<u8>()
     writer.push(piece, edit ready)
     proof steps.along_join(dictionary.steps, start, observations[..done], piece)
-    proof packing.unpacked_join(sent, ready)
     prove observations[..done + piece.size] == observations[..done] + piece
     sent.extend(ready)
     done += piece.size

@@ -84,9 +84,6 @@ fn tally_on_all_cores(sample: [Shape]) -> Counts {
   for done, share in shares {
     invariant are_counts(counts, sample[..min(done * share_size, sample.size)])
 
-    spec from = done * share_size
-    spec to = min(from + share_size, sample.size)
-    prove are_counts(share, sample[from..to])
     for i in 0..shape_count { counts[i] += share[i] }
   }
 
@@ -128,9 +125,6 @@ proof fn ones_are_counted(mask: u64, row: [Shape], code: Int) {
   claim mask.count_ones() == row.count(seen => Int(seen) == code)
 
   prove mask.count_ones() == range_list(0, 64).count(k => has_bit(mask, k))
-  prove every n in 0..65 {
-    range_list(0, n).count(k => has_bit(mask, k)) == row[..n].count(seen => Int(seen) == code)
-  }
 }
 
 // The first n shapes as bytes. Vector code that compares the Shapes themselves widens each to 64

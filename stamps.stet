@@ -79,7 +79,6 @@ pub fn Stamps.new(frequencies: Frequencies, steps: [Step], source: ProofOnly<Sou
   for branch in 0..branch_count {
     invariant stems.size == branch_count and every other in stems { other.size <= branch }
     invariant source.is_drawn(branch * shape_count, common, cores, stems, of_word)
-    invariant source.is_measured(branch * shape_count, sizes, longest)
 
     stem = stems[branch]
     size = stem.size + 1
@@ -92,9 +91,7 @@ pub fn Stamps.new(frequencies: Frequencies, steps: [Step], source: ProofOnly<Sou
 
       edge = edge_from(branch, shape)
       step = steps[edge]
-      prove edge / shape_count == branch and shape_of(edge) == shape
       if step.next == 0 {
-        proof leaf_is_drawn(source, edge, common, cores, stems, of_word)
         sizes[step.word] = size
         if stem.core is some(core) {
           of_word[step.word] = Stamp { size, lead: stem.lead, core, last: shape }
@@ -126,7 +123,6 @@ pub fn Stamps.new(frequencies: Frequencies, steps: [Step], source: ProofOnly<Sou
     }
   }
 
-  proof all_is_drawn(source, common, cores, stems, of_word, sizes, longest)
   Stamps {
     common,
     typical: u16(typical.ceil().to_int_clamped(1, branch_count)),
@@ -200,8 +196,6 @@ pub inline fn Stamps.write(self, first: Word, second: Word, edit window: [Shape]
   end = middle + b.size
   if end + core_size > window.size { return none }
 
-  prove a.stands_for(@phrases.get(first), @common, @cores)
-    and b.stands_for(@phrases.get(second), @common, @cores)
   @stamp(a, edit window, at, proof_only(@phrases[first]))
   @stamp(b, edit window, middle, proof_only(@phrases[second]))
   u16(end)
@@ -222,10 +216,5 @@ inline fn Stamps.stamp(
 
   start = at + stamp.lead
   window[start..start + core_size].copy_from(@cores[stamp.core..Int(stamp.core) + core_size])
-  prove every i in at..window.size {
-    window[i] == drawn(@common, @cores, stamp.lead, stamp.core, i - at)
-  }
-
   window[at + stamp.size - 1] = stamp.last
-  prove every i in at..window.size { window[i] == (phrase.get(i - at) else @common) }
 }

@@ -56,8 +56,6 @@ pub fn grow(frequencies: Frequencies) -> List<Edge> fails NoFrequencies {
       likelihood = likeliest.likelihood
     }
 
-    prove identical(likelihood, likelihood_of(frequencies, stem_of(extended, branch)))
-
     // Both ends have to round alike, so the order of this arithmetic is part of the format.
     for i, shape in Shape.all {
       invariant leaves.items().size == branch * shape_count + i - extended.size
@@ -68,7 +66,6 @@ pub fn grow(frequencies: Frequencies) -> List<Edge> fails NoFrequencies {
       chance = F64(frequencies.get(shape)) / F64(total)
       leaf = Leaf { edge: edge_from(branch, shape), likelihood: likelihood * chance }
       prove identical(chance, chance_of(frequencies, shape))
-      prove identical(leaf.likelihood, edge_likelihood(frequencies, extended, leaf.edge))
       proof leaves_are_ordered(frequencies, extended, leaves.items() + [leaf])
       leaves.push(leaf, goes_first)
     }

@@ -70,15 +70,12 @@ pub inline fn Place.walk(
     spec so_far = before.along(layout.steps, batch[..done])
     spec row = batch[done..min(done + block_size, batch.size)]
     proof steps.along_join(layout.steps, before, batch[..done], row)
-    prove batch[..done] + row == batch[..done + row.size]
-    prove batch[done..][..row.size] == row
     walk.pass_rares(hops, batch[block * block_size..], rares[block], edit slots, proof_only(so_far))
     walk.run_start -= block_size
   }
 
   end = batch.size - blocks * block_size
   while end - walk.run_start > hops.full_run {
-    invariant walk.is_at(layout, slots, end, before.along(layout.steps, batch))
     decreases end - walk.run_start
 
     walk.pass_full_run(
@@ -131,12 +128,9 @@ inline fn Walk.pass_rares(
     invariant @is_at_next_rare(layout, slots, so_far, block, rare)
     decreases (rare, block_size - @run_start)
 
-    spec before = (rare, @run_start)
-
     // Each lookup waits for the one before, so this loop sets the encoder's speed. It's a tenth
     // quicker for leaving the long runs to the loop outside.
     while rare != 0 and masks.first_set_bit(rare) - @run_start <= hops.full_run {
-      invariant rare < before.0 or (rare, @run_start) == before
       invariant @is_at_next_rare(layout, slots, so_far, block, rare)
       decreases rare
 
@@ -187,8 +181,6 @@ inline fn Walk.follow(edit self, hop: Hop, edit slots: [u8; slots_size]) {
   claim @base == hop.next and @run_start == old @run_start
 
   slots.store_le32(@count * slot_size, hop.words)
-  prove plain_slot(slots, @count) == hop.first() and plain_slot(slots, @count + 1) == hop.second()
-  prove slotted(slots, @count) == slotted(old slots, @count)
   @count += hop.count()
   @base = hop.next
 }
@@ -226,19 +218,12 @@ inline fn find_rares(batch: [Shape], common: Shape) -> [u64; blocks_in_batch] {
   }
 
   for block in 0..blocks_in_batch {
-    invariant every done in 0..block {
-      done * block_size >= batch.size
-        or marks_rares(rares[done], batch[done * block_size..], common, 0)
-    }
-
     // A last block that's short is read along with the end of the one before.
     start = block * block_size
     from = min(start, batch.size - block_size)
     batch.prefetch(start + prefetch_distance)
     row = codes<64>(batch[from..])
-    mask = masks.bitmask_x64(k => row[k] != code)
-    proof shift_moves_bits(mask, (start - from) % block_size)
-    rares[block] = mask >> ((start - from) % block_size)
+    rares[block] = masks.bitmask_x64(k => row[k] != code) >> ((start - from) % block_size)
   }
 
   rares
@@ -261,18 +246,10 @@ inline fn rares_in_short(batch: [Shape], common: u8) -> u64 {
 
       from = min(16 * i, batch.size - 16)
       row = codes<16>(batch[from..])
-      mask = u64(masks.bitmask_x16(k => row[k] != common))
-      proof bits_are_added(found, mask, from)
-      found |= mask << from
+      found |= u64(masks.bitmask_x16(k => row[k] != common)) << from
     }
   } else {
-    for at, shape in batch {
-      invariant every k in 0..64 { has_bit(found, k) == (k < at and Int(batch[k]) != common) }
-
-      bit = u64(Int(u8(Int(shape)) != common))
-      proof bits_are_added(found, bit, at)
-      found |= bit << at
-    }
+    for at, shape in batch { found |= u64(Int(u8(Int(shape)) != common)) << at }
   }
 
   found

@@ -29,7 +29,6 @@ internal proof fn readings_join(
 
   if back.size > 0 {
     readings_join(start, dictionary, front, back[..back.size - 1], first)
-    prove (front + back)[..front.size + back.size - 1] == front + back[..back.size - 1]
   }
 }
 
@@ -50,7 +49,6 @@ proof fn pairs_join(
       .after(dictionary, front, words_before + 2 * from)
       .after(dictionary, back, words_before + 2 * middle)
 
-  prove pairs_in(bytes, from, to) == front + back
   readings_join(start, dictionary, front, back, words_before + 2 * from)
 }
 
@@ -75,25 +73,6 @@ proof fn pair_is_spelled(dictionary: Dictionary, first: Word, second: Word) {
     and dictionary.stamps.phrases.get(second) == other
   claim phrases_of(dictionary, [first, second]) == (one else []) + (other else [])
   claim phrases_of(dictionary, [first, second]).size <= 2 * dictionary.stamps.longest
-
-  stamps_have_phrase(dictionary, first)
-  stamps_have_phrase(dictionary, second)
-  unfold phrases_of(dictionary, [first, second]) 3
-}
-
-proof fn pair_is_read(
-  start: Reading,
-  dictionary: Dictionary,
-  first: Word,
-  second: Word,
-  word_index: Int,
-) {
-  claim start.after(dictionary, [first, second], word_index)
-    == start
-      .then(dictionary.phrase(first), word_index)
-      .then(dictionary.phrase(second), word_index + 1)
-
-  unfold start.after(dictionary, [first, second], word_index) 3
 }
 
 proof fn byte_is_shifted_in(held: u32, byte: u8) {
@@ -103,8 +82,6 @@ proof fn byte_is_shifted_in(held: u32, byte: u8) {
 proof fn held_pair_is_split(held: u32) {
   spec words = split_pair(held)
   claim unpacked(held.be_bytes()[1..]) == [words.0, words.1]
-
-  packing.pair_reads_back(held.be_bytes()[1..], 0, words.0, words.1)
 }
 
 // The rest of a stream can be read once some pairs have been, if those leave at least a byte.
@@ -125,7 +102,6 @@ internal proof fn ends_after_pairs(
   (words, rest) = (unpacked(bytes), unpacked(bytes[pairs * pair_size..]))
   prove is_complete(bytes.size) == is_complete(bytes.size - pairs * pair_size)
   closing = Int(is_complete(bytes.size))
-  prove words[..words.size - closing] == words[..2 * pairs] + rest[..rest.size - closing]
   readings_join(start, dictionary, words[..2 * pairs], rest[..rest.size - closing], first)
 }
 
@@ -155,9 +131,5 @@ proof fn ordinary_until_closing(dictionary: Dictionary, stream: [u8], count: Int
   claim so_far.observations == phrases_before(dictionary, stream, count)
   claim so_far.reports == unassigned_before(dictionary, stream, count)
 
-  if count > 0 {
-    ordinary_until_closing(dictionary, stream, count - 1)
-    prove unpacked(stream)[..count][..count - 1] == unpacked(stream)[..count - 1]
-    prove phrase_at(dictionary, stream, count - 1) == dictionary.phrase(unpacked(stream)[count - 1])
-  }
+  if count > 0 { ordinary_until_closing(dictionary, stream, count - 1) }
 }

@@ -41,7 +41,6 @@ proof fn next_pair_fits(dictionary: Dictionary, bytes: [u8], done: Int, pairs: I
       <= phrases_of(dictionary, pairs_in(bytes, 0, pairs)).size
 
   if done < pairs {
-    pairs_join(Reading {}, dictionary, bytes, 0, done, done + 1, 0)
     pairs_join(Reading {}, dictionary, bytes, 0, done + 1, pairs, 0)
   }
 }
@@ -80,12 +79,6 @@ proof fn share_carries_on(
   claim every gap in own.reports { gap.2 <= own.observations.size }
 
   prove from == index * size and to == min(from + size, pairs)
-  prove pairs_before_end(share.bytes.size) == to - from
-  packing.unpacked_split(stream, from)
-  packing.unpacked_split(stream[from * pair_size..], to - from)
-  packing.unpacked_split(share.bytes, to - from)
-  prove share.bytes[..(to - from) * pair_size]
-    == stream[from * pair_size..][..(to - from) * pair_size]
   prove share.words() == pairs_in(stream, from, to)
   pairs_join(Reading {}, dictionary, stream, 0, from, to, 0)
   reports_move(before, dictionary, share.words(), 2 * from)

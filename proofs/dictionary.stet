@@ -119,17 +119,3 @@ proof fn words_name_their_leaves(
     closing_is_stem(text, closings, source.extended, edges, edge / shape_count)
   }
 }
-
-internal proof fn stamps_have_phrase(dictionary: Dictionary, word: Word) {
-  claim dictionary.stamps.phrases.get(word) == dictionary.phrase(word)
-  claim (dictionary.phrase(word) else []).size <= dictionary.stamps.longest
-
-  prove dictionary.stamps.size_of(word) <= dictionary.stamps.longest
-}
-
-internal proof fn phrases_join(dictionary: Dictionary, front: [Word], back: [Word]) {
-  claim phrases_of(dictionary, front + back)
-    == phrases_of(dictionary, front) + phrases_of(dictionary, back)
-
-  if back.size > 0 { phrases_join(dictionary, front, back[..back.size - 1]) }
-}

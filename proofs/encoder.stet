@@ -6,8 +6,6 @@ internal proof fn words_spell_observations(dictionary: Dictionary, observations:
   claim spells(dictionary, words_for(dictionary, observations), observations)
 
   trail_spells(dictionary, observations)
-  words = trail(dictionary.steps, 0, observations).words
-  prove words_for(dictionary, observations)[..words.size] == words
 }
 
 proof fn trail_spells(dictionary: Dictionary, seen: [Shape]) {
@@ -24,7 +22,6 @@ proof fn trail_spells(dictionary: Dictionary, seen: [Shape]) {
 
     // This is the one fact about the dictionary that the round trip rests on.
     step_adds_shape(dictionary, before.end, shape)
-    prove walked.words[..before.words.size] == before.words
   }
 }
 

@@ -54,13 +54,6 @@ spec fn Layout.is_spot(self, start: Branch, run: Int, spot: Spot) -> Bool {
     and @after_run(base, spot.run) == Trail { words: [], end: spot.at }
 }
 
-proof fn division_is_exact(quotient: Int, divisor: Int, rest: Int) {
-  require quotient >= 0, 0 <= rest < divisor
-
-  claim (quotient * divisor + rest) / divisor == quotient
-  claim (quotient * divisor + rest) % divisor == rest
-}
-
 proof fn bases_are_named(layout: Layout, extended: [Edge], base_of: [Base]) {
   require plain.are_steps_of(layout.steps, extended), base_of.size == branch_count
   require are_bases(layout.common, layout.full_run, extended, layout.bases, base_of)
@@ -68,8 +61,6 @@ proof fn bases_are_named(layout: Layout, extended: [Edge], base_of: [Base]) {
   claim layout.branch_at(0) == 0
   claim every edge, step in layout.steps {
     edge % shape_count == Int(layout.common) or layout.branch_at(base_of[step.next]) == step.next
-  } by {
-    unfold layout.branch_at(base_of[step.next])
   }
 }
 
@@ -83,13 +74,7 @@ proof fn rows_of_base(layout: Layout, i: Int, run: Int) {
     every hop: Hop {
       layout.is_in_row(base + run, shape, hop) == layout.is_hop(layout.bases[i], run, shape, hop)
     }
-  } by {
-    unfold layout.is_in_row(base + run, shape, hop)
   }
-
-  division_is_exact(i, layout.full_run + 1, run)
-  division_is_exact(i, layout.full_run + 1, 0)
-  mul_monotonic(i + 1, layout.bases.size, layout.full_run + 1)
 }
 
 proof fn spot_gives_hop(
@@ -124,8 +109,6 @@ proof fn spot_moves_on(layout: Layout, start: Branch, run: Int, spot: Spot) {
 
   plain.runs_join(layout.steps, start, layout.common, run - spot.run, spot.run)
   plain.runs_join(layout.steps, start, layout.common, run + 1, layout.full_run - run - 1)
-  plain.run_grows(layout.steps, start, layout.common, run)
-  plain.run_grows(layout.steps, layout.branch_at(spot.base) else 0, layout.common, spot.run)
 }
 
 proof fn hop_is_in_table(
@@ -144,10 +127,6 @@ proof fn hop_is_in_table(
   spec at = Int(shape) * column_size + run + base
   claim 0 <= at < table.size and layout.is_hop(start, run, shape, table[at])
 
-  unfold is_table(layout, column_size, table)
-  unfold layout.branch_at(base)
-  rows_of_base(layout, base / (layout.full_run + 1), run)
-  prove base / (layout.full_run + 1) * (layout.full_run + 1) == base
   prove layout.is_in_row(
     base + run,
     Shape.all[Int(shape)],

@@ -59,11 +59,8 @@ proof fn push_reads_on(
 
   pairs = words_done / 2
   front = bytes[..pairs * pair_size]
-  prove bytes + piece == front + pending
-  prove max((bytes + piece).size - 1, 0) / pair_size == pairs + ready
   packing.unpacked_split(bytes, pairs)
   packing.unpacked_join(front, pending)
-  prove unpacked(bytes + piece)[..2 * (pairs + ready)] == unpacked(front) + words
   decoder.readings_join(Reading {}, dictionary, unpacked(front), words, 0)
 }
 
@@ -71,10 +68,4 @@ proof fn reading_says_all(one: Decoded, other: Decoded) {
   require one.reading() == other.reading()
 
   claim one == other
-
-  prove one.damage.size == reports(one.damage).size
-    and other.damage.size == reports(other.damage).size
-  prove every i in 0..one.damage.size { one.damage[i] == other.damage[i] } by {
-    prove reports(one.damage)[i] == reports(other.damage)[i]
-  }
 }

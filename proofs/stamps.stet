@@ -123,53 +123,6 @@ proof fn nothing_is_drawn(
   require of_word.size == word_count, every stamp in of_word { stamp == no_stamp }
 
   claim source.is_drawn(0, common, cores, stems, of_word)
-
-  unfold source.is_drawn(0, common, cores, stems, of_word)
-  prove core_draws([], common, cores, 0, 0)
-}
-
-proof fn leaf_is_drawn(
-  source: Source,
-  edge: Edge,
-  common: Shape,
-  cores: [Shape],
-  stems: [Stem],
-  of_word: [Stamp],
-) {
-  require source.is_sound(),
-    source.steps[edge].next == 0,
-    stems.size == branch_count,
-    of_word.size == word_count
-  require source.is_drawn(edge, common, cores, stems, of_word),
-    stems[edge / shape_count].size < never_fits
-
-  spec word = source.steps[edge].word
-  spec stem = stems[edge / shape_count]
-  claim source.phrases.get(word) is some(phrase) and phrase.size == stem.size + 1
-  claim source.is_drawn(edge + 1, common, cores, stems, of_word)
-  claim if stem.core is some(core) {
-    source.is_drawn(edge + 1, common, cores, stems, of_word.with_item_at(word, Stamp {
-      size: stem.size + 1,
-      lead: stem.lead,
-      core,
-      last: shape_of(edge),
-    }))
-  }
-
-  unfold source.is_drawn(edge, common, cores, stems, of_word)
-  prove source.has_reached(edge, edge / shape_count)
-  prove source.has_stem(edge, common, cores, edge / shape_count, stem)
-  prove every branch in 0..branch_count {
-    source.has_reached(edge + 1, branch) == source.has_reached(edge, branch)
-  }
-
-  prove source.phrases[word][..stem.size] == stem_of(source.extended, edge / shape_count)
-  unfold source.is_drawn(edge + 1, common, cores, stems, of_word)
-  if stem.core is some(core) {
-    stamp = Stamp { size: stem.size + 1, lead: stem.lead, core, last: shape_of(edge) }
-    prove stamp.stands_for(source.phrases.get(word), common, cores)
-    unfold source.is_drawn(edge + 1, common, cores, stems, of_word.with_item_at(word, stamp))
-  }
 }
 
 proof fn branch_is_drawn(
@@ -193,17 +146,11 @@ proof fn branch_is_drawn(
   claim next > edge / shape_count
   claim source.is_drawn(edge + 1, common, cores, stems.with_item_at(next, longer), of_word)
 
-  unfold source.is_drawn(edge, common, before, stems, of_word)
   shapes = stem_of(source.extended, edge / shape_count)
   prove source.has_reached(edge, edge / shape_count) and not source.has_reached(edge, next)
-  prove source.has_stem(edge, common, before, edge / shape_count, stem)
-  prove every branch in 0..branch_count {
-    source.has_reached(edge + 1, branch) == (branch == next or source.has_reached(edge, branch))
-  }
 
   prove stem_of(source.extended, next) == shapes + [shape_of(edge)]
   longer_is_drawn(shapes, stem, longer, shape_of(edge), next, common, before, cores)
-  prove source.has_stem(edge + 1, common, cores, next, longer)
   prove agree_outside(before, cores, next)
   prove every branch, other in stems {
     not source.has_reached(edge, branch) or source.has_stem(edge + 1, common, cores, branch, other)
@@ -220,8 +167,6 @@ proof fn branch_is_drawn(
       core_is_kept(phrase[..phrase.size - 1], common, before, cores, stamp.lead, stamp.core, next)
     }
   }
-
-  unfold source.is_drawn(edge + 1, common, cores, stems.with_item_at(next, longer), of_word)
 }
 
 // How `Stamps.new` makes the stem of branch `next` from its parent's.
@@ -260,19 +205,6 @@ proof fn longer_is_drawn(
   claim if longer.core is some(core) {
     core_draws(shapes + [shape], common, cores, longer.lead, core)
   }
-
-  if stem.core is some(from) and longer.core is some(core) {
-    unfold core_draws(shapes, common, before, stem.lead, from)
-    prove every i in 0..shapes.size + 1 + core_size {
-      drawn(common, cores, longer.lead, core, i) == ((shapes + [shape]).get(i) else common)
-    } by {
-      prove drawn(common, before, stem.lead, from, i) == (shapes.get(i) else common)
-      prove i == 0
-        or drawn(common, before, stem.lead, from, i - 1) == (shapes.get(i - 1) else common)
-    }
-
-    unfold core_draws(shapes + [shape], common, cores, longer.lead, core)
-  }
 }
 
 spec fn agree_outside(before: [Shape], cores: [Shape], branch: Int) -> Bool {
@@ -296,25 +228,4 @@ proof fn core_is_kept(
       and core_draws(shapes, common, before, lead, core) {
     core_draws(shapes, common, cores, lead, core)
   }
-
-  unfold core_draws(shapes, common, before, lead, core)
-  unfold core_draws(shapes, common, cores, lead, core)
-}
-
-proof fn all_is_drawn(
-  source: Source,
-  common: Shape,
-  cores: [Shape],
-  stems: [Stem],
-  of_word: [Stamp],
-  sizes: [u16],
-  longest: Int,
-) {
-  require source.is_sound(), source.is_drawn(edge_count, common, cores, stems, of_word)
-  require source.is_measured(edge_count, sizes, longest)
-
-  claim every word, size in sizes { size == (source.phrases.get(word) else []).size }
-  claim every word, stamp in of_word { stamp.stands_for(source.phrases.get(word), common, cores) }
-
-  unfold source.is_drawn(edge_count, common, cores, stems, of_word)
 }

@@ -8,10 +8,7 @@ pub proof fn trails_join(steps: [Step], start: Branch, front: [Shape], back: [Sh
   claim trail(steps, start, front + back).words == first.words + second.words
   claim trail(steps, start, front + back).end == second.end
 
-  if back.size > 0 {
-    trails_join(steps, start, front, back[..back.size - 1])
-    prove (front + back)[..front.size + back.size - 1] == front + back[..back.size - 1]
-  }
+  if back.size > 0 { trails_join(steps, start, front, back[..back.size - 1]) }
 }
 
 pub proof fn run_grows(steps: [Step], start: Branch, shape: Shape, size: Int) {
@@ -19,8 +16,6 @@ pub proof fn run_grows(steps: [Step], start: Branch, shape: Shape, size: Int) {
 
   claim trail(steps, start, run_of(shape, size + 1))
     == trail(steps, start, run_of(shape, size)).then(steps, shape)
-
-  prove run_of(shape, size + 1)[..size] == run_of(shape, size)
 }
 
 pub proof fn runs_join(steps: [Step], start: Branch, shape: Shape, front: Int, back: Int) {
@@ -31,7 +26,6 @@ pub proof fn runs_join(steps: [Step], start: Branch, shape: Shape, front: Int, b
   claim trail(steps, start, run_of(shape, front + back)).words == first.words + second.words
   claim trail(steps, start, run_of(shape, front + back)).end == second.end
 
-  prove run_of(shape, front + back) == run_of(shape, front) + run_of(shape, back)
   trails_join(steps, start, run_of(shape, front), run_of(shape, back))
 }
 
@@ -64,9 +58,7 @@ proof fn no_second_word(steps: [Step], start: Branch, shape: Shape, size: Int) {
   claim trail(steps, start, run_of(shape, size)).words.size <= 1
 
   runs_join(steps, start, shape, 1, size - 1)
-  run_grows(steps, start, shape, 0)
   if size > 1 {
-    run_grows(steps, 0, shape, size - 2)
     no_second_word(steps, trail(steps, start, run_of(shape, 1)).end, shape, size - 1)
   }
 }
@@ -97,15 +89,10 @@ proof fn root_stays_ahead(
     root_stays_ahead(frequencies, extended, steps, start, front)
     (ahead, behind) = (trail(steps, 0, front).end, trail(steps, start, front).end)
     next = steps[edge_from(behind, shape)].next
-    prove next > 0 and next == trail(steps, start, seen).end
     tree.stays_ahead(frequencies, extended, ahead, behind, shape, next)
-    prove tree.is_ahead(frequencies, extended, steps[edge_from(ahead, shape)].next, next)
-      and steps[edge_from(ahead, shape)].next > 0
   }
 }
 
 pub proof fn along_join(steps: [Step], start: Trail, front: [Shape], back: [Shape]) {
   claim start.along(steps, front).along(steps, back) == start.along(steps, front + back)
-
-  trails_join(steps, start.end, front, back)
 }

@@ -64,8 +64,6 @@ proof fn extending_is_greedy(
 
   prove every other in 0..count {
     extended.has(other) or not outranks(frequencies, extended, other, best.edge)
-  } by {
-    prove leaves.count(leaf => leaf.edge == other) > 0
   }
 }
 
@@ -83,7 +81,6 @@ pub proof fn leaf_is_less_likely(
 
   if branch > 0 {
     ancestor_was_passed_over(frequencies, extended, edge, branch - 1)
-    branch_is_as_likely_as_its_edge(frequencies, extended, branch)
   }
 }
 
@@ -104,9 +101,6 @@ proof fn ancestor_was_passed_over(
   branch = edge / shape_count
   if branch > turn {
     parent = extended[branch - 1]
-    prove extended.count_of(parent) == 1
-    prove extended[turn..].has(parent)
-    prove extended[..turn].count_of(parent) + extended[turn..].count_of(parent) == 1
     ancestor_was_passed_over(frequencies, extended, parent, turn)
     branch_is_as_likely_as_its_edge(frequencies, extended, branch)
     product_shrinks(
@@ -114,6 +108,7 @@ proof fn ancestor_was_passed_over(
       chance_of(frequencies, shape_of(edge)),
     )
   } else {
+    // The edge itself was a leaf at that turn, and lost.
     prove not outranks(frequencies, extended, edge, extended[turn])
   }
 }
@@ -172,14 +167,9 @@ pub proof fn stays_ahead(
       chance_of(frequencies, shape),
     )
     prove outranks(frequencies, extended, edge, other)
-    prove extended[..next - 1].has(edge)
     if extended[..next - 1].find(edge) is some(i) {
       branch_is_as_likely_as_its_edge(frequencies, extended, i + 1)
-      branch_is_as_likely_as_its_edge(frequencies, extended, next)
-      prove extended[i] == edge and is_ahead(frequencies, extended, i + 1, next)
     }
-  } else {
-    prove extended[next - 1] == edge and is_ahead(frequencies, extended, next, next)
   }
 }
 

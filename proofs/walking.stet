@@ -46,10 +46,7 @@ proof fn reaches_next_rare(
   next = min(masks.first_set_bit(rare), block.size)
   here = Trail { words: slotted(slots, walk.count), end: layout.branch_at(walk.base) else 0 }
   (run, more) = (run_of(layout.common, from - walk.run_start), run_of(layout.common, next - from))
-  prove from <= next
   prove every k in from..next { not has_bit(rare, k) and block[k] == layout.common }
-  prove block[..from] + more == block[..next]
-  prove run + more == run_of(layout.common, next - walk.run_start)
   steps.along_join(layout.steps, so_far, block[..from], more)
   steps.along_join(layout.steps, here, run, more)
 }
@@ -70,9 +67,6 @@ proof fn hop_passes_rare(
   spec goal = so_far.along(layout.steps, block[..at + 1])
   claim goal.words == slotted(slots, walk.count) + hop.completed()
   claim layout.branch_at(hop.next) == goal.end
-
-  prove block[..at + 1][..at] == block[..at]
-  prove goal == so_far.along(layout.steps, block[..at]).then(layout.steps, block[at])
 }
 
 // A hop over `run` of the common shape leaves the walk standing for the same trail.
@@ -104,18 +98,4 @@ proof fn stop_keeps_trail(
     run - hop.second(),
     left,
   )
-}
-
-proof fn shift_moves_bits(mask: u64, count: Int) {
-  require 0 <= count < 64
-
-  claim every k in 0..64 { has_bit(mask >> count, k) == has_bit(mask, k + count) }
-}
-
-proof fn bits_are_added(mask: u64, more: u64, at: Int) {
-  require 0 <= at <= 48, more < 1 << 16
-
-  claim every k in 0..64 {
-    has_bit(mask | u64(more << at), k) == (has_bit(mask, k) or has_bit(more, k - at))
-  }
 }
