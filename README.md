@@ -71,29 +71,51 @@ in milliseconds. The payload pushes 1 to 200 observations at a time, and the gro
   flight, which a caller avoids by clearing its `Decoded` after each packet.
 
 ## What's proved
-These hold for every dictionary and every input, short of running out of memory.
-- `Dictionary.new` can't panic, and fails only if every frequency is zero.
-- The dictionary's phrases form a tree, in which each step adds its own class to the phrase so far.
-- The phrase that the format gives a word depends only on its own twelve bits, and on whether it's
-  the last. That `decode` returns those phrases is only tested.
-- No index or sum in the package can fail. The only panics are those that are written out, which
-  check the coder's own tables and sizes, or stop a Decoder after 2^56 words.
-- An Encoder's or a Decoder's `push` always ends.
-- The loops that walk the tree, pack a group of words and write phrases from the decoder's table never
-  allocate. The output lists grow outside them, as any List does.
+These hold for every dictionary and every input, on one core and on several, short of running out of
+memory. The claims are on the calls themselves, and those about several calls are in proved.stet.
+
+**Sending and receiving**
+- `decode` returns exactly what `encode` was given, with no damage, wherever the stream ends.
+- `encode` returns the words of a plain walk down the tree, then the closing word, packed as above.
+- For any bytes, `decode` returns each word's phrase, in order, and nothing else. It reports every
+  unassigned word, and nothing else but an impossible length, each with the right `word_index` and
+  `position`.
+- If bits are flipped and none are added or dropped, each word that no flip landed in yields the
+  phrase that was sent. If the stream was sound when it was sent, only words that were hit are
+  reported.
+- An Encoder that's fed in pieces of any sizes writes the bytes that `encode` does, and each `push`
+  appends every pair of words that's complete.
+- A Decoder that's fed any bytes in pieces of any sizes, into one `Decoded`, gives the observations
+  and reports that `decode` does. Given some other `Decoded`, a call keeps what that holds, appends
+  the same phrases, and counts each `position` from the start of that one.
+
+**The dictionary**
+- `Frequencies.of` counts correctly.
+- `Dictionary.new` fails only if every frequency is zero.
+- The phrase that's extended is always the likeliest, or the earliest of those that tie, by the
+  rounded likelihoods above. So no phrase that has a word is likelier than one that was extended.
+- Words 0 to 4,092 and closing words 0 to 681 are assigned, and no others.
+- The encoder's and the decoder's tables agree with the tree, in which each step adds its own class
+  to the phrase so far.
+
+**Crashes and time**
+- None of the calls in the table above can panic, with one exception. A Decoder's `push` may stop at
+  its check that a stream has at most 2^56 words. No stream that would fit in memory reaches that.
+- `Frequencies.of`, `Dictionary.new`, `encode`, `decode`, `push` and `finish` always end.
+- The loops that walk the tree, pack a group of words, measure a share and write phrases from the
+  decoder's table never allocate.
+
+The proofs take the standard library's claims as given, and that a parallel loop has a plain loop's
+result.
 
 ## What's only tested
-The tests compare the coder with a plain one, in plain.tests, on chosen and generated inputs. The
-first four of these are `tested` claims, which have yet to be proved of the tuned code.
-- `decode` returns exactly what `encode` was given, with no damage, wherever the stream ends.
-- For any bytes, `decode` returns each word's phrase, in order, and nothing else, so flipped bits
-  spoil only the words that they land in. It reports every unassigned word by its index, and nothing
-  else but an impossible length.
-- `encode` and `decode` never reach one of the panics above.
-- `Frequencies.of` counts correctly.
-- `encode` and `decode` always finish.
-- The likeliest phrase is the one extended, and the words are numbered as above.
-- An Encoder or a Decoder that's fed in pieces gives the same as `encode` or `decode`, and doesn't
-  panic.
-- The `position` in a damage report.
-- The speed, and the answers on several cores, by test/hundred_million.stet.
+The tests compare the coder with a plain one, in plain.tests, on chosen and generated inputs.
+- Which number each phrase gets. The proofs show that the two ends agree, and not that the words are
+  in the order above, as another program would need them to be.
+- That `Frequencies.get` reads the field that's named for the class. The claims on counts and
+  likelihoods rely on it.
+- That the rest of the coder allocates nothing per word. Once the caller's lists have grown, an
+  Encoder and a Decoder allocate nothing at all, even on the decoder's slow path. Nor does a round
+  of `encode`'s shares once its own lists have, and `decode` allocates little but its result.
+- The text of a damage report.
+- The speed, and the built program's answers on several cores, by test/hundred_million.stet.
