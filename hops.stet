@@ -87,7 +87,7 @@ pub spec fn Layout.is_hop(self, start: Branch, run: Int, shape: Shape, hop: Hop)
     }
 }
 
-pub fn Hops.new(frequencies: Frequencies, extended: [Edge], steps: [Step]) -> Hops {
+internal fn Hops.new(frequencies: Frequencies, extended: [Edge], steps: [Step]) -> Hops {
   require extended.size == branch_count - 1, steps.size == edge_count
   proved require plain.are_steps_of(steps, extended), tree.is_greedy(frequencies, extended)
 
@@ -194,7 +194,7 @@ fn Spot.land(self, step: Step, next: Base) -> Hop {
   Hop.new(@completed else step.word, step.word, count, next)
 }
 
-pub inline fn Hops.at(self, base: Base, run: Int, shape: Shape) -> Hop {
+internal inline fn Hops.at(self, base: Base, run: Int, shape: Shape) -> Hop {
   require -(1 << 20) <= run <= 1 << 20
   proved require @layout.branch_at(base) is not none, 0 <= run <= @full_run
 

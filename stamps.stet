@@ -62,7 +62,11 @@ pub spec fn Source.is_sound(self) -> Bool {
     }
 }
 
-pub fn Stamps.new(frequencies: Frequencies, steps: [Step], source: ProofOnly<Source>) -> Stamps {
+internal fn Stamps.new(
+  frequencies: Frequencies,
+  steps: [Step],
+  source: ProofOnly<Source>,
+) -> Stamps {
   require steps.size == edge_count
   proved require source.steps == steps, source.is_sound()
 
@@ -176,7 +180,13 @@ pub spec fn is_written(
 
 // Writes two words' phrases at window[at..], which has to hold only the common shape. Returns where
 // they end, or writes nothing if one has no stamp or they come too near the end of the window.
-pub inline fn Stamps.write(self, first: Word, second: Word, edit window: [Shape], at: u16) -> u16? {
+internal inline fn Stamps.write(
+  self,
+  first: Word,
+  second: Word,
+  edit window: [Shape],
+  at: u16,
+) -> u16? {
   require window.size <= window_size
 
   proved require is_blank(window, at, @common)

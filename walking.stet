@@ -38,7 +38,7 @@ pub spec fn Place.trail(self, layout: Layout, slots: [u8], count: Int) -> Trail 
 }
 
 // Adds to the `start` words that are in `slots`, and returns how many there are then.
-pub inline fn Place.walk(
+internal inline fn Place.walk(
   edit self,
   hops: Hops,
   batch: [Shape],
@@ -185,7 +185,7 @@ inline fn Walk.follow(edit self, hop: Hop, edit slots: [u8; slots_size]) {
   @base = hop.next
 }
 
-pub fn Place.closing_word(self, hops: Hops) -> Word {
+internal fn Place.closing_word(self, hops: Hops) -> Word {
   proved require @branch(hops.layout) is not none
 
   claim @branch(hops.layout) is some(branch) and result == branch
