@@ -115,7 +115,7 @@ The tests compare the coder with a plain one, in plain.tests, on chosen and gene
 - That `Frequencies.get` reads the field that's named for the class. The claims on counts and
   likelihoods rely on it.
 - That the rest of the coder allocates nothing per word. Once the caller's lists have grown, an
-  Encoder and a Decoder allocate nothing at all, even on the decoder's slow path. Nor does a round
-  of `encode`'s shares once its own lists have, and `decode` allocates little but its result.
+  Encoder and a Decoder allocate nothing at all, even on the decoder's slow path. `encode`
+  allocates little but its result and a few lists that it reuses, and `decode` little but its result.
 - The text of a damage report.
 - The speed, and the built program's answers on several cores, by test/hundred_million.stet.

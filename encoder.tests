@@ -64,3 +64,24 @@ fn encode_round(flight: [Shape], edit shares: List<Share>, edit stream: List<u8>
   _ = correct_shares(skewed, Place {}, flight, 1000, edit shares)
   append_shares(edit stream, shares)
 }
+
+// The stream and the shares' lists each hold a word in a byte and a half, and may be half empty.
+// The smallest allocation is 16 bytes, so there's no room in this for one with each word.
+const bytes_allowed_per_word = 8
+
+test "encoding a flight allocates its growing lists, and nothing for each word" {
+  frequencies = each(plain.cloudy)
+  coder = Dictionary.new(frequencies)
+  flight = plain.flight(frequencies, each(share_size, 4 * share_size + 1), 9)
+  var stream = List<u8>()
+  allocated = sim.bytes_allocated(() => { stream = encode(coder, flight) })
+  expect allocated < bytes_allowed_per_word * packing.words_in(stream.size)
+}
+
+// These shares have about a word each, so new lists for each round would be over the allowance.
+test "later rounds of shares reuse the lists of earlier ones" {
+  flight = plain.flight(plain.skewed, 200_000, 10)
+  var stream = List<u8>()
+  allocated = sim.bytes_allocated(() => { stream = encode_on_all_cores(skewed, flight, 16, 0) })
+  expect allocated < bytes_allowed_per_word * packing.words_in(stream.size)
+}
