@@ -192,10 +192,16 @@ fn assign_words(extended: [Edge], edges: [Span]) -> (List<Step>, List<Span>) {
 }
 
 // Returns the phrase that a word names, or none if the word is unassigned.
-pub fn Dictionary.phrase(self, word: Word) -> [Shape]? { spelling(@text, try @phrases.get(word)) }
+pub fn Dictionary.phrase(self, word: Word) -> [Shape]? {
+  claim never panics
+
+  spelling(@text, try @phrases.get(word))
+}
 
 // The same for a stream's last word, which names the start of a phrase, and may name an empty one.
 pub fn Dictionary.closing_phrase(self, word: Word) -> [Shape]? {
+  claim never panics
+
   spelling(@text, try @closings.get(word))
 }
 
