@@ -5,6 +5,11 @@
   a full dictionary leaves just 3 of the 4,096 unassigned. So nearly every flip gives a wrong phrase
   with no report. No checksum was added, since SPEC.md calls for none. A link that needs to know
   has to put one around the stream.
+- **Should a stream that's cut short always be noticed?** SPEC.md's promise assumes that no bits are
+  dropped, but a balloon's link can be lost. In trials, a fifth to nearly a half of all cuts ended
+  in wrong observations with no report. Noticing them takes a length or an end mark, which changes the
+  format. An Encoder that's never finished does the same harm. Declaring it `must finish` would stop
+  that from compiling, but would also refuse callers that give up on a stream.
 
 ## Rules that must always hold
 1. An undamaged stream decodes to exactly what went in, even if it ends partway through a phrase.
@@ -21,8 +26,7 @@
 - An unassigned word yields no observations, and decoding carries on. A closing word is unassigned
   if it's 682 or more.
 - A length that no encoder writes (0 bytes, or 1 more than a multiple of 3) is reported as an
-  incomplete word, and the whole words before it are decoded as ordinary ones. A stream that's cut at
-  any other length has its last word read as a closing word, which may go unreported.
+  incomplete word, and the whole words before it are decoded as ordinary ones.
 - Streams can't be joined end to end, since only the last word is read as a closing word.
 - An Encoder's `push` appends every pair of words that's complete. Only an odd word waits.
 - A Decoder holds back up to two words until it has more bytes or is finished. A report's `position`

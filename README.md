@@ -24,6 +24,11 @@ fn main() {
 **Most flipped bits aren't noticed.** They give another valid phrase, since only 3 words are
 unassigned. If you need to know that a stream arrived intact, send a checksum with it.
 
+**A stream has to be whole.** Its last word is read as the closing word. So one that's cut short, or
+whose Encoder was never finished, may end with observations that weren't made, and no report. If you
+know that the link was lost, give the bytes to a Decoder and don't call `finish`. That loses at most
+the last two words that arrived, and makes nothing up.
+
 | Call | What it does |
 |-|-|
 | `Frequencies { plate: 90, … }`, `Frequencies.of(sample)` | Says how often each class is seen. One that's left at zero can still be sent. |

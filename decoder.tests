@@ -41,6 +41,21 @@ test "a stream that stops inside a word keeps its whole words" {
   }
 }
 
+test "a stream that's cut short yields only what was sent, until the Decoder is finished" {
+  words = [7, 8, 9, 10, 11, 12, 13, 5]
+  stream = plain.pack(words)
+  for size in 0..stream.size {
+    var reader = Decoder.new(coder), decoded = Decoded {}
+    reader.push(stream[..size], edit decoded)
+    kept = max(size - 1, 0) / 3 * 2
+    expect decoded == Decoded { observations: words[..kept].flat_map(word => book.phrases[word]) }
+  }
+
+  // Finishing takes word 8 for a closing word, and nothing shows that it wasn't one.
+  expect book.closings[8] != book.phrases[8]
+  expect decode(coder, stream[..3]) == Decoded { observations: book.phrases[7] + book.closings[8] }
+}
+
 test "damage says what and where it is" {
   expect "{Damage { cause: :unassigned_word, word_index: 2, position: 31 }}"
     == "word 2 is unassigned, which leaves a gap at observation 31"
