@@ -1,4 +1,4 @@
-// Times the coder on the load in TICKET.md, and on some tiny and unusual ones.
+// Times the coder on three skewed flights, and on some tiny and unusual ones.
 //
 //     stet build bench/flights.stet -o tmp/flights && tmp/flights [unusual | tiny]
 
@@ -16,14 +16,14 @@ type Weights = [Int; 7]
 
 fn main() {
   match Env.args() {
-    [] => ticket()
+    [] => skewed()
     ["unusual"] => unusual()
     ["tiny"] => tiny()
     else => Log.line("usage: flights [unusual | tiny]")
   }
 }
 
-fn ticket() {
+fn skewed() {
   total = fly("75%", [300, 50, 25, 13, 7, 4, 1], flight_size)
     + fly("90%", [900, 50, 25, 13, 7, 4, 1], flight_size)
     + fly("99%", [9900, 50, 25, 13, 7, 4, 1], flight_size)
