@@ -10,12 +10,15 @@
   in wrong observations with no report. Noticing them takes a length or an end mark, which changes the
   format. An Encoder that's never finished does the same harm. Declaring it `must finish` would stop
   that from compiling, but would also refuse callers that give up on a stream.
+- **Should `decode` take a limit on its output?** It has none, since SPEC.md gives none. With a 99%
+  dictionary, 1.5 MB of noise decodes to 220 MB, so enough of it would use up the memory.
 
 ## Rules that must always hold
 1. An undamaged stream decodes to exactly what went in, even if it ends partway through a phrase.
 2. A flipped bit spoils only the word that it lands in. Every other word yields its original phrase,
    and that includes the last phrase of the stream.
-3. Every unassigned word is reported as damage, and nothing that arrives can crash the decoder.
+3. Every unassigned word is reported as damage, and nothing that arrives can crash the decoder,
+   so long as its output fits in memory.
 4. The dictionary grows by extending the likeliest phrase, until twelve-bit words can name no more.
 5. The same frequencies give the same dictionary, on the balloon and on the ground.
 6. A hundred million skewed observations take seconds at most, and nothing is allocated per word.

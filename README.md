@@ -29,10 +29,13 @@ whose Encoder was never finished, may end with observations that weren't made, a
 know that the link was lost, give the bytes to a Decoder and don't call `finish`. That loses at most
 the last two words that arrived, and makes nothing up.
 
+**`decode` has no limit on its output.** One word can name 682 observations, so a megabyte can
+become 455. For bytes that you don't trust, use a Decoder, and clear its `Decoded` after each packet.
+
 | Call | What it does |
 |-|-|
 | `Frequencies { plate: 90, … }`, `Frequencies.of(sample)` | Says how often each class is seen. One that's left at zero can still be sent. |
-| `Dictionary.new(frequencies)` | Grows the dictionary, in about a millisecond or less. It fails if every frequency is zero. |
+| `Dictionary.new(frequencies)` | Grows the dictionary, in a millisecond or two. It fails if every frequency is zero. |
 | `encode(dictionary, observations)` | Returns a whole stream's bytes. |
 | `decode(dictionary, stream)` | Returns the `observations`, and a `damage` list with the place of each gap. |
 | `Encoder.new(dictionary)`, `push`, `finish` | Encodes observations as they're made. |
@@ -110,8 +113,8 @@ memory. The claims are on the calls themselves, and those about several calls ar
 - The loops that walk the tree, pack a group of words, measure a share and write phrases from the
   decoder's table never allocate.
 
-The proofs take the standard library's claims as given, and that a parallel loop has a plain loop's
-result.
+The proofs take the standard library's claims as given, that a parallel loop has a plain loop's
+result, and that the caller's task isn't canceled.
 
 ## What's only tested
 The tests compare the coder with a plain one, in plain.tests, on chosen and generated inputs.
