@@ -1,17 +1,7 @@
 # Notes
 
 ## Open questions
-- **Should every flipped bit be noticed?** SPEC.md asks only that unassigned words are reported, and
-  a full dictionary leaves just 3 of the 4,096 unassigned. So nearly every flip gives a wrong phrase
-  with no report. No checksum was added, since SPEC.md calls for none. A link that needs to know
-  has to put one around the stream.
-- **Should a stream that's cut short always be noticed?** SPEC.md's promise assumes that no bits are
-  dropped, but a balloon's link can be lost. In trials, a fifth to nearly a half of all cuts ended
-  in wrong observations with no report. Noticing them takes a length or an end mark, which changes the
-  format. An Encoder that's never finished does the same harm. Declaring it `must finish` would stop
-  that from compiling, but would also refuse callers that give up on a stream.
-- **Should `decode` take a limit on its output?** It has none, since SPEC.md gives none. With a 99%
-  dictionary, 1.5 MB of noise decodes to 220 MB, so enough of it would use up the memory.
+None.
 
 ## Rules that must always hold
 1. An undamaged stream decodes to exactly what went in, even if it ends partway through a phrase.
@@ -22,8 +12,19 @@
 4. The dictionary grows by extending the likeliest phrase, until twelve-bit words can name no more.
 5. The same frequencies give the same dictionary, on the balloon and on the ground.
 6. A hundred million skewed observations take seconds at most, and nothing is allocated per word.
+   That goes for each end of a link with 64-byte frames too, even if every other frame is lost or
+   their order is reversed.
+7. However a flight's frames are lost, repeated or reordered, each trusted observation is the one
+   made at that index, and is yielded once. The missing ranges are exactly the rest, up to the
+   furthest reach.
+8. A frame with one, two or three flipped bits is never trusted, and its other words still yield
+   their phrases. A caller can't mistake those for trusted observations.
+9. No packet can crash a Receiver, and only a trusted frame changes what it knows.
+10. A Receiver keeps no observations, and its memory grows with the gaps, not the flight.
+11. The sizes of the pieces that a Sender is given don't affect its frames.
 
 ## Other rules
+- A bare stream has no check, end mark or output limit, by the owner's choice. Frames supply them.
 - An empty stream is two bytes, which are its closing word.
 - The four padding bits belong to no word. A flip there changes nothing, and isn't reported.
 - An unassigned word yields no observations, and decoding carries on. A closing word is unassigned
@@ -34,3 +35,10 @@
 - An Encoder's `push` appends every pair of words that's complete. Only an odd word waits.
 - A Decoder holds back up to two words until it has more bytes or is finished. A report's `position`
   is in the `Decoded` that the call was given, and its `word_index` is from the start of the stream.
+- Three bytes hold two words, and so do four. So a size of 14, 17, 20 and so on gives the same frames
+  as the size below it.
+- A refused piece changes nothing, so a shorter one can follow, and the flight can still be finished.
+- A Receiver judges a frame that no Sender writes by the same four verdicts:
+  - An empty frame that isn't the last shares no index, so it's trusted each time that it comes,
+    unless it's past the last frame's end. It can move the furthest reach, and never splits a gap.
+  - A frame may reach past 2^40, and its padding bits needn't be zero if its check covers them.
