@@ -9,7 +9,9 @@ must only panic explicitly
 import ./decoder
 import ./dictionary as dictionaries
 import ./encoder
+import ./outbox
 import ./packing
+import ./sender
 import ./shapes
 import ./tree
 
@@ -23,6 +25,10 @@ pub type Decoder = decoder.Decoder
 pub type Decoded = decoder.Decoded
 pub type Damage = decoder.Damage
 pub type Cause = decoder.Cause
+pub type Sender = sender.Sender
+pub type Outbox = outbox.Outbox
+pub type BadFrameSize = sender.BadFrameSize
+pub type FlightTooLong = sender.FlightTooLong
 
 // Encodes a whole stream at once.
 pub fn encode(dictionary: Dictionary, observations: [Shape]) -> List<u8> {

@@ -1,0 +1,84 @@
+// A slow and obvious link, which the tests compare the real one with. It uses `encode` and `decode`
+// for the bare streams, and shares nothing else with it.
+
+import codec
+import ./tunstall { Dictionary, Frequencies, Outbox, Shape }
+
+// The dictionary of the worked examples.
+pub const usual = Dictionary.new(Frequencies { plate: 90, column: 7, needle: 3 }) catch _ {
+  panic("the frequencies aren't zero")
+}
+
+// The frames of 3, 4, 5, 0, 0, 6, 4, 5, 0, 0, 0, 3, 0, at size 16.
+pub const frame_a = hex("00 00 00 00 00 00 00 00 01 00 20 02 0B 34 CD 83")
+pub const frame_b = hex("00 00 00 00 00 05 00 30 01 00 20 03 8F 2A 6A 34")
+pub const frame_c = hex("01 00 00 00 00 0B 00 00 01 F9 E4 9D 47")
+
+pub fn hex(text: Str) -> List<u8> { codec.from_hex(text.replace(" ", "")) else panic("not hex") }
+
+pub fn classes(numbers: [Int]) -> List<Shape> { numbers.map(number => Shape.all[number]) }
+
+pub fn frames_in(outbox: Outbox) -> List<List<u8>> {
+  List.filled_by(outbox.size(), i => outbox.frame(i).list())
+}
+
+// Carries a CRC-32 on, a bit at a time.
+fn crc32(earlier: u32, bytes: [u8]) -> u32 {
+  var register = ~earlier
+  for byte in bytes {
+    register ^= u32(byte)
+    for _ in 0..8 {
+      register = (register >> 1) ^ (if register % 2 == 1 { 0xedb8_8320 } else { 0 })
+    }
+  }
+
+  ~register
+}
+
+pub data Link { dictionary: read Dictionary, signature_crc: u32 }
+
+pub fn Link.new(dictionary: Dictionary) -> Link {
+  var signature = List<u8>()
+  for word in 0..682 {
+    phrase = dictionary.closing_phrase(u16(word)) else panic("no closing phrase")
+    signature += phrase.map(shape => u8(Int(shape))) + [255]
+  }
+
+  Link { dictionary, signature_crc: crc32(0, signature) }
+}
+
+// A frame with a good check, whatever its other parts are.
+pub fn Link.seal(self, first_byte: u8, index: Int, stream: [u8]) -> List<u8> {
+  var bytes: List<u8> = [first_byte]
+  bytes.extend(u64(index).be_bytes()[3..])
+  bytes.extend(stream)
+  bytes + crc32(@signature_crc, bytes).be_bytes()
+}
+
+pub fn Link.frame(self, is_last: Bool, index: Int, observations: [Shape]) -> List<u8> {
+  @seal(u8(Int(is_last)), index, tunstall.encode(@dictionary, observations))
+}
+
+pub data Payload {
+  link: Link,
+  size: Int,
+  index: Int = 0,
+  waiting: List<Shape> = [],
+  sent: List<List<u8>> = [],
+}
+
+pub fn Payload.push(edit self, observations: [Shape]) {
+  for shape in observations {
+    if 10 + tunstall.encode(@link.dictionary, @waiting + [shape]).size > @size { @flush() }
+    @waiting.push(shape)
+  }
+}
+
+pub fn Payload.flush(edit self) {
+  if @waiting.is_empty() { return }
+  @sent.push(@link.frame(false, @index, @waiting))
+  @index += @waiting.size
+  @waiting.clear()
+}
+
+pub fn Payload.finish(edit self) { @sent.push(@link.frame(true, @index, @waiting)) }
