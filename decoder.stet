@@ -41,11 +41,22 @@ pub fn decode(dictionary: Dictionary, stream: [u8]) -> Decoded {
     return decode_on_all_cores(dictionary, stream, share_pairs)
   }
 
-  var decoded = Decoded {}, reader = Decoder.new(dictionary)
+  var decoded = Decoded {}
+  decode_into(dictionary, stream, edit decoded)
+  decoded
+}
+
+// Decodes a whole stream on the caller's thread. It replaces what `decoded` held, and reuses its
+// memory.
+internal inline fn decode_into(dictionary: Dictionary, stream: [u8], edit decoded: Decoded) {
+  claim decoded.reading() == Reading {}.ended(dictionary, stream, 0)
+
+  decoded.observations.clear()
+  decoded.damage.clear()
+  var reader = Decoder.new(dictionary)
   reader.push(stream, edit decoded)
   proof ends_after_pairs(Reading {}, dictionary, stream, pairs_before_end(stream.size), 0)
   reader.finish(edit decoded)
-  decoded
 }
 
 // How many pairs of words a core decodes at a time.

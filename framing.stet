@@ -3,6 +3,7 @@
 
 import crc
 import ./dictionary { Dictionary }
+import ./packing { pair_size }
 import ./tree { branch_count }
 
 // One byte says whether it's the flight's last frame, and five give its first observation's index.
@@ -37,4 +38,22 @@ pub fn write(seed: u32, is_last: Bool, first: Index, stream: [u8], edit out: Lis
   out.put_be32(u32(first % (1 << 32)))
   out.extend(stream)
   out.put_be32(crc.crc32(seed, out[start..]))
+}
+
+// The parts of a packet. They may be damaged, unless it `is_intact`.
+pub data Parts { is_intact: Bool, is_last: Bool, first: Index, stream: [u8] }
+
+// Returns none if no frame has the packet's length.
+pub fn split(seed: u32, packet: [u8]) -> Parts? {
+  end = packet.size - check_size
+  if end <= header_size or packet.size > largest_frame { return none }
+  stream = packet[header_size..end]
+  if stream.size % pair_size == 1 { return none }
+
+  Parts {
+    is_intact: packet.load_be32(end) == crc.crc32(seed, packet[..end]) and packet[0] <= 1,
+    is_last: packet[0] == 1,
+    first: Int(packet[1]) * (1 << 32) + packet.load_be32(2),
+    stream,
+  }
 }

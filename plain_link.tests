@@ -2,7 +2,7 @@
 // for the bare streams, and shares nothing else with it.
 
 import codec
-import ./tunstall { Dictionary, Frequencies, Outbox, Shape }
+import ./tunstall { Damage, Dictionary, Frequencies, Gap, Outbox, Shape }
 
 // The dictionary of the worked examples.
 pub const usual = Dictionary.new(Frequencies { plate: 90, column: 7, needle: 3 }) catch _ {
@@ -82,3 +82,55 @@ pub fn Payload.flush(edit self) {
 }
 
 pub fn Payload.finish(edit self) { @sent.push(@link.frame(true, @index, @waiting)) }
+
+// A Verdict that owns what it yields.
+pub type Heard =
+  | unreadable
+  | doubtful(List<Shape>, List<Damage>)
+  | surplus
+  | trusted(Int, List<Shape>)
+
+data Kept { is_last: Bool, index: Int, reach: Int }
+
+// It remembers every frame that it has trusted.
+pub type Ground { link: Link, kept: List<Kept> }
+
+pub fn Ground.new(link: Link) -> Ground { Ground { link, kept: [] } }
+
+pub fn Ground.receive(edit self, packet: [u8]) -> Heard {
+  if packet.size < 12 or packet.size > 1024 { return :unreadable }
+  stream = packet[6..packet.size - 4]
+  if stream.size * 8 % 12 > 4 { return :unreadable }
+
+  var index = 0
+  for byte in packet[1..6] { index = index * 256 + byte }
+  decoded = tunstall.decode(@link.dictionary, stream)
+  if packet != @link.seal(packet[0], index, stream) or packet[0] > 1 or decoded.damage.size > 0 {
+    return :doubtful(decoded.observations, decoded.damage)
+  }
+
+  frame = Kept { is_last: packet[0] == 1, index, reach: index + decoded.observations.size }
+  all = @kept + [frame]
+  if @kept.any(other => max(other.index, frame.index) < min(other.reach, frame.reach))
+      or all.count(one => one.is_last) > 1
+      or all.any(last => last.is_last and all.any(other => other.reach > last.reach)) {
+    return :surplus
+  }
+
+  @kept.push(frame)
+  :trusted(index, decoded.observations)
+}
+
+pub fn Ground.missing(self) -> List<Gap> {
+  var gaps = List<Gap>(), done = 0
+  for frame in @kept.filter(one => one.index < one.reach).sorted_by(one => one.index) {
+    if done < frame.index { gaps.push(Gap { first: done, last: frame.index - 1 }) }
+    done = frame.reach
+  }
+
+  furthest = @kept.map(one => one.reach).max() else 0
+  if done < furthest { gaps.push(Gap { first: done, last: furthest - 1 }) }
+  gaps
+}
+
+pub fn Ground.length(self) -> Int? { @kept.first_where(one => one.is_last)?.reach }

@@ -6,11 +6,13 @@ pub module
 // so each call that users make also claims that it never panics.
 must only panic explicitly
 
+import ./coverage
 import ./decoder
 import ./dictionary as dictionaries
 import ./encoder
 import ./outbox
 import ./packing
+import ./receiver
 import ./sender
 import ./shapes
 import ./tree
@@ -29,6 +31,12 @@ pub type Sender = sender.Sender
 pub type Outbox = outbox.Outbox
 pub type BadFrameSize = sender.BadFrameSize
 pub type FlightTooLong = sender.FlightTooLong
+pub type Receiver = receiver.Receiver
+pub type Reception = receiver.Reception
+pub type Verdict = receiver.Verdict
+pub type Trusted = receiver.Trusted
+pub type Doubtful = receiver.Doubtful
+pub type Gap = coverage.Gap
 
 // Encodes a whole stream at once.
 pub fn encode(dictionary: Dictionary, observations: [Shape]) -> List<u8> {

@@ -1,0 +1,163 @@
+import sim
+import ./plain
+import ./plain_link { Ground, Heard, Link, Payload, classes, frame_a, frame_b, frame_c, hex, usual }
+import ./shapes { Frequencies }
+
+fn Receiver.hear(edit self, packet: [u8]) -> Heard {
+  var reception = Reception.new()
+  @receive(packet, edit reception)
+  reception.heard()
+}
+
+fn Reception.heard(self) -> Heard {
+  match @verdict() {
+    :unreadable => :unreadable
+    :doubtful(frame) => :doubtful(frame.guesses.list(), frame.damage.list())
+    :surplus => :surplus
+    :trusted(frame) => :trusted(frame.first_index, frame.observations.list())
+  }
+}
+
+data Known { missing: List<Gap> = [], length: Int? = none, is_complete: Bool = false }
+
+fn Receiver.known(self) -> Known {
+  Known { missing: @missing(), length: @length(), is_complete: @is_complete() }
+}
+
+fn changed(frame: [u8], at: Size, bytes: [u8]) -> List<u8> {
+  frame[..at] + bytes + frame[at + bytes.size..]
+}
+
+const link = Link.new(usual)
+
+test "a flight with no observations is complete with its one frame" {
+  var receiver = Receiver.new(usual)
+  expect receiver.known() == Known {}
+  expect receiver.hear(hex("01 00 00 00 00 00 00 00 5E 7D B7 5A")) == :trusted(0, [])
+  expect receiver.known() == Known { length: 0, is_complete: true }
+}
+
+test "frames are trusted out of order, and a repeat is surplus" {
+  var receiver = Receiver.new(usual)
+  expect receiver.hear(frame_c) == :trusted(11, classes([3, 0]))
+  expect receiver.known() == Known { missing: [Gap { first: 0, last: 10 }], length: 13 }
+  expect receiver.hear(frame_a) == :trusted(0, classes([3, 4, 5, 0, 0]))
+  expect receiver.known() == Known { missing: [Gap { first: 5, last: 10 }], length: 13 }
+  expect receiver.hear(frame_a) == :surplus
+  expect receiver.known() == Known { missing: [Gap { first: 5, last: 10 }], length: 13 }
+  expect receiver.hear(frame_b) == :trusted(5, classes([6, 4, 5, 0, 0, 0]))
+  expect receiver.known() == Known { length: 13, is_complete: true }
+}
+
+test "a flight whose link is lost isn't complete, and cut frames change nothing" {
+  var receiver = Receiver.new(usual)
+  expect receiver.hear(frame_a) is :trusted(..) and receiver.hear(frame_b) is :trusted(..)
+  expect receiver.known() == Known {}
+  expect receiver.hear(frame_c[..11]) == :unreadable
+  expect receiver.hear(frame_a[..14]) == :unreadable
+  expect receiver.hear(frame_a[..13]) == :doubtful(classes([3, 0]), [])
+  expect receiver.known() == Known {}
+}
+
+test "a frame with flipped bits is doubtful, and doesn't keep out a sound copy" {
+  var receiver = Receiver.new(usual)
+  expect receiver.hear(changed(frame_a, 8, [0x03])) == :doubtful(classes([3, 6, 5, 0, 0]), [])
+  expect receiver.hear(changed(frame_a, 5, [0x01])) == :doubtful(classes([3, 4, 5, 0, 0]), [])
+  report = Damage { cause: :unassigned_word, word_index: 0, position: 0 }
+  expect receiver.hear(changed(frame_a, 6, [0xff, 0xf0]))
+    == :doubtful(classes([4, 5, 0, 0]), [report])
+  expect receiver.hear(frame_a) == :trusted(0, classes([3, 4, 5, 0, 0]))
+}
+
+test "a frame is only trusted with the dictionary that made it" {
+  other = Dictionary.new(Frequencies { plate: 91, column: 7, needle: 3 })
+  same = Dictionary.new(Frequencies { plate: 900, column: 70, needle: 30 })
+  var stranger = Receiver.new(other), twin = Receiver.new(same)
+  expect stranger.hear(frame_a) is :doubtful(..)
+  expect twin.hear(frame_a) == :trusted(0, classes([3, 4, 5, 0, 0]))
+}
+
+test "an empty last frame gives the length, and nothing may end again or reach past it" {
+  last = hex("01 00 00 00 00 02 00 00 5D F9 63 34")
+  var receiver = Receiver.new(usual)
+  expect receiver.hear(last) == :trusted(2, [])
+  expect receiver.hear(last) == :surplus and receiver.hear(frame_b) == :surplus
+  expect receiver.known() == Known { missing: [Gap { first: 0, last: 1 }], length: 2 }
+}
+
+test "a last frame is surplus if a trusted one reaches past it, even an empty one" {
+  var receiver = Receiver.new(usual)
+  for _ in 0..2 {
+    expect receiver.hear(link.frame(false, 14, [])) == :trusted(14, [])
+  }
+
+  expect receiver.hear(frame_c) == :surplus
+  expect receiver.known() == Known { missing: [Gap { first: 0, last: 13 }] }
+}
+
+test "a good check doesn't excuse a first byte over 1, or an unassigned word" {
+  var receiver = Receiver.new(usual)
+  expect receiver.hear(link.seal(each(2, 3, 128, 255), 0, [0, 0])) == :doubtful([], [])
+  report = Damage { cause: :unassigned_word, word_index: 0, position: 0 }
+  expect receiver.hear(link.seal(1, 0, plain.pack([682]))) == :doubtful([], [report])
+  expect receiver.hear(link.seal(1, 0, plain.pack([4093, 0]))) == :doubtful([], [report])
+  expect receiver.known() == Known {}
+}
+
+test "a packet is readable from 12 to 1,024 bytes, if an encoder writes its stream's length" {
+  for size in 0..1030 {
+    var receiver = Receiver.new(usual)
+    packet = link.seal(0, 0, List.filled(max(size - 10, 0), u8(0))).first_items(size).list()
+    heard = receiver.hear(packet)
+    is_readable = 12 <= size <= 1024 and size % 3 != 2
+    expect if is_readable { heard is :trusted(..) } else { heard == :unreadable }
+  }
+}
+
+test "the fullest frame can start at the highest index" {
+  dictionary = Dictionary.new(Frequencies { plate: 1 })
+  (first, plates) = ((1 << 40) - 1, List.filled(676 * 682 - 1, Shape.plate))
+  frame = Link.new(dictionary).frame(true, first, plates)
+  var receiver = Receiver.new(dictionary)
+  expect frame.size == 1024 and receiver.hear(frame) == :trusted(first, plates)
+  expect receiver.known()
+    == Known { missing: [Gap { first: 0, last: first - 1 }], length: first + plates.size }
+}
+
+type Spot = Int where 0 <= it <= 12
+type Count = Int where 0 <= it <= 4
+type Packet = frame(Spot, Count) | last(Spot, Count) | sealed(u8, u32, List<u8>) | noise(List<u8>)
+
+test "any packets are judged as the plain link would" (packets: List<Packet>) {
+  var receiver = Receiver.new(usual), reception = Reception.new(), ground = Ground.new(link)
+  for packet in packets {
+    bytes: List<u8> = match packet {
+      :frame(index, count) => link.frame(false, index, List.filled(count, Shape.column))
+      :last(index, count) => link.frame(true, index, List.filled(count, Shape.stellar))
+      :sealed(first_byte, index, stream) => link.seal(first_byte % 3, Int(index) * 256, stream)
+      :noise(noise) => noise
+    }
+
+    receiver.receive(bytes, edit reception)
+    expect reception.heard() == ground.receive(bytes)
+    (missing, length) = (ground.missing(), ground.length())
+    expect receiver.known()
+      == Known { missing, length, is_complete: length is not none and missing.is_empty() }
+  }
+}
+
+test "a Receiver allocates nothing once its Reception has grown, even with a frame for each word" {
+  var payload = Payload { link, size: each(13, 64, 1024) }
+  payload.push(plain.flight(plain.skewed, 20_000, 3))
+  payload.finish()
+  frames = if each(false, true) { payload.sent.reversed() } else { copy payload.sent }
+
+  var reception = Reception.new(), earlier = Receiver.new(usual), receiver = Receiver.new(usual)
+  for frame in frames { earlier.receive(frame, edit reception) }
+  receiver.receive(frames[0], edit reception)
+  allocated = sim.bytes_allocated(() => {
+    for frame in frames { receiver.receive(frame, edit reception) }
+  })
+
+  expect allocated == 0 and receiver.is_complete()
+}
