@@ -1,6 +1,10 @@
 import sim
 import ./plain
-import ./plain_link { Ground, Heard, Link, Payload, classes, frame_a, frame_b, frame_c, hex, usual }
+import ./outbox { Outbox }
+import ./plain_link {
+  Ground, Heard, Link, Payload, classes, frame_a, frame_b, frame_c, frames_in, hex, usual,
+}
+import ./sender { Sender }
 import ./shapes { Frequencies }
 
 fn Receiver.hear(edit self, packet: [u8]) -> Heard {
@@ -160,4 +164,81 @@ test "a Receiver allocates nothing once its Reception has grown, even with a fra
   })
 
   expect allocated == 0 and receiver.is_complete()
+}
+
+// Each piece is followed by a flush if its flag is set.
+fn fly(frame_size: Int, pieces: [(List<Shape>, Bool)]) -> List<List<u8>> {
+  var sender = Sender.new(usual, frame_size), outbox = Outbox.new()
+  for (piece, is_flushed) in pieces {
+    sender.push(piece, edit outbox)
+    if is_flushed { sender.flush(edit outbox) }
+  }
+
+  sender.finish(edit outbox)
+  frames_in(outbox)
+}
+
+test "however frames arrive, what's trusted is right and new, and the rest is missing" (
+  pieces: List<(List<Shape>, Bool)>,
+  spare: u8,
+  arrivals: List<u8>,
+) {
+  flight = pieces.flat_map(piece => piece.0)
+  frames = fly(13 + spare % 8, pieces)
+  var receiver = Receiver.new(usual), yielded = List<Bool>()
+
+  // At the end they're all sent again, so that the flight is completed.
+  for frame in arrivals.map(pick => frames[pick % frames.size]) + frames {
+    match receiver.hear(frame) {
+      :trusted(first, observations) => {
+        end = first + observations.size
+        yielded.grow_to(end, false)
+        expect observations == flight[first..end] and not yielded[first..end].has(true)
+        yielded[first..end].fill(true)
+      }
+      other => expect other == :surplus
+    }
+
+    var present = List.filled(yielded.size, true)
+    for gap in receiver.missing() { present[gap.first..gap.last + 1].fill(false) }
+    expect present == yielded
+  }
+
+  expect yielded == List.filled(flight.size, true)
+  expect receiver.known() == Known { length: flight.size, is_complete: true }
+}
+
+const book = plain.book(Frequencies { plate: 90, column: 7, needle: 3 })
+
+// Flips some different bits of a frame. Each word that they miss has to yield what it would have.
+fn expect_doubtful(edit receiver: Receiver, frame: [u8], bits: [Int]) {
+  var damaged = copy frame
+  for bit in bits { plain.flip(edit damaged, bit) }
+
+  sent = book.read(frame[6..frame.size - 4])
+  var expected = List<Shape>()
+  for word, phrase in book.read(damaged[6..frame.size - 4]) {
+    is_hit = bits.any(bit => 48 + 12 * word <= bit < 60 + 12 * word)
+    if (if is_hit { phrase } else { sent[word] }) is some(shapes) { expected.extend(shapes) }
+  }
+
+  expect receiver.hear(damaged) is :doubtful(guesses, _) and guesses == expected
+  expect receiver.known() == Known {}
+}
+
+test "any one or two flips make a short frame doubtful, and its other words yield their phrases" {
+  frame = each([frame_a, link.frame(true, 7, classes([3, 4, 0]))])
+  var receiver = Receiver.new(usual)
+  for bit in 0..8 * frame.size {
+    expect_doubtful(edit receiver, frame, [bit])
+    for other in 0..bit { expect_doubtful(edit receiver, frame, [bit, other]) }
+  }
+}
+
+const long_flight = plain.flight(plain.skewed, 12_000, 4)
+
+test "up to three flips make a frame of any size doubtful" (size: u16, flips: [u16; 3]) {
+  frame = fly(1024 - size % 1012, [(long_flight, false)])[0]
+  var receiver = Receiver.new(usual)
+  expect_doubtful(edit receiver, frame, Set.of(flips.map(bit => bit % (8 * frame.size))).keys())
 }
