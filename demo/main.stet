@@ -1,7 +1,10 @@
 // Flies a simulated balloon through a cloud, and radios what it meets down a noisy link.
 
 import random
-import tunstall { Decoded, Decoder, Dictionary, Encoder, Frequencies, Shape }
+import tunstall {
+  Decoded, Decoder, Dictionary, Encoder, Frequencies, Outbox, Receiver, Reception, Sender, Shape,
+  Verdict,
+}
 
 // The balloon and the ground agree on these before the launch.
 const forecast = Frequencies {
@@ -40,6 +43,57 @@ fn main() {
   jammed[3] = 0xff
   jammed[4] |= 0xf0
   show("One word jammed", receive(dictionary, jammed))
+
+  show_frames(dictionary, seen)
+}
+
+// Sends the same flight in frames, which are tiny so that there are several.
+fn show_frames(dictionary: Dictionary, seen: [Shape]) {
+  var sender = Sender.new(dictionary, 13), outbox = Outbox.new()
+  sender.push(seen, edit outbox)
+  sender.finish(edit outbox)
+  frames = List.filled_by(outbox.size(), i => outbox.frame(i))
+  Console.print("\nThe same flight in {frames.size} frames, on a lossy link:")
+
+  var flipped = copy frames[1]
+  flipped[6] ^= 0x10
+  var receiver = Receiver.new(dictionary), reception = Reception.new()
+  for (title, packet) in [
+    ("Frame 0", frames[0]),
+    ("Frame 1, one bit flipped", flipped[..]),
+    ("Frame 2, cut short", frames[2][..11]),
+    ("Frame 5, early", frames[5]),
+    ("Frame 3", frames[3]),
+    ("Frame 3 again", frames[3]),
+  ] {
+    receiver.receive(packet, edit reception)
+    show_verdict(title, reception.verdict())
+  }
+
+  show_progress(receiver)
+  for i in [1, 2, 4] {
+    receiver.receive(frames[i], edit reception)
+    show_verdict("Frame {i}, sent again", reception.verdict())
+  }
+
+  show_progress(receiver)
+}
+
+fn show_verdict(title: Str, verdict: Verdict) {
+  said = match verdict {
+    :unreadable => "unreadable"
+    :doubtful(frame) => "doubtful, perhaps {symbols(frame.guesses)}"
+    :surplus => "surplus"
+    :trusted(frame) => "trusted at {frame.first_index}: {symbols(frame.observations)}"
+  }
+
+  Console.print("{"{title}:".pad_end(26)}{said}")
+}
+
+fn show_progress(receiver: Receiver) {
+  if receiver.length() is some(length) { Console.print("The flight has {length} observations.") }
+  for gap in receiver.missing() { Console.print("Missing: {gap.first} to {gap.last}") }
+  Console.print(if receiver.is_complete() { "It's complete." } else { "It isn't complete." })
 }
 
 fn observe(edit rng: random.Rng) -> Shape {
@@ -56,9 +110,11 @@ fn receive(dictionary: Dictionary, stream: [u8]) -> Decoded {
 }
 
 fn show(title: Str, decoded: Decoded) {
-  Console.print("\n{title}:\n{decoded.observations.map(shape => "{symbol(shape)}").join("")}")
+  Console.print("\n{title}:\n{symbols(decoded.observations)}")
   for damage in decoded.damage { Console.print("Damage: {damage}") }
 }
+
+fn symbols(shapes: [Shape]) -> Text { shapes.map(shape => "{symbol(shape)}").join("") }
 
 table symbol(shape: Shape) -> Str {
   :plate            => "."
