@@ -158,6 +158,20 @@ pub spec fn is_packed(bytes: [u8], words: [Word]) -> Bool {
   is_padded(bytes) and unpacked(bytes) == words
 }
 
+// The bytes that these words are packed into.
+pub spec fn packed(words: [Word]) -> [u8] {
+  opaque
+
+  claim result.size == (words.size * 3 + 1) / 2 and is_packed(result, words)
+
+  range_list(0, (words.size * 3 + 1) / 2).map(i => plain_byte(words, i))
+}
+
+pub spec fn plain_byte(words: [Word], index: Int) -> u8 {
+  (a, b) = (words.get(index / 3 * 2) else 0, words.get(index / 3 * 2 + 1) else 0)
+  u8(if index % 3 == 0 { a / 16 } else if index % 3 == 1 { a % 16 * 16 + b / 256 } else { b % 256 })
+}
+
 pub spec fn is_padded(bytes: [u8]) -> Bool {
   bytes.size % pair_size == 0 or (bytes.size % pair_size == 2 and bytes[bytes.size - 1] % 16 == 0)
 }
