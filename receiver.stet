@@ -1,9 +1,10 @@
 // Judges the packets that reach the ground, and keeps track of what's still missing.
 
-import ./coverage { Coverage, Gap }
+import ./coverage { Coverage, Gap, are_apart, horizon, is_in_gap }
 import ./decoder { Damage, Decoded, decode_into }
 import ./dictionary { Dictionary }
 import ./framing { Index }
+import ./judging { Extent, brings, extent_of, is_furthest, is_sound, is_surplus, reading_of }
 import ./shapes { Shape }
 
 // What a packet turned out to be. The verdict is the first of these that applies.
@@ -30,9 +31,15 @@ pub type Reception { kind: Kind, decoded: Decoded }
 type Kind = unreadable | doubtful | surplus | trusted(Index)
 
 // It's unreadable until it has been given a packet.
-pub fn Reception.new() -> Reception { Reception { kind: :unreadable, decoded: Decoded {} } }
+pub fn Reception.new() -> Reception {
+  claim never panics
+
+  Reception { kind: :unreadable, decoded: Decoded {} }
+}
 
 pub fn Reception.verdict(self) -> Verdict {
+  claim never panics
+
   match @kind {
     :unreadable => :unreadable
     :doubtful => :doubtful(Doubtful { guesses: @decoded.observations, damage: @decoded.damage })
@@ -42,23 +49,64 @@ pub fn Reception.verdict(self) -> Verdict {
 }
 
 // Receives one flight, a packet at a time, in any order.
-pub type Receiver { dictionary: read Dictionary, seed: u32, coverage: Coverage, has_last: Bool }
+pub type Receiver {
+  internal readonly dictionary: read Dictionary,
+  seed: u32,
+  coverage: Coverage,
+  has_last: Bool,
+  internal readonly trusted: ProofOnly<List<Extent>>,
+}
+  claim @seed == framing.seed_of(@dictionary)
+  claim is_furthest(@trusted, @coverage.reach)
+  claim every index in 0..horizon { @coverage.lacks(index) == not brings(@trusted, index) }
+  claim @has_last == any frame in @trusted { frame.is_last }
+  claim every frame in @trusted { not frame.is_last or frame.end == @coverage.reach }
 
 pub fn Receiver.new(dictionary: Dictionary) -> Receiver {
+  claim never panics
+  claim terminates
+  claim identical(result.dictionary, dictionary) and result.trusted.size == 0
+
   Receiver {
     dictionary,
     seed: framing.signature_check(dictionary),
     coverage: Coverage.new(),
     has_last: false,
+    trusted: proof_only([]),
   }
 }
 
 // Replaces the verdict in `reception`. Only a trusted frame changes what the receiver knows.
 pub fn Receiver.receive(edit self, packet: [u8], edit reception: Reception) {
+  claim never panics
+  claim terminates
+  claim is_right(reception.verdict(), old self, packet)
+  claim identical(@dictionary, old @dictionary)
+  claim if reception.verdict() is :trusted(_) {
+    @trusted == old @trusted + [extent_of(@dictionary, packet)]
+  } else {
+    identical(self, old self)
+  }
+
   reception.kind = @judge(packet, edit reception.decoded)
 }
 
 fn Receiver.judge(edit self, packet: [u8], edit decoded: Decoded) -> Kind {
+  spec extent = extent_of(old @dictionary, packet)
+  claim (result is :unreadable) == not framing.is_readable(packet)
+  claim result is :unreadable or decoded.reading() == reading_of(@dictionary, packet)
+  claim (result is :surplus | :trusted(_)) == is_sound(@dictionary, packet)
+  claim if is_sound(@dictionary, packet) {
+    (result is :surplus) == is_surplus(old @trusted, extent)
+  }
+
+  claim identical(@dictionary, old @dictionary)
+  claim if result is :trusted(first) {
+    first == extent.start and @trusted == old @trusted + [extent]
+  } else {
+    identical(self, old self)
+  }
+
   frame = framing.split(@seed, packet) else return :unreadable
   decode_into(@dictionary, frame.stream, edit decoded)
   if not frame.is_intact or not decoded.damage.is_empty() { return :doubtful }
@@ -68,22 +116,65 @@ fn Receiver.judge(edit self, packet: [u8], edit decoded: Decoded) -> Kind {
 }
 
 // Records a sound frame that has the indexes from `start` up to `end`, unless it's surplus.
-fn Receiver.admit(edit self, is_last: Bool, start: Int, end: Int) -> Bool {
+fn Receiver.admit(edit self, is_last: Bool, start: Index, end: Int) -> Bool {
+  require start <= end < horizon
+
+  spec extent = Extent { is_last, start, end }
+  claim result == not is_surplus(old @trusted, extent)
+  claim identical(@dictionary, old @dictionary)
+  claim if result { @trusted == old @trusted + [extent] } else { identical(self, old self) }
+
   if @length() is some(length) and (is_last or end > length) { return false }
   if is_last and end < @coverage.reach { return false }
   if not @coverage.add(start, end) { return false }
 
   if is_last { @has_last = true }
+  @trusted = proof_only(@trusted + [extent])
   true
 }
 
 // The ranges that no trusted frame has brought, in order, up to the furthest that one reaches.
-pub fn Receiver.missing(self) -> List<Gap> { @coverage.gaps() }
+pub fn Receiver.missing(self) -> List<Gap> {
+  claim never panics
+  claim is_furthest(@trusted, @reach()) and are_apart(result, @reach())
+  claim every index in 0..@reach() { is_in_gap(result, index) == not brings(@trusted, index) }
+
+  @coverage.gaps()
+}
 
 // How many observations the flight has, or none until its last frame is trusted.
 pub fn Receiver.length(self) -> Int? {
+  claim never panics
+  claim (result is none) == every frame in @trusted { not frame.is_last }
+  claim every frame in @trusted { not frame.is_last or result == frame.end }
+
   if @has_last { @coverage.reach } else { none }
 }
 
 // Whether the length is known, and nothing is missing.
-pub fn Receiver.is_complete(self) -> Bool { @has_last and not @coverage.has_gaps() }
+pub fn Receiver.is_complete(self) -> Bool {
+  claim never panics
+  claim result
+    == (@length() is some(length) and every index in 0..length { brings(@trusted, index) })
+
+  @has_last and not @coverage.has_gaps()
+}
+
+internal spec fn Receiver.reach(self) -> Int { @coverage.reach }
+
+// Whether this is the verdict that a receiver should give.
+internal spec fn is_right(verdict: Verdict, receiver: Receiver, packet: [u8]) -> Bool {
+  dictionary = receiver.dictionary
+  (reading, extent) = (reading_of(dictionary, packet), extent_of(dictionary, packet))
+  if not framing.is_readable(packet) {
+    verdict is :unreadable
+  } else if not is_sound(dictionary, packet) {
+    verdict is :doubtful(frame) and decoder.reading(frame.guesses, frame.damage) == reading
+  } else if is_surplus(receiver.trusted, extent) {
+    verdict is :surplus
+  } else {
+    verdict is :trusted(frame)
+      and frame.first_index == extent.start
+      and frame.observations == reading.observations
+  }
+}

@@ -1,0 +1,48 @@
+// The plain rules for judging a packet, which look at every frame that has been trusted. The
+// receiver's claims say that it follows these.
+
+import ./decoder { Reading }
+import ./dictionary { Dictionary }
+import ./framing { is_readable, number_in, passes_check, seed_of, stream_in }
+
+// What a packet's stream decodes to.
+internal spec fn reading_of(dictionary: Dictionary, packet: [u8]) -> Reading {
+  Reading {}.ended(dictionary, stream_in(packet), 0)
+}
+
+// Whether a packet is neither unreadable nor doubtful.
+pub spec fn is_sound(dictionary: Dictionary, packet: [u8]) -> Bool {
+  is_readable(packet)
+    and passes_check(seed_of(dictionary), packet)
+    and packet[0] <= 1
+    and reading_of(dictionary, packet).reports.size == 0
+}
+
+// A frame has the indexes from `start` up to `end`, which is its reach.
+pub spec data Extent { is_last: Bool, start: Int, end: Int }
+
+pub spec fn extent_of(dictionary: Dictionary, packet: [u8]) -> Extent {
+  start = number_in(packet, 1, 5)
+  Extent {
+    is_last: packet.get(0) == 1,
+    start,
+    end: start + reading_of(dictionary, packet).observations.size,
+  }
+}
+
+pub spec fn brings(trusted: [Extent], index: Int) -> Bool {
+  any frame in trusted { frame.start <= index < frame.end }
+}
+
+pub spec fn is_surplus(trusted: [Extent], frame: Extent) -> Bool {
+  (any index in frame.start..frame.end { brings(trusted, index) }) or any other in trusted {
+    (frame.is_last and other.is_last)
+      or (other.is_last and frame.end > other.end)
+      or (frame.is_last and other.end > frame.end)
+  }
+}
+
+pub spec fn is_furthest(trusted: [Extent], reach: Int) -> Bool {
+  (every frame in trusted { frame.end <= reach })
+    and (reach == 0 or any frame in trusted { frame.end == reach })
+}
