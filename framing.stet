@@ -7,6 +7,8 @@ import ./packing { pair_size }
 import ./shapes { Shape }
 import ./tree { branch_count }
 
+part proofs/framing
+
 // One byte says whether it's the flight's last frame, and five give its first observation's index.
 pub const header_size = 6
 pub const check_size = 4

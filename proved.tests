@@ -17,3 +17,15 @@ test "pieces give what whole calls do" (
   expect encode_in_pieces(skewed, observations, sizes) == tunstall.encode(skewed, observations)
   expect decode_in_pieces(skewed, bytes, sizes) == tunstall.decode(skewed, bytes)
 }
+
+test "a flight's frames, in reverse and twice over, land whole" (
+  flight: List<Shape>,
+  cuts: List<(u8, Bool)>,
+) {
+  pieces = cuts.map(((size, is_flushed)) => Piece { size: size % 8, is_flushed })
+  outbox = send_in_pieces(skewed, 16, flight, pieces)
+  arrivals = List.filled_by(outbox.size(), i => Size(i)).reversed()
+  landing = receive_in_any_order(skewed, outbox, arrivals + arrivals, proof_only(flight))
+  expect landing.yields.reversed().flat_map(one => one.observations) == flight
+  expect landing.missing.is_empty() and landing.length == flight.size
+}
