@@ -5,7 +5,8 @@ import ./coverage { is_in_gap }
 import ./cutting { Cutting, fits, frame_of }
 import ./decoder { Reading, phrase_at, phrases_before, reports, unassigned_before }
 import ./encoder
-import ./framing { index_limit }
+import ./flips { are_few, flipped }
+import ./framing { index_limit, stream_in }
 import ./judging { Extent, extent_of, is_sound, reading_of }
 import ./packing { bit_at, pair_size, unpacked, words_in }
 import ./steps { Trail }
@@ -310,4 +311,32 @@ spec fn are_disjoint(yields: [Yield]) -> Bool {
 
 spec fn is_yielded(yields: [Yield], index: Int) -> Bool {
   any one in yields { one.first_index <= index < one.end() }
+}
+
+// A sound frame with one, two or three flipped bits is doubtful, whatever the receiver knows. Each
+// word that no flip landed in yields the phrase that was sent.
+pub fn receive_flipped(
+  edit receiver: Receiver,
+  packet: [u8],
+  frame: ProofOnly<List<u8>>,
+  bits: ProofOnly<List<Size>>,
+) -> Reception {
+  spec dictionary = old receiver.dictionary
+  proved require is_sound(receiver.dictionary, frame),
+    are_few(bits, frame),
+    packet == flipped(frame, bits)
+
+  // The build checks this, in flips.stet.
+  proved require flips.powers_never_cancel()
+
+  spec count = words_in(stream_in(frame).size)
+  claim result.verdict() is :doubtful(doubtful)
+    and doubtful.guesses == kept_before(dictionary, stream_in(frame), stream_in(packet), count)
+
+  proof flips.few_flips_fail_the_check(framing.seed_of(dictionary), frame, bits)
+  proof decoder.reading_is_word_by_word(dictionary, stream_in(packet))
+  proof intact_words_are_kept(dictionary, stream_in(frame), stream_in(packet), count)
+  var reception = Reception.new()
+  receiver.receive(packet, edit reception)
+  reception
 }
