@@ -42,9 +42,7 @@ pub proof fn few_flips_fail_the_check(seed: u32, frame: [u8], bits: [Size]) {
       c = exponent(frame.size, bits[2])
       flip_adds_power(seed, frame, bits)
       (low, high) = (min(a, min(b, c)), max(a, max(b, c)))
-      prove bits[..2][..1] == bits[..1]
       prove mismatch(seed, flipped(frame, bits)) == power(a) ^ power(b) ^ power(c)
-      prove a != b and b != c and a != c
       middle = a + b + c - low - high
       three_never_cancel(low, middle, high)
       order_is_ignored(power(a), power(b), power(c))
@@ -85,8 +83,6 @@ proof fn mismatch_is_the_check(seed: u32, packet: [u8]) {
   require packet.size >= 4
 
   claim passes_check(seed, packet) == (mismatch(seed, packet) == 0)
-
-  prove number_in(packet, packet.size - 4, 4) == sent_check(packet)
 }
 
 proof fn flip_adds_power(seed: u32, packet: [u8], bits: [Size]) {
@@ -101,24 +97,20 @@ proof fn flip_adds_power(seed: u32, packet: [u8], bits: [Size]) {
   added = power(exponent(packet.size, bit))
   if at < end {
     prove after[..end] == before[..end].with_item_at(at, before[at] ^ mask)
-    prove sent_check(after) == sent_check(before)
     change_is_shifted(~seed, before[..end], at, mask, end)
     low_power_is_a_bit(24 + bit % 8)
     prove power(24 + bit % 8) == u32(mask)
     shift_bits_add(one, polynomial, 24 + bit % 8, 8 * (end - at))
     xor_is_regrouped(Crc.register_after(~seed, polynomial, before[..end], end), added, 0)
     xor_is_regrouped(sent_check(before), crc32_of(seed, before[..end]), added)
-    prove exponent(packet.size, bit) == 24 + bit % 8 + 8 * (end - at)
-    prove crc32_of(seed, after[..end])
-      == crc32_of(seed, before[..end]) ^ power(exponent(packet.size, bit))
+
+    // A flip before the check changes the CRC that the ground works out.
+    prove crc32_of(seed, after[..end]) == crc32_of(seed, before[..end]) ^ added
   } else {
+    // A flip in the check leaves that alone, and changes what it's compared with.
     prove after[..end] == before[..end]
-    low_power_is_a_bit(exponent(packet.size, bit))
     joined_is_flipped(before[end], before[end + 1], before[end + 2], before[end + 3], bit % 8)
     xor_is_regrouped(sent_check(before), added, crc32_of(seed, before[..end]))
-    prove sent_check(after) == sent_check(before) ^ (one >> exponent(packet.size, bit)) by {
-      cases at - end
-    }
   }
 }
 
@@ -141,14 +133,11 @@ proof fn change_is_shifted(register: u32, data: [u8], at: Int, mask: u8, count: 
     if count > at {
       plain = Crc.register_after(register, polynomial, data, count - 1) ^ u32(data[count - 1])
       so_far = Crc.shift_bits(u32(mask), polynomial, 8 * (count - 1 - at))
-      bytes_are_xored(data[at], mask)
       xor_is_regrouped(
         Crc.register_after(register, polynomial, data, count - 1),
         u32(data[count - 1]),
         so_far,
       )
-      prove Crc.register_after(register, polynomial, changed, count - 1) ^ u32(changed[count - 1])
-        == plain ^ so_far
       shift_bits_xor(plain, so_far, polynomial, 8)
       shift_bits_add(u32(mask), polynomial, 8 * (count - 1 - at), 8)
     }
@@ -228,8 +217,6 @@ proof fn xor_is_regrouped(a: u32, b: u32, c: u32) {
   claim (a ^ b) ^ c == a ^ (b ^ c) and (a ^ b) ^ c == (a ^ c) ^ b and ~(a ^ b) == ~a ^ b by bits
   claim 0 ^ a == a and (a ^ b == 0) == (a == b) by bits
 }
-
-proof fn bytes_are_xored(a: u8, b: u8) { claim u32(a ^ b) == u32(a) ^ u32(b) by bits }
 
 spec fn joined(a: u8, b: u8, c: u8, d: u8) -> u32 {
   (u32(a) << 24) | (u32(b) << 16) | (u32(c) << 8) | u32(d)

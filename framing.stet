@@ -27,8 +27,6 @@ pub fn signature_check(dictionary: Dictionary) -> u32 {
 
   var signature = List<u8>()
   for word in 0..branch_count {
-    invariant signature == signature_before(dictionary, word)
-
     phrase = dictionary.closing_phrase(u16(word)) else never
     for i, shape in phrase {
       invariant signature == signature_before(dictionary, word) + class_numbers(phrase[..i])

@@ -166,7 +166,6 @@ pub fn send_in_pieces(
   var sender = Sender.new(dictionary, frame_size), outbox = Outbox.new(), done: Size = 0
   for i in 0..pieces.size + 1 {
     invariant done <= flight.size and (i <= pieces.size or done == flight.size)
-    invariant identical(sender.dictionary, dictionary) and sender.frame_size == frame_size
     invariant has_cut(sender.cutting(outbox), dictionary, frame_size, flight, done)
     invariant if every piece in pieces { not piece.is_flushed } {
       sender.cutting(outbox) == start.along(dictionary, frame_size, flight[..done])
@@ -183,7 +182,6 @@ pub fn send_in_pieces(
       done + observations.size,
     )
     proof cuttings_join(start, dictionary, frame_size, flight[..done], observations)
-    prove flight[..done + observations.size] == flight[..done] + observations
     sender.push(observations, edit outbox)
     done += observations.size
     if piece.is_flushed {
@@ -276,10 +274,7 @@ pub fn receive_in_any_order(
 
   var receiver = Receiver.new(dictionary), reception = Reception.new(), yields = List<Yield>()
   for i, number in arrivals {
-    invariant identical(receiver.dictionary, dictionary)
     invariant are_yields_of(yields, receiver.trusted)
-    invariant every one in yields { one.is_part_of(flight) }
-    invariant are_disjoint(yields)
     invariant have_arrived(receiver.trusted, extents, arrivals[..i])
 
     proof only_repeats_are_surplus(receiver.trusted, extents, arrivals[..i], number, flight.size)

@@ -74,7 +74,6 @@ proof fn push_cuts_on(
     push_cuts_on(state, dictionary, size, flight, done, end - 1)
     before = state.along(dictionary, size, flight[done..end - 1])
     cut_carries_on(before, dictionary, size, flight, end - 1, false)
-    prove fits(dictionary, size, [flight[end - 1]])
   }
 }
 
