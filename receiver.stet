@@ -136,6 +136,7 @@ fn Receiver.admit(edit self, is_last: Bool, start: Index, end: Int) -> Bool {
 // The ranges that no trusted frame has brought, in order, up to the furthest that one reaches.
 pub fn Receiver.missing(self) -> List<Gap> {
   claim never panics
+  claim terminates
   claim is_furthest(@trusted, @reach()) and are_apart(result, @reach())
   claim every index in 0..@reach() { is_in_gap(result, index) == not brings(@trusted, index) }
 
