@@ -1,7 +1,8 @@
 # tunstall
 A Tunstall coder that packs a weather balloon's ice-particle classes into twelve-bit words. Each word
 names a phrase of observations and is decoded by one lookup, so a flipped bit spoils one phrase and
-never throws the rest out of step.
+never throws the rest out of step. Over a radio link, send the words in [frames](#frames), which tell
+the ground which observations to trust, and when they were made.
 
 Add it to a program with `stet add PATH/TO/THIS/FOLDER balloon/tunstall`, and then:
 
@@ -21,13 +22,15 @@ fn main() {
 }
 ```
 
-**Most flipped bits aren't noticed.** They give another valid phrase, since only 3 words are
-unassigned. If you need to know that a stream arrived intact, send a checksum with it.
+That's a *bare stream*, which has no check, end mark or output limit. Frames have all three.
 
-**A stream has to be whole.** Its last word is read as the closing word. So one that's cut short, or
-whose Encoder was never finished, may end with observations that weren't made, and no report. If you
-know that the link was lost, give the bytes to a Decoder and don't call `finish`. That loses at most
-the last two words that arrived, and makes nothing up.
+**Most flipped bits in a bare stream aren't noticed.** They give another valid phrase, since only 3
+words are unassigned.
+
+**A bare stream has to be whole.** Its last word is read as the closing word. So one that's cut
+short, or whose Encoder was never finished, may end with observations that weren't made, and no
+report. If you know that the link was lost, give the bytes to a Decoder and don't call `finish`. That
+loses at most the last two words that arrived, and makes nothing up.
 
 **`decode` has no limit on its output.** One word can name 682 observations, so a megabyte can
 become 455. For bytes that you don't trust, use a Decoder, and clear its `Decoded` after each packet.
@@ -42,8 +45,67 @@ become 455. For bytes that you don't trust, use a Decoder, and clear its `Decode
 | `Decoder.new(dictionary)`, `push`, `finish` | Decodes bytes as they arrive. |
 | `dictionary.phrase(word)`, `closing_phrase(word)` | Looks up one word. |
 
-demo/main.stet flies a simulated balloon with an Encoder and a Decoder, and shows what damage does.
-Build and run it with `stet build demo/main.stet -o tmp/demo && tmp/demo`.
+demo/main.stet flies a simulated balloon, and shows what damage does to a bare stream, and then to
+frames on a lossy link. Build and run it with `stet build demo/main.stet -o tmp/demo && tmp/demo`.
+
+## Frames
+A Sender cuts a flight into frames, one for each radio packet. A Receiver takes them in any order.
+
+```stet
+import balloon/tunstall { Dictionary, Frequencies, Outbox, Receiver, Reception, Sender, Shape }
+
+fn main() {
+  dictionary = Dictionary.new(Frequencies { plate: 90, column: 7, needle: 3 })
+
+  // On the balloon. Call `outbox.clear()` whenever its frames have been sent.
+  var sender = Sender.new(dictionary, 64), outbox = Outbox.new()
+  sender.push(List.filled(1000, Shape.plate), edit outbox)
+  sender.finish(edit outbox)
+
+  // On the ground.
+  var receiver = Receiver.new(dictionary), reception = Reception.new()
+  for i in 0..outbox.size() {
+    receiver.receive(outbox.frame(i), edit reception)
+    match reception.verdict() {
+      :trusted(frame) => Console.print("{frame.observations.size} from {frame.first_index} on")
+      :doubtful(frame) => Log.line("a damaged frame has {frame.guesses.size} guesses")
+      :unreadable | :surplus => {}
+    }
+  }
+
+  for gap in receiver.missing() { Log.line("{gap.first} to {gap.last} are missing") }
+  if not receiver.is_complete() { Log.line("the flight isn't complete") }
+}
+```
+
+**Heavier damage can pass the check.** One, two or three flipped bits never do, but worse damage
+passes about once in four billion times. The check is no defense against forgery.
+
+**Don't mix frames from different flights.** A frame doesn't say which flight it's from, so one from
+another flight with the same dictionary may be trusted. Give each flight its own Receiver.
+
+| Call | What it does |
+|-|-|
+| `Sender.new(dictionary, frame_size)` | Fails unless the largest frame size is from 13 to 1,024 bytes. |
+| `sender.push(observations, edit outbox)` | Hands over a frame whenever an observation doesn't fit, and begins the next with that one. It refuses the whole piece if the flight would reach 2^40 observations. |
+| `sender.flush(edit outbox)` | Hands over what's waiting, if anything is. The flight goes on. |
+| `sender.finish(edit outbox)` | Hands over the last frame, even an empty one. |
+| `Outbox.new()`, `size`, `frame`, `clear` | Holds the frames that have been handed over, oldest first. |
+| `Receiver.new(dictionary)`, `receive` | Judges one packet, and leaves its verdict in a Reception. |
+| `Reception.new()`, `verdict` | Lends the latest verdict. Copy what you want to keep before the next packet. |
+| `receiver.missing()` | Returns the missing ranges in order, up to the furthest that a trusted frame reaches. Each includes its `first` and its `last`. |
+| `receiver.length()` | Returns the flight's length, or none until its last frame is trusted. |
+| `receiver.is_complete()` | Says whether the length is known and nothing is missing. |
+
+A packet's verdict is the first of these that applies. Only a trusted frame changes what the
+Receiver knows. It keeps no observations, and its memory grows only with the gaps.
+
+| Verdict | When | What it yields |
+|-|-|-|
+| `unreadable` | It's under 12 bytes or over 1,024, or no encoder writes its stream's length. | Nothing |
+| `doubtful` | Its check fails, its first byte is over 1, or a word is unassigned. | Its stream's `guesses` and `damage`, with no index |
+| `surplus` | It shares an index with a trusted frame, is a second last frame, or would leave a trusted frame reaching past the last one's end. | Nothing |
+| `trusted` | Otherwise | Its `first_index` and `observations` |
 
 ## The format
 - **Classes.** A `Shape` is a plate, column, needle, stellar, spatial_dendrite, capped_column or
@@ -57,6 +119,22 @@ Build and run it with `stet build demo/main.stet -o tmp/demo && tmp/demo`.
   so 0 means that nothing was left. There's no length or header, whose damage would affect other words.
 - **Packing.** Highest bit first, so the words ABC and DEF are the bytes AB CD EF. An odd last word is
   followed by four zero bits.
+
+A frame has these parts, with numbers highest byte first.
+
+| Bytes | Part |
+|-|-|
+| 1 | 1 in the flight's last frame, and otherwise 0. |
+| 5 | The index of its first observation, counted from 0 through the flight. |
+| 2 to 1,014 | The bare stream of its observations. |
+| 4 | The CRC-32, as in zip, of the dictionary's signature followed by the bytes above. |
+
+The signature isn't sent. It's the 682 closing phrases in order, with a byte for each observation
+(plate 0 to irregular 6), and a byte 255 after each phrase.
+
+**A frame costs** ten bytes and a closing word, which is 11.5 bytes, or 12 with padding. Full frames
+make a flight 20% larger than its bare stream at 64 bytes, 4% at 256 and 1% at 1,024, and over five
+times as large at 13. One frame yields at most 461,031 observations.
 
 ## Speed
 bench/flights.stet times flights of 100,000,000 observations. These are typical times on four cores,
@@ -78,11 +156,21 @@ in milliseconds. The payload pushes 1 to 200 observations at a time, and the gro
   two stores (stamps.stet). Much of the ground's time above goes on getting memory for a whole
   flight, which a caller avoids by clearing its `Decoded` after each packet.
 
+test/framed_flight.stet times such flights in 64-byte frames, on one core. A Sender takes a step for
+every observation, so it's slower than an Encoder. A Receiver takes up to about twice as long as
+this if the frames are reversed, or every other one is late.
+
+| Commonest class | Bits each | Frames | Sender | Receiver |
+|-|-:|-:|-:|-:|
+| 99% | 0.145 | 28,381 | 610 | 19 |
+| 90% | 0.906 | 176,960 | 640 | 36 |
+| 75% | 1.693 | 330,578 | 830 | 59 |
+
 ## What's proved
 These hold for every dictionary and every input, on one core and on several, short of running out of
 memory. The claims are on the calls themselves, and those about several calls are in proved.stet.
 
-**Sending and receiving**
+**Bare streams**
 - `decode` returns exactly what `encode` was given, with no damage, wherever the stream ends.
 - `encode` returns the words of a plain walk down the tree, then the closing word, packed as above.
 - For any bytes, `decode` returns each word's phrase, in order, and nothing else. It reports every
@@ -97,6 +185,22 @@ memory. The claims are on the calls themselves, and those about several calls ar
   and reports that `decode` does. Given some other `Decoded`, a call keeps what that holds, appends
   the same phrases, and counts each `position` from the start of that one.
 
+**Frames**
+- A Sender's frames are laid out as above. Each has as many observations as fit, unless it was
+  flushed or is the last, and is handed over by the call that brings one that doesn't. The sizes of
+  the pieces make no difference. Only the sizes and pieces named above are refused, and a refused
+  piece changes nothing.
+- However a payload pushes and flushes, no frame is over its size, and the frames carry the whole
+  flight in order.
+- For any packets, each verdict and what it yields are as in the table, and only a trusted frame
+  changes the Receiver. `missing`, `length` and `is_complete` are right for the frames trusted so far.
+- However a flight's frames are lost, repeated or reordered, each observation that arrives is
+  trusted, at the index where it was made, and yielded once. The missing ranges are exactly the
+  rest, up to the furthest reach.
+- A sound frame with one, two or three flipped bits is doubtful, and each word that no flip landed
+  in yields the phrase that was sent. That rests on one fact about the CRC's polynomial, which the
+  build checks by trying every case (flips.stet).
+
 **The dictionary**
 - `Frequencies.of` counts correctly.
 - `Dictionary.new` fails only if every frequency is zero.
@@ -107,17 +211,20 @@ memory. The claims are on the calls themselves, and those about several calls ar
   to the phrase so far.
 
 **Crashes and time**
-- None of the calls in the table above can panic, with one exception. A Decoder's `push` may stop at
-  its check that a stream has at most 2^56 words. No stream that would fit in memory reaches that.
-- `Frequencies.of`, `Dictionary.new`, `encode`, `decode`, `push` and `finish` always end.
+- None of the calls in the tables above can panic, with two exceptions. An Outbox's `frame` needs an
+  index below its `size`. A Decoder's `push` may stop at its check that a stream has at most 2^56
+  words. No stream that would fit in memory reaches that.
+- `Frequencies.of`, `Dictionary.new`, `encode`, `decode`, `Sender.new`, `Receiver.new`, `push`,
+  `flush`, `finish`, `receive` and `missing` always end.
 - The loops that walk the tree, pack a group of words, measure a share and write phrases from the
   decoder's table never allocate.
 
-The proofs take the standard library's claims as given, that a parallel loop has a plain loop's
-result, and that the caller's task isn't canceled.
+The proofs take the claims of the standard library and of `sorted` as given, that a parallel loop has
+a plain loop's result, and that the caller's task isn't canceled.
 
 ## What's only tested
-The tests compare the coder with a plain one, in plain.tests, on chosen and generated inputs.
+The tests compare the coder with a plain one, in plain.tests and plain_link.tests, on chosen and
+generated inputs.
 - Which number each phrase gets. The proofs show that the two ends agree, and not that the words are
   in the order above, as another program would need them to be.
 - That `Frequencies.get` reads the field that's named for the class. The claims on counts and
@@ -125,5 +232,7 @@ The tests compare the coder with a plain one, in plain.tests, on chosen and gene
 - That the rest of the coder allocates nothing per word. Once the caller's lists have grown, an
   Encoder and a Decoder allocate nothing at all, even on the decoder's slow path. `encode`
   allocates little but its result and a few lists that it reuses, and `decode` little but its result.
-- The text of a damage report.
-- The speed, and the built program's answers on several cores, by test/hundred_million.stet.
+- That a Sender and a Receiver allocate nothing once their lists, the Outbox and the Reception have
+  grown, and that a Receiver keeps one range for each gap, and at most one more.
+- The text of a damage report, and of a refused size.
+- The speed, and the built program's answers on several cores, by the scripts in test/.
