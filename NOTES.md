@@ -1,7 +1,12 @@
 # Notes
 
 ## Open questions
-None.
+**Should long frames be repaired, at the cost of rule 8?** Every frame with one flipped bit is meant
+to be repaired. But from 376 bytes up, the same packet can be one flip from one sound frame and three
+from another, and repairing it would sometimes trust a frame with three flips, and yield observations
+that weren't made. Rule 8 wins, so just those packets stay doubtful. That's about a fifth of single
+flips at 400 bytes, three quarters at 511, and nearly all from 600 up. Frames of up to 375 bytes are
+always repaired. Repairing the rest would take a weaker rule 8, or a longer check.
 
 ## Rules that must always hold
 1. An undamaged stream decodes to exactly what went in, even if it ends partway through a phrase.
@@ -12,16 +17,18 @@ None.
 4. The dictionary grows by extending the likeliest phrase, until twelve-bit words can name no more.
 5. The same frequencies give the same dictionary, on the balloon and on the ground.
 6. A hundred million skewed observations take seconds at most, and nothing is allocated per word.
-   That goes for each end of a link with 64-byte frames too, even if every other frame is lost or
-   their order is reversed.
+   That goes for each end of a link with 64-byte frames too, even if every other frame is lost,
+   their order is reversed, or each has one or two flipped bits.
 7. However a flight's frames are lost, repeated or reordered, each trusted observation is the one
-   made at that index, and is yielded once. The missing ranges are exactly the rest, up to the
-   furthest reach.
-8. A frame with one, two or three flipped bits is never trusted, and its other words still yield
+   made at that index, and is yielded once, whether or not its copies were repaired. The missing
+   ranges are exactly the rest, up to the furthest reach.
+8. A frame with two or three flipped bits is never trusted, and its other words still yield
    their phrases. A caller can't mistake those for trusted observations.
 9. No packet can crash a Receiver, and only a trusted frame changes what it knows.
 10. A Receiver keeps no observations, and its memory grows with the gaps, not the flight.
 11. The sizes of the pieces that a Sender is given don't affect its frames.
+12. A repaired frame yields just what the undamaged frame would have, and leaves the Receiver knowing
+    the same.
 
 ## Other rules
 - A bare stream has no check, end mark or output limit, by the owner's choice. Frames supply them.
@@ -42,3 +49,7 @@ None.
   - An empty frame that isn't the last shares no index, so it's trusted each time that it comes,
     unless it's past the last frame's end. It can move the furthest reach, and never splits a gap.
   - A frame may reach past 2^40, and its padding bits needn't be zero if its check covers them.
+  - Such a frame is repaired like any other, and rule 8 protects it too. A frame is *sound* if it's
+    readable, passes its check, and has a first byte of 0 or 1 and no unassigned word.
+- Whether a packet is repaired depends on its bytes and the dictionary, and not on earlier packets.
+- A surplus verdict doesn't say whether its frame was repaired.
