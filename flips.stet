@@ -52,11 +52,13 @@ pub proof fn few_flips_fail_the_check(seed: u32, frame: [u8], bits: [Size]) {
 
 // A register's bits are reversed, so its highest is x^0.
 const polynomial: u32 = 0xedb8_8320
-const one: u32 = 0x8000_0000
+pub const one: u32 = 0x8000_0000
 
-const frame_bits = 8 * largest_frame
+pub const frame_bits = 8 * largest_frame
 
-spec fn power(n: Int) -> u32 { Crc.shift_bits(one, polynomial, n) }
+pub spec fn power(n: Int) -> u32 { Crc.shift_bits(one, polynomial, n) }
+
+pub inline fn times_x(register: u32) -> u32 { (register >> 1) ^ (polynomial *% (register & 1)) }
 
 // The power of x that a flip of this bit adds.
 spec fn exponent(size: Int, bit: Int) -> Int {
@@ -205,7 +207,7 @@ pub fn powers_never_cancel() -> Bool {
     invariant latest == power(n - 1) and cancel_nowhere(n)
     invariant every j in 1..n { seen.has(power(j)) }
 
-    latest = (latest >> 1) ^ (polynomial *% (latest & 1))
+    latest = times_x(latest)
     if latest == one or seen.has(latest ^ one) { return false }
     seen.add(latest)
   }
