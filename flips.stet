@@ -1,10 +1,36 @@
-// Why a frame's check notices any one, two or three flipped bits.
+// How a frame's check finds one flipped bit, and why it notices any one, two or three.
 //
 // A CRC is linear, so each flip changes the mismatch by a power of x, modulo the polynomial. No
 // three of the first 8,192 powers cancel out, which the build checks by trying them.
 
 import crc { Crc, crc32_of, shift_bits_add, shift_bits_xor, shift_bits_zero }
-import ./framing { largest_frame, number_in, passes_check }
+import ./framing { check_size, largest_frame, number_in, passes_check }
+
+// The power of x that a packet's mismatch is, if a flip of one of its bits would add that power.
+pub fn lone_flip(seed: u32, packet: [u8]) -> Size? {
+  require check_size <= packet.size <= largest_frame
+
+  end = packet.size - check_size
+  wanted = packet.load_be32(end) ^ crc.crc32(seed, packet[..end])
+  var latest = one
+  for n in 0..8 * packet.size {
+    if latest == wanted { return n }
+    latest = times_x(latest)
+  }
+
+  none
+}
+
+// The bit whose flip adds the nth power, in a packet of this size. The powers run back from the
+// last byte, except that the check's own bytes are in the opposite order.
+pub fn bit_with(size: Size, n: Size) -> Size {
+  require check_size <= size <= largest_frame, n < 8 * size
+
+  claim result < 8 * size
+
+  byte = if n / 8 < check_size { size - check_size + n / 8 } else { size - 1 - n / 8 }
+  8 * byte + n % 8
+}
 
 // Bits are counted from the highest of the first byte.
 pub spec fn flipped(bytes: [u8], bits: [Size]) -> [u8] {

@@ -2,6 +2,7 @@
 // for the bare streams, and shares nothing else with it.
 
 import codec
+import ./plain
 import ./tunstall { Damage, Dictionary, Frequencies, Gap, Outbox, Shape }
 
 // The dictionary of the worked examples.
@@ -59,6 +60,42 @@ pub fn Link.frame(self, is_last: Bool, index: Int, observations: [Shape]) -> Lis
   @seal(u8(Int(is_last)), index, tunstall.encode(@dictionary, observations))
 }
 
+pub fn flipped(packet: [u8], bits: [Int]) -> List<u8> {
+  var bytes = copy packet
+  for bit in bits { plain.flip(edit bytes, bit) }
+  bytes
+}
+
+fn Link.mismatch(self, packet: [u8]) -> u32 {
+  crc32(@signature_crc, packet[..packet.size - 4]) ^ packet.load_be32(packet.size - 4)
+}
+
+pub fn Link.is_sound(self, packet: [u8]) -> Bool {
+  @mismatch(packet) == 0
+    and packet[0] <= 1
+    and tunstall.decode(@dictionary, packet[6..packet.size - 4]).damage.is_empty()
+}
+
+// The sound frame that's one flip away, unless another is three away.
+fn Link.repaired(self, packet: [u8]) -> List<u8>? {
+  nearby = List.filled_by(8 * packet.size, bit => flipped(packet, [bit]))
+  frame = try nearby.first_where(one => @is_sound(one))
+
+  // A flip changes the mismatch in the same way whatever else is flipped, so two give the third.
+  mismatch = @mismatch(packet)
+  changes = nearby.map(one => @mismatch(one) ^ mismatch)
+  var bits = Map<u32, Int>()
+  for bit, change in changes { bits[change] = bit }
+  for a in 0..changes.size {
+    for b in 0..a {
+      c = bits.get(mismatch ^ changes[a] ^ changes[b]) else continue
+      if c < b and @is_sound(flipped(packet, [a, b, c])) { return none }
+    }
+  }
+
+  frame
+}
+
 pub data Payload {
   link: Link,
   size: Int,
@@ -83,12 +120,13 @@ pub fn Payload.flush(edit self) {
 
 pub fn Payload.finish(edit self) { @sent.push(@link.frame(true, @index, @waiting)) }
 
-// A Verdict that owns what it yields.
+// A Verdict that owns what it yields. A trusted frame that was repaired has a case of its own.
 pub type Heard =
   | unreadable
   | doubtful(List<Shape>, List<Damage>)
   | surplus
   | trusted(Int, List<Shape>)
+  | repaired(Int, List<Shape>)
 
 data Kept { is_last: Bool, index: Int, reach: Int }
 
@@ -106,7 +144,9 @@ pub fn Ground.receive(edit self, packet: [u8]) -> Heard {
   for byte in packet[1..6] { index = index * 256 + byte }
   decoded = tunstall.decode(@link.dictionary, stream)
   if packet != @link.seal(packet[0], index, stream) or packet[0] > 1 or decoded.damage.size > 0 {
-    return :doubtful(decoded.observations, decoded.damage)
+    sent = @link.repaired(packet) else return :doubtful(decoded.observations, decoded.damage)
+    heard = @receive(sent)
+    return if heard is :trusted(first, seen) { :repaired(first, seen) } else { heard }
   }
 
   frame = Kept { is_last: packet[0] == 1, index, reach: index + decoded.observations.size }

@@ -5,13 +5,14 @@ import ./decoder { Damage, Decoded, decode_into }
 import ./dictionary { Dictionary }
 import ./framing { Index }
 import ./judging { Extent, brings, extent_of, is_furthest, is_sound, is_surplus, reading_of }
+import ./repair
 import ./shapes { Shape }
 
 // What a packet turned out to be. The verdict is the first of these that applies.
 pub type Verdict =
   // No frame has its length.
   | unreadable
-  // It's damaged, or was made with another dictionary.
+  // It's damaged beyond repair, or was made with another dictionary.
   | doubtful(Doubtful)
   // It repeats or contradicts a trusted frame.
   | surplus
@@ -21,12 +22,13 @@ pub type Verdict =
 // telling when they were made. A report's `position` is among them.
 pub data Doubtful { guesses: [Shape], damage: [Damage] }
 
-// The observations that were made from `first_index` on.
-pub data Trusted { first_index: Int, observations: [Shape] }
+// The observations that were made from `first_index` on. If the frame `is_repaired`, it arrived
+// with one bit flipped.
+pub data Trusted { first_index: Int, observations: [Shape], is_repaired: Bool }
 
 // The latest packet, as a Receiver judged it. One of these serves for every packet, so that its
 // memory is reused. Its fields are private so that nobody gets observations without their verdict.
-pub type Reception { kind: Kind, decoded: Decoded }
+pub type Reception { kind: Kind, decoded: Decoded, is_repaired: Bool, mended: List<u8> }
 
 type Kind = unreadable | doubtful | surplus | trusted(Index)
 
@@ -34,7 +36,7 @@ type Kind = unreadable | doubtful | surplus | trusted(Index)
 pub fn Reception.new() -> Reception {
   claim never panics
 
-  Reception { kind: :unreadable, decoded: Decoded {} }
+  Reception { kind: :unreadable, decoded: Decoded {}, is_repaired: false, mended: [] }
 }
 
 pub fn Reception.verdict(self) -> Verdict {
@@ -44,7 +46,11 @@ pub fn Reception.verdict(self) -> Verdict {
     :unreadable => :unreadable
     :doubtful => :doubtful(Doubtful { guesses: @decoded.observations, damage: @decoded.damage })
     :surplus => :surplus
-    :trusted(first_index) => :trusted(Trusted { first_index, observations: @decoded.observations })
+    :trusted(first_index) => :trusted(Trusted {
+      first_index,
+      observations: @decoded.observations,
+      is_repaired: @is_repaired,
+    })
   }
 }
 
@@ -89,8 +95,14 @@ pub fn Receiver.receive(edit self, packet: [u8], edit reception: Reception) {
   }
 
   reception.kind = @judge(packet, edit reception.decoded)
+  reception.is_repaired =
+    reception.kind is :doubtful and repair.mend(@dictionary, @seed, packet, edit reception.mended)
+  if reception.is_repaired {
+    reception.kind = @judge(reception.mended, edit reception.decoded)
+  }
 }
 
+// Judges some bytes just as they are.
 fn Receiver.judge(edit self, packet: [u8], edit decoded: Decoded) -> Kind {
   spec extent = extent_of(old @dictionary, packet)
   claim (result is :unreadable) == not framing.is_readable(packet)

@@ -2,7 +2,7 @@ import sim
 import ./plain
 import ./outbox { Outbox }
 import ./plain_link {
-  Ground, Heard, Link, Payload, classes, frame_a, frame_b, frame_c, frames_in, hex, usual,
+  Ground, Heard, Link, Payload, classes, flipped, frame_a, frame_b, frame_c, frames_in, hex, usual,
 }
 import ./sender { Sender }
 import ./shapes { Frequencies }
@@ -18,6 +18,7 @@ fn Reception.heard(self) -> Heard {
     :unreadable => :unreadable
     :doubtful(frame) => :doubtful(frame.guesses.list(), frame.damage.list())
     :surplus => :surplus
+    :trusted(frame) if frame.is_repaired => :repaired(frame.first_index, frame.observations.list())
     :trusted(frame) => :trusted(frame.first_index, frame.observations.list())
   }
 }
@@ -63,10 +64,10 @@ test "a flight whose link is lost isn't complete, and cut frames change nothing"
   expect receiver.known() == Known {}
 }
 
-test "a frame with flipped bits is doubtful, and doesn't keep out a sound copy" {
+test "a frame with several flipped bits is doubtful, and doesn't keep out a sound copy" {
   var receiver = Receiver.new(usual)
-  expect receiver.hear(changed(frame_a, 8, [0x03])) == :doubtful(classes([3, 6, 5, 0, 0]), [])
-  expect receiver.hear(changed(frame_a, 5, [0x01])) == :doubtful(classes([3, 4, 5, 0, 0]), [])
+  expect receiver.hear(changed(frame_a, 8, [0x02])) == :doubtful(classes([3, 5, 5, 0, 0]), [])
+  expect receiver.hear(changed(frame_a, 5, [0x03])) == :doubtful(classes([3, 4, 5, 0, 0]), [])
   report = Damage { cause: :unassigned_word, word_index: 0, position: 0 }
   expect receiver.hear(changed(frame_a, 6, [0xff, 0xf0]))
     == :doubtful(classes([4, 5, 0, 0]), [report])
@@ -131,15 +132,28 @@ test "the fullest frame can start at the highest index" {
 type Spot = Int where 0 <= it <= 12
 type Count = Int where 0 <= it <= 4
 type Packet = frame(Spot, Count) | last(Spot, Count) | sealed(u8, u32, List<u8>) | noise(List<u8>)
+type Hit = missed | once(u16) | twice(u16, u16)
 
-test "any packets are judged as the plain link would" (packets: List<Packet>) {
+test "any packets are judged as the plain link would" (packets: List<(Packet, Hit)>) {
   var receiver = Receiver.new(usual), reception = Reception.new(), ground = Ground.new(link)
-  for packet in packets {
-    bytes: List<u8> = match packet {
+  for (packet, hit) in packets {
+    sent: List<u8> = match packet {
       :frame(index, count) => link.frame(false, index, List.filled(count, Shape.column))
       :last(index, count) => link.frame(true, index, List.filled(count, Shape.stellar))
       :sealed(first_byte, index, stream) => link.seal(first_byte % 3, Int(index) * 256, stream)
       :noise(noise) => noise
+    }
+
+    bits: List<u16> = match hit {
+      :missed => []
+      :once(bit) => [bit]
+      :twice(bit, other) => [bit, other]
+    }
+
+    bytes = if sent.is_empty() {
+      sent
+    } else {
+      flipped(sent, bits.map(bit => bit % (8 * sent.size)))
     }
 
     receiver.receive(bytes, edit reception)
@@ -151,10 +165,14 @@ test "any packets are judged as the plain link would" (packets: List<Packet>) {
 }
 
 test "a Receiver allocates nothing once its Reception has grown, even with a frame for each word" {
-  var payload = Payload { link, size: each(13, 64, 1024) }
+  var payload = Payload { link, size: each(13, 64, 375, 1024) }
   payload.push(plain.flight(plain.skewed, 20_000, 3))
   payload.finish()
-  frames = if each(false, true) { payload.sent.reversed() } else { copy payload.sent }
+  var frames = if each(false, true) { payload.sent.reversed() } else { copy payload.sent }
+  flips = each(0..=2)
+  for i, edit frame in frames {
+    for k in 0..flips { plain.flip(edit frame, (37 * i + k) % (8 * frame.size)) }
+  }
 
   var reception = Reception.new(), earlier = Receiver.new(usual), receiver = Receiver.new(usual)
   for frame in frames { earlier.receive(frame, edit reception) }
@@ -163,7 +181,8 @@ test "a Receiver allocates nothing once its Reception has grown, even with a fra
     for frame in frames { receiver.receive(frame, edit reception) }
   })
 
-  expect allocated == 0 and receiver.is_complete()
+  expect allocated == 0
+  expect receiver.is_complete() == (flips == 0 or (flips == 1 and payload.size <= 375))
 }
 
 // Each piece is followed by a flush if its flag is set.
@@ -212,9 +231,7 @@ const book = plain.book(Frequencies { plate: 90, column: 7, needle: 3 })
 
 // Flips some different bits of a frame. Each word that they miss has to yield what it would have.
 fn expect_doubtful(edit receiver: Receiver, frame: [u8], bits: [Int]) {
-  var damaged = copy frame
-  for bit in bits { plain.flip(edit damaged, bit) }
-
+  damaged = flipped(frame, bits)
   sent = book.read(frame[6..frame.size - 4])
   var expected = List<Shape>()
   for word, phrase in book.read(damaged[6..frame.size - 4]) {
@@ -226,19 +243,144 @@ fn expect_doubtful(edit receiver: Receiver, frame: [u8], bits: [Int]) {
   expect receiver.known() == Known {}
 }
 
-test "any one or two flips make a short frame doubtful, and its other words yield their phrases" {
+test "any two flips make a short frame doubtful, and its other words yield their phrases" {
   frame = each([frame_a, link.frame(true, 7, classes([3, 4, 0]))])
   var receiver = Receiver.new(usual)
   for bit in 0..8 * frame.size {
-    expect_doubtful(edit receiver, frame, [bit])
     for other in 0..bit { expect_doubtful(edit receiver, frame, [bit, other]) }
   }
 }
 
 const long_flight = plain.flight(plain.skewed, 12_000, 4)
 
-test "up to three flips make a frame of any size doubtful" (size: u16, flips: [u16; 3]) {
+test "two or three flips make a frame of any size doubtful" (size: u16, flips: [u16; 3]) {
   frame = fly(1024 - size % 1012, [(long_flight, false)])[0]
   var receiver = Receiver.new(usual)
-  expect_doubtful(edit receiver, frame, Set.of(flips.map(bit => bit % (8 * frame.size))).keys())
+  var bits = Set.of(flips.map(bit => bit % (8 * frame.size))).keys()
+  if bits.size == 1 { bits.push((bits[0] + 1) % (8 * frame.size)) }
+  expect_doubtful(edit receiver, frame, bits)
+}
+
+const seen_a = classes([3, 4, 5, 0, 0])
+const seen_b = classes([6, 4, 5, 0, 0, 0])
+
+test "a flip in a word is repaired, and later copies are surplus, repaired or not" {
+  var receiver = Receiver.new(usual)
+  expect receiver.hear(changed(frame_a, 8, [0x03])) == :repaired(0, seen_a)
+  expect receiver.hear(frame_a) == :surplus
+  expect receiver.hear(changed(frame_a, 8, [0x03])) == :surplus
+  expect receiver.hear(frame_b) == :trusted(5, seen_b)
+  expect receiver.hear(changed(frame_b, 15, [0x35])) == :surplus
+}
+
+test "a flip in the header is repaired" {
+  (at, byte) = each((0, 0x01), (0, 0x80), (1, 0x80), (5, 0x01))
+  var receiver = Receiver.new(usual)
+  expect receiver.hear(changed(frame_a, at, [u8(byte)])) == :repaired(0, seen_a)
+  expect receiver.known() == Known {}
+}
+
+test "a last frame whose mark is flipped still gives the length" {
+  var receiver = Receiver.new(usual)
+  expect receiver.hear(changed(frame_c, 0, [0x00])) == :repaired(11, classes([3, 0]))
+  expect receiver.known() == Known { missing: [Gap { first: 0, last: 10 }], length: 13 }
+}
+
+test "a flight is complete though every frame is hit" {
+  var receiver = Receiver.new(usual)
+  expect receiver.hear(changed(frame_c, 12, [0x46])) == :repaired(11, classes([3, 0]))
+  expect receiver.hear(changed(frame_a, 10, [0x28])) == :repaired(0, seen_a)
+  expect receiver.known() == Known { missing: [Gap { first: 5, last: 10 }], length: 13 }
+  expect receiver.hear(changed(frame_b, 5, [0x04])) == :repaired(5, seen_b)
+  expect receiver.known() == Known { length: 13, is_complete: true }
+}
+
+test "a flip in the padding is repaired" {
+  var receiver = Receiver.new(usual)
+  expect receiver.hear(hex("01 00 00 00 00 00 00 01 5E 7D B7 5A")) == :repaired(0, [])
+  expect receiver.known() == Known { length: 0, is_complete: true }
+}
+
+test "two flips, a cut or another dictionary are beyond repair" {
+  var receiver = Receiver.new(usual)
+  (hit, guesses) = (changed(frame_a, 8, [0x03]), classes([3, 6, 5, 0, 0]))
+  expect receiver.hear(changed(hit, 5, [0x01])) == :doubtful(guesses, [])
+  expect receiver.hear(frame_a[..13]) == :doubtful(classes([3, 0]), [])
+  expect receiver.hear(frame_a[..14]) == :unreadable
+  expect receiver.hear(frame_a) == :trusted(0, seen_a)
+
+  other = Dictionary.new(Frequencies { plate: 91, column: 7, needle: 3 })
+  var stranger = Receiver.new(other)
+  expect stranger.hear(hit) == :doubtful(guesses, [])
+}
+
+test "a repair can't give a first byte over 1, or an unassigned word" {
+  var receiver = Receiver.new(usual)
+  expect receiver.hear(hex("02 00 00 00 00 00 00 00 03 00 20 02 E7 0F 53 1C"))
+    == :doubtful(classes([3, 6, 5, 0, 0]), [])
+  expect receiver.hear(hex("00 00 00 00 00 00 00 00 01 00 20 02 C3 ED 47 8B"))
+    == :doubtful(seen_a, [])
+  expect receiver.known() == Known {}
+}
+
+test "any bit of a 64-byte frame is repaired" {
+  frame = fly(64, [(List.filled(36, Shape.stellar), false)])[0]
+  expect frame.size == 64
+  for bit in 0..512 {
+    var receiver = Receiver.new(usual)
+    expect receiver.hear(flipped(frame, [bit])) == :repaired(0, List.filled(35, Shape.stellar))
+  }
+}
+
+test "any bit is repaired up to 375 bytes, and at 376 all but the few that three flips can mimic" {
+  frame = fly(each(13, 375, 376), [(long_flight, false)])[0]
+  fresh = Receiver.new(usual)
+  var clean = copy fresh, refused = 0
+  :trusted(first, seen) = clean.hear(frame) else panic("a sound frame wasn't trusted")
+  for bit in 0..8 * frame.size {
+    var receiver = copy fresh, ground = Ground.new(link)
+    heard = receiver.hear(flipped(frame, [bit]))
+    if heard is :doubtful(..) {
+      expect heard == ground.receive(flipped(frame, [bit])) and receiver.known() == Known {}
+      refused += 1
+    } else {
+      expect heard == :repaired(first, seen) and receiver.known() == clean.known()
+      expect receiver.hear(frame) == :surplus
+    }
+  }
+
+  expect refused == if frame.size <= 375 { 0 } else { 4 }
+}
+
+// Flipping all four of these leaves a 376-byte frame's check good. The first is its last mark.
+const unnoticed = [7, 139, 784, 2977]
+
+test "three flips that look like one aren't repaired, and nor is the one that they look like" {
+  frame = fly(376, [(long_flight, false)])[0]
+  expect link.is_sound(flipped(frame, unnoticed))
+
+  var receiver = Receiver.new(usual)
+  for bit in unnoticed {
+    expect_doubtful(edit receiver, frame, unnoticed.filter(other => other != bit))
+    expect_doubtful(edit receiver, frame, [bit])
+  }
+}
+
+test "a flip is repaired if the frame that's three flips away has an unassigned word" {
+  // The second of the four bits is in word 7, which it would make 4,095.
+  var words = List.filled(244, 0)
+  words[7] = 0xfef
+  frame = link.seal(0, 0, plain.pack(words))
+  var receiver = Receiver.new(usual)
+  expect receiver.hear(flipped(frame, [each(unnoticed)]))
+    == :repaired(0, decoder.decode(usual, plain.pack(words)).observations)
+}
+
+test "a flip in a long frame is judged as the plain link would" {
+  set_time_limit(120s)
+  frame = fly(each(400, 448, 511, 1024), [(long_flight, false)])[0]
+  for bit in 0..8 * frame.size by 499 {
+    var receiver = Receiver.new(usual), ground = Ground.new(link)
+    expect receiver.hear(flipped(frame, [bit])) == ground.receive(flipped(frame, [bit]))
+  }
 }

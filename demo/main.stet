@@ -55,15 +55,17 @@ fn show_frames(dictionary: Dictionary, seen: [Shape]) {
   frames = List.filled_by(outbox.size(), i => outbox.frame(i))
   Console.print("\nThe same flight in {frames.size} frames, on a lossy link:")
 
-  var flipped = copy frames[1]
-  flipped[6] ^= 0x10
+  var hit_twice = copy frames[1], hit_once = copy frames[3]
+  hit_twice[6] ^= 0x10
+  hit_twice[12] ^= 0x01
+  hit_once[6] ^= 0x10
   var receiver = Receiver.new(dictionary), reception = Reception.new()
   for (title, packet) in [
     ("Frame 0", frames[0]),
-    ("Frame 1, one bit flipped", flipped[..]),
+    ("Frame 1, two bits flipped", hit_twice[..]),
     ("Frame 2, cut short", frames[2][..11]),
     ("Frame 5, early", frames[5]),
-    ("Frame 3", frames[3]),
+    ("Frame 3, one bit flipped", hit_once[..]),
     ("Frame 3 again", frames[3]),
   ] {
     receiver.receive(packet, edit reception)
@@ -84,10 +86,13 @@ fn show_verdict(title: Str, verdict: Verdict) {
     :unreadable => "unreadable"
     :doubtful(frame) => "doubtful, perhaps {symbols(frame.guesses)}"
     :surplus => "surplus"
-    :trusted(frame) => "trusted at {frame.first_index}: {symbols(frame.observations)}"
+    :trusted(frame) => {
+      how = if frame.is_repaired { "repaired and trusted" } else { "trusted" }
+      "{how} at {frame.first_index}: {symbols(frame.observations)}"
+    }
   }
 
-  Console.print("{"{title}:".pad_end(26)}{said}")
+  Console.print("{"{title}:".pad_end(27)}{said}")
 }
 
 fn show_progress(receiver: Receiver) {
