@@ -1,5 +1,6 @@
 // Times the built Sender and Receiver on a hundred million observations in 64-byte frames, and
-// checks what the ground gets when those come in order, in reverse, and with every other one late.
+// checks what the ground gets when those come in order, in reverse, with every other one late, and
+// with one or two bits flipped in each.
 
 import random
 import tunstall { Dictionary, Frequencies, Outbox, Receiver, Reception, Sender, Shape }
@@ -43,6 +44,40 @@ fn fly(title: Str, plate: Size) {
     timed("  received {order}", () => receive(dictionary, flight, frames, []))
     (early, late) = (every_other(frames, 0), every_other(frames, 1))
     timed("  received {order}, half of them late", () => receive(dictionary, flight, early, late))
+  }
+
+  once = forward.map(frame => hit(frame, 1, edit rng))
+  timed("  received with one flip in each", () => repair_all(dictionary, flight, once))
+  twice = forward.map(frame => hit(frame, 2, edit rng))
+  timed("  received with two flips in each", () => doubt_all(dictionary, twice))
+}
+
+// Flips `count` different bits.
+fn hit(frame: [u8], count: Size, edit rng: random.Rng) -> List<u8> {
+  var packet = copy frame, bits = List<Int>()
+  while bits.size < count { bits.push_unique(rng.below(8 * frame.size)) }
+  for bit in bits { packet[bit / 8] ^= u8(0x80) >> (bit % 8) }
+  packet
+}
+
+fn repair_all(dictionary: Dictionary, flight: [Shape], packets: [List<u8>]) {
+  var receiver = Receiver.new(dictionary), reception = Reception.new(), done = 0
+  for packet in packets {
+    receiver.receive(packet, edit reception)
+    :trusted(frame) = reception.verdict() else panic("a frame with one flip wasn't trusted")
+    if not frame.is_repaired or frame.first_index != done { panic("it wasn't repaired in place") }
+    done += frame.observations.size
+    if frame.observations != flight[frame.first_index..done] { panic("the observations changed") }
+  }
+
+  if not receiver.is_complete() or done != flight.size { panic("it isn't complete") }
+}
+
+fn doubt_all(dictionary: Dictionary, packets: [List<u8>]) {
+  var receiver = Receiver.new(dictionary), reception = Reception.new()
+  for packet in packets {
+    receiver.receive(packet, edit reception)
+    if reception.verdict() is not :doubtful(_) { panic("a frame with two flips wasn't doubtful") }
   }
 }
 
