@@ -6,14 +6,26 @@
 import crc { Crc, crc32_of, shift_bits_add, shift_bits_xor, shift_bits_zero }
 import ./framing { check_size, largest_frame, number_in, passes_check }
 
+part proofs/flips
+
 // The power of x that a packet's mismatch is, if a flip of one of its bits would add that power.
 pub fn lone_flip(seed: u32, packet: [u8]) -> Size? {
   require check_size <= packet.size <= largest_frame
 
+  claim if result is some(n) {
+    n < 8 * packet.size and mismatch(seed, packet) == power(n)
+  } else {
+    every n in 0..8 * packet.size { mismatch(seed, packet) != power(n) }
+  }
+
   end = packet.size - check_size
   wanted = packet.load_be32(end) ^ crc.crc32(seed, packet[..end])
+  prove packet.load_be32(end) == sent_check(packet)
+  prove wanted == mismatch(seed, packet)
   var latest = one
   for n in 0..8 * packet.size {
+    invariant latest == power(n) and every k in 0..n { wanted != power(k) }
+
     if latest == wanted { return n }
     latest = times_x(latest)
   }
@@ -26,7 +38,7 @@ pub fn lone_flip(seed: u32, packet: [u8]) -> Size? {
 pub fn bit_with(size: Size, n: Size) -> Size {
   require check_size <= size <= largest_frame, n < 8 * size
 
-  claim result < 8 * size
+  claim result < 8 * size and exponent(size, result) == n
 
   byte = if n / 8 < check_size { size - check_size + n / 8 } else { size - 1 - n / 8 }
   8 * byte + n % 8
@@ -49,7 +61,7 @@ pub spec fn are_few(bits: [Size], packet: [u8]) -> Bool {
 
 pub proof fn few_flips_fail_the_check(seed: u32, frame: [u8], bits: [Size]) {
   require passes_check(seed, frame), frame.size <= 1024, are_few(bits, frame)
-  require powers_never_cancel()
+  require cancel_nowhere(frame_bits)
 
   claim not passes_check(seed, flipped(frame, bits))
 
@@ -87,7 +99,7 @@ pub spec fn power(n: Int) -> u32 { Crc.shift_bits(one, polynomial, n) }
 pub inline fn times_x(register: u32) -> u32 { (register >> 1) ^ (polynomial *% (register & 1)) }
 
 // The power of x that a flip of this bit adds.
-spec fn exponent(size: Int, bit: Int) -> Int {
+pub spec fn exponent(size: Int, bit: Int) -> Int {
   after = size - 1 - bit / 8
   8 * (if after < 4 { 3 - after } else { after }) + bit % 8
 }
@@ -99,7 +111,7 @@ spec fn sent_check(packet: [u8]) -> u32 {
   joined(packet[end], packet[end + 1], packet[end + 2], packet[end + 3])
 }
 
-spec fn mismatch(seed: u32, packet: [u8]) -> u32 {
+pub spec fn mismatch(seed: u32, packet: [u8]) -> u32 {
   opaque
 
   require packet.size >= 4
@@ -191,7 +203,7 @@ proof fn shifting_loses_nothing(register: u32, n: Int) {
 }
 
 // Dividing by the lowest power leaves only the cases that the build has tried.
-proof fn two_never_cancel(a: Int, b: Int) {
+pub proof fn two_never_cancel(a: Int, b: Int) {
   require 0 <= a < b < frame_bits, cancel_nowhere(frame_bits)
 
   claim power(a) != power(b)
@@ -214,14 +226,14 @@ proof fn three_never_cancel(a: Int, b: Int, c: Int) {
 }
 
 // Whether x^0 is neither another of the first `count` powers, nor the sum of two.
-spec fn cancel_nowhere(count: Int) -> Bool {
+pub spec fn cancel_nowhere(count: Int) -> Bool {
   every i in 1..count {
     power(i) != one and every j in 1..i { power(i) ^ one != power(j) }
   }
 }
 
-// The prover can't run a loop this long, so the lemmas above require that it returns true, and the
-// build shows that it does.
+// The prover can't run a loop this long, so the lemmas above require what it claims, and the
+// build shows that it returns true.
 const have_been_tried = powers_never_cancel()
 claim have_been_tried
 

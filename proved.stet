@@ -1,17 +1,19 @@
 // Laws that involve more than one call. This file has no "pub module" line, so the package's users
 // can't import it.
 
+import ./blind_spots
 import ./coverage { is_in_gap }
 import ./cutting { Cutting, fits, frame_of }
 import ./decoder { Reading, phrase_at, phrases_before, reports, unassigned_before }
 import ./encoder
 import ./flips { are_few, flipped }
 import ./framing { index_limit, stream_in }
-import ./judging { Extent, extent_of, is_sound, reading_of }
+import ./judging { Extent, extent_of, is_sound, is_three_from_sound, reading_of }
 import ./packing { bit_at, pair_size, unpacked, words_in }
+import ./repair
 import ./steps { Trail }
 import ./tunstall {
-  Decoded, Decoder, Dictionary, Encoder, Gap, Outbox, Receiver, Reception, Sender, Shape,
+  Decoded, Decoder, Dictionary, Encoder, Gap, Outbox, Receiver, Reception, Sender, Shape, Verdict,
 }
 
 part proofs/proved, proofs/proved_frames
@@ -308,7 +310,7 @@ spec fn is_yielded(yields: [Yield], index: Int) -> Bool {
   any one in yields { one.first_index <= index < one.end() }
 }
 
-// A sound frame with one, two or three flipped bits is doubtful, whatever the receiver knows. Each
+// A sound frame with two or three flipped bits is doubtful, whatever the receiver knows. Each
 // word that no flip landed in yields the phrase that was sent.
 pub fn receive_flipped(
   edit receiver: Receiver,
@@ -319,19 +321,81 @@ pub fn receive_flipped(
   spec dictionary = old receiver.dictionary
   proved require is_sound(receiver.dictionary, frame),
     are_few(bits, frame),
+    bits.size >= 2,
     packet == flipped(frame, bits)
 
-  // The build checks this, in flips.stet.
-  proved require flips.powers_never_cancel()
+  proved require blind_spots.are_all_known()
 
   spec count = words_in(stream_in(frame).size)
   claim result.verdict() is :doubtful(doubtful)
     and doubtful.guesses == kept_before(dictionary, stream_in(frame), stream_in(packet), count)
 
-  proof flips.few_flips_fail_the_check(framing.seed_of(dictionary), frame, bits)
+  proof repair.more_flips_are_not_repaired(dictionary, frame, bits)
   proof decoder.reading_is_word_by_word(dictionary, stream_in(packet))
   proof intact_words_are_kept(dictionary, stream_in(frame), stream_in(packet), count)
   var reception = Reception.new()
   receiver.receive(packet, edit reception)
   reception
+}
+
+// Of two receivers that know the same, one gets a sound frame, and the other gets it with one bit
+// flipped. They yield the same, and still know the same. A frame of up to 375 bytes always
+// qualifies.
+pub fn receive_repaired(
+  edit clean: Receiver,
+  edit hit: Receiver,
+  frame: [u8],
+  packet: [u8],
+  bit: ProofOnly<Size>,
+) -> (Reception, Reception) {
+  proved require identical(clean.dictionary, hit.dictionary), clean.trusted == hit.trusted
+  proved require is_sound(hit.dictionary, frame),
+    bit < 8 * frame.size,
+    packet == flipped(frame, [bit])
+  proved require frame.size <= 375 or not is_three_from_sound(hit.dictionary, packet)
+  proved require blind_spots.are_all_known()
+
+  claim differ_only_by_repair(result.0.verdict(), result.1.verdict())
+  claim clean.trusted == hit.trusted
+
+  proof repair.one_flip_is_repaired(hit.dictionary, frame, bit)
+  var undamaged = Reception.new(), repaired = Reception.new()
+  clean.receive(frame, edit undamaged)
+  hit.receive(packet, edit repaired)
+  (undamaged, repaired)
+}
+
+spec fn differ_only_by_repair(undamaged: Verdict, repaired: Verdict) -> Bool {
+  :trusted(sent) = undamaged else return undamaged is :surplus and repaired is :surplus
+  repaired is :trusted(got)
+    and got.first_index == sent.first_index
+    and got.observations == sent.observations
+    and got.is_repaired
+    and not sent.is_repaired
+}
+
+// Whatever packets arrive, and whether or not they're repaired, no index is yielded twice.
+pub fn receive_anything(dictionary: Dictionary, packets: [List<u8>]) -> List<Yield> {
+  claim are_disjoint(result)
+
+  var receiver = Receiver.new(dictionary), reception = Reception.new(), yields = List<Yield>()
+  for packet in packets {
+    invariant identical(receiver.dictionary, dictionary)
+    invariant are_yields_of(yields, receiver.trusted) and are_disjoint(yields)
+
+    spec trusted = receiver.trusted
+    receiver.receive(packet, edit reception)
+    if reception.verdict() is :trusted(frame) {
+      one = Yield { first_index: frame.first_index, observations: frame.observations.list() }
+      proof yield_is_new(
+        yields,
+        trusted,
+        one,
+        extent_of(dictionary, reception.repair() else packet),
+      )
+      yields.push(one)
+    }
+  }
+
+  yields
 }

@@ -1,10 +1,13 @@
 // Judges the packets that reach the ground, and keeps track of what's still missing.
 
+import ./blind_spots
 import ./coverage { Coverage, Gap, are_apart, horizon, is_in_gap }
 import ./decoder { Damage, Decoded, decode_into }
 import ./dictionary { Dictionary }
 import ./framing { Index }
-import ./judging { Extent, brings, extent_of, is_furthest, is_sound, is_surplus, reading_of }
+import ./judging {
+  Extent, brings, extent_of, is_furthest, is_sound, is_surplus, reading_of, repair_of,
+}
 import ./repair
 import ./shapes { Shape }
 
@@ -54,6 +57,11 @@ pub fn Reception.verdict(self) -> Verdict {
   }
 }
 
+// What the latest packet was repaired to, if it was.
+internal spec fn Reception.repair(self) -> [u8]? {
+  if @is_repaired { @mended[..] } else { none }
+}
+
 // Receives one flight, a packet at a time, in any order.
 pub type Receiver {
   internal readonly dictionary: read Dictionary,
@@ -86,10 +94,18 @@ pub fn Receiver.new(dictionary: Dictionary) -> Receiver {
 pub fn Receiver.receive(edit self, packet: [u8], edit reception: Reception) {
   claim never panics
   claim terminates
-  claim is_right(reception.verdict(), old self, packet)
+
+  claim if is_sound(@dictionary, packet) { reception.repair() is none }
+  claim if blind_spots.are_all_known() { reception.repair() == repair_of(@dictionary, packet) }
+  claim if reception.verdict() is :trusted(frame) {
+    frame.is_repaired == (reception.repair() is not none)
+  }
+
+  // A packet that's repaired is judged as the frame that it was repaired to.
+  claim is_right(reception.verdict(), old self, reception.repair() else packet)
   claim identical(@dictionary, old @dictionary)
   claim if reception.verdict() is :trusted(_) {
-    @trusted == old @trusted + [extent_of(@dictionary, packet)]
+    @trusted == old @trusted + [extent_of(@dictionary, reception.repair() else packet)]
   } else {
     identical(self, old self)
   }

@@ -1,16 +1,33 @@
 // Puts right a frame that has one flipped bit.
 
-import ./blind_spots { mimics }
+import ./blind_spots { Mimic, are_all_known, mimics }
+import ./decoder { phrase_at }
 import ./dictionary { Dictionary }
-import ./flips { bit_with, lone_flip }
-import ./framing { largest_frame }
+import ./flips { are_few, bit_with, exponent, flipped, lone_flip, mismatch, power }
+import ./framing { is_readable, largest_frame, seed_of, stream_in }
+import ./judging {
+  is_sound, is_sound_after_three, is_three_from_sound, mending_bit, reading_of, repair_of,
+}
 import ./packing { word_at, words_in }
+
+part proofs/repair
 
 // Returns whether a readable packet can be repaired. If so, `frame` holds what was sent.
 pub fn mend(dictionary: Dictionary, seed: u32, packet: [u8], edit frame: List<u8>) -> Bool {
   require 12 <= packet.size <= largest_frame
+  proved require seed == seed_of(dictionary), is_readable(packet), not is_sound(dictionary, packet)
 
+  claim if are_all_known() {
+    if result {
+      repair_of(dictionary, packet) == some(frame[..])
+    } else {
+      repair_of(dictionary, packet) is none
+    }
+  }
+
+  proof mending_bit_is_the_mismatch(dictionary, packet)
   n = lone_flip(seed, packet) else return false
+  proof repair_is_found(dictionary, packet, n)
   not is_mimicked(dictionary, seed, packet, n, edit frame)
     and try_flips(dictionary, seed, packet, [bit_with(packet.size, n)], edit frame)
 }
@@ -25,9 +42,14 @@ fn is_mimicked(
   edit trial: List<u8>,
 ) -> Bool {
   require 12 <= packet.size <= largest_frame
+  proved require seed == seed_of(dictionary)
+
+  claim result == has_sound_mimic(dictionary, packet, n)
 
   size = packet.size
-  for mimic in mimics {
+  for i, mimic in mimics {
+    invariant every k in 0..i { not is_sound_mimic(dictionary, packet, n, mimics[k]) }
+
     (a, b, c) = (n + mimic.low, n + mimic.middle, n + mimic.high)
     if a < 0 or c >= 8 * size { continue }
     bits = [bit_with(size, a), bit_with(size, b), bit_with(size, c)]
@@ -46,11 +68,19 @@ fn try_flips(
   edit trial: List<u8>,
 ) -> Bool {
   require every bit in bits { bit < 8 * packet.size }
+  proved require seed == seed_of(dictionary)
+
+  claim trial == flipped(packet, bits) and result == is_sound(dictionary, flipped(packet, bits))
 
   trial.clear()
   trial.extend(packet)
-  for bit in bits { trial[bit / 8] ^= u8(1) << (7 - bit % 8) }
+  for i, bit in bits {
+    invariant trial == flipped(packet, bits[..i])
 
+    trial[bit / 8] ^= u8(1) << (7 - bit % 8)
+  }
+
+  proof reports_are_for_unassigned(dictionary, trial)
   framing.split(seed, trial) is some(parts)
     and parts.is_intact
     and is_all_assigned(dictionary, parts.stream)
@@ -58,8 +88,14 @@ fn try_flips(
 
 // Whether each word of a whole stream has a phrase.
 fn is_all_assigned(dictionary: Dictionary, stream: [u8]) -> Bool {
+  proved require decoder.is_complete(stream.size)
+
+  claim result == are_assigned(dictionary, stream, words_in(stream.size))
+
   count = words_in(stream.size)
   for i in 0..count {
+    invariant are_assigned(dictionary, stream, i)
+
     word = word_at(stream, i)
     phrase = if i == count - 1 { dictionary.closing_phrase(word) } else { dictionary.phrase(word) }
     if phrase is none { return false }
