@@ -89,8 +89,6 @@ pub fn has_every_mimic(listed: [Mimic]) -> Bool {
   }
 
   for b in 1..frame_bits {
-    invariant lists_all(listed, b)
-
     for a in 1..b {
       invariant every k in 1..a { lists_pair(listed, k, b) }
 

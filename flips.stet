@@ -21,7 +21,6 @@ pub fn lone_flip(seed: u32, packet: [u8]) -> Size? {
   end = packet.size - check_size
   wanted = packet.load_be32(end) ^ crc.crc32(seed, packet[..end])
   prove packet.load_be32(end) == sent_check(packet)
-  prove wanted == mismatch(seed, packet)
   var latest = one
   for n in 0..8 * packet.size {
     invariant latest == power(n) and every k in 0..n { wanted != power(k) }

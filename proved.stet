@@ -380,7 +380,7 @@ pub fn receive_anything(dictionary: Dictionary, packets: [List<u8>]) -> List<Yie
 
   var receiver = Receiver.new(dictionary), reception = Reception.new(), yields = List<Yield>()
   for packet in packets {
-    invariant identical(receiver.dictionary, dictionary)
+    // Each yield is a trusted frame's, so a frame that overlaps one is surplus.
     invariant are_yields_of(yields, receiver.trusted) and are_disjoint(yields)
 
     spec trusted = receiver.trusted

@@ -47,9 +47,7 @@ fn is_mimicked(
   claim result == has_sound_mimic(dictionary, packet, n)
 
   size = packet.size
-  for i, mimic in mimics {
-    invariant every k in 0..i { not is_sound_mimic(dictionary, packet, n, mimics[k]) }
-
+  for mimic in mimics {
     (a, b, c) = (n + mimic.low, n + mimic.middle, n + mimic.high)
     if a < 0 or c >= 8 * size { continue }
     bits = [bit_with(size, a), bit_with(size, b), bit_with(size, c)]
@@ -74,11 +72,7 @@ fn try_flips(
 
   trial.clear()
   trial.extend(packet)
-  for i, bit in bits {
-    invariant trial == flipped(packet, bits[..i])
-
-    trial[bit / 8] ^= u8(1) << (7 - bit % 8)
-  }
+  for bit in bits { trial[bit / 8] ^= u8(1) << (7 - bit % 8) }
 
   proof reports_are_for_unassigned(dictionary, trial)
   framing.split(seed, trial) is some(parts)
@@ -94,8 +88,6 @@ fn is_all_assigned(dictionary: Dictionary, stream: [u8]) -> Bool {
 
   count = words_in(stream.size)
   for i in 0..count {
-    invariant are_assigned(dictionary, stream, i)
-
     word = word_at(stream, i)
     phrase = if i == count - 1 { dictionary.closing_phrase(word) } else { dictionary.phrase(word) }
     if phrase is none { return false }

@@ -12,7 +12,6 @@ pub proof fn mimic_is_listed(n: Int, a: Int, b: Int, c: Int) {
   flips.two_never_cancel(a, c)
   flips.two_never_cancel(b, c)
   sum_is_none_of_the_three(power(a), power(b), power(c))
-  flips.any_three_give_the_fourth(power(n), power(a), power(b), power(c))
   if n < a {
     four_are_listed(n, a, b, c)
   } else if n < b {
@@ -31,7 +30,6 @@ proof fn four_are_listed(a: Int, b: Int, c: Int, d: Int) {
   claim has_all_four(mimics, b - a, c - a, d - a)
 
   flips.four_are_divided(a, b, c, d)
-  prove lists_pair(mimics, b - a, c - a)
 }
 
 proof fn sum_is_none_of_the_three(a: u32, b: u32, c: u32) {

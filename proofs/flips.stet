@@ -16,7 +16,6 @@ pub proof fn one_flip_passes(seed: u32, packet: [u8], bit: Size) {
 
   mismatch_is_the_check(seed, flipped(packet, [bit]))
   flip_adds_power(seed, packet, [bit])
-  xor_is_regrouped(mismatch(seed, packet), power(exponent(packet.size, bit)), 0)
 }
 
 pub proof fn three_flips_pass(seed: u32, packet: [u8], a: Size, b: Size, c: Size) {
@@ -33,12 +32,6 @@ pub proof fn three_flips_pass(seed: u32, packet: [u8], a: Size, b: Size, c: Size
   flip_adds_power(seed, packet, [a, b])
   flip_adds_power(seed, packet, [a, b, c])
   prove mismatch(seed, packet) ^ x ^ y ^ z == 0
-  any_three_give_the_fourth(mismatch(seed, packet), x, y, z)
-}
-
-pub proof fn any_three_give_the_fourth(a: u32, b: u32, c: u32, d: u32) {
-  claim (a ^ b ^ c ^ d == 0) == (b ^ c ^ d == a) by bits
-  claim if b ^ c ^ d == a { a ^ b ^ c == d and b ^ a ^ c == d and b ^ c ^ a == d } by bits
 }
 
 // Four powers that cancel out still do once they're divided by the lowest.
@@ -54,7 +47,6 @@ pub proof fn four_are_divided(a: Int, b: Int, c: Int, d: Int) {
   shift_bits_xor(one, power(b - a), polynomial, a)
   shift_bits_xor(one ^ power(b - a), power(c - a), polynomial, a)
   shift_bits_xor(three, power(d - a), polynomial, a)
-  xor_is_regrouped(three, power(d - a), 0)
   if three != power(d - a) { shifting_loses_nothing(three ^ power(d - a), a) }
 }
 
@@ -80,7 +72,6 @@ pub proof fn three_flips_commute(bytes: [u8], a: Size, b: Size, c: Size) {
   claim flipped(bytes, [a, b, c]) == flipped(bytes, [a, c, b])
 
   flips_go_one_by_one(bytes, a, b, c)
-  flips_go_one_by_one(bytes, b, a, c)
   flips_go_one_by_one(bytes, a, c, b)
   flips_commute(bytes, a, b)
   flips_commute(flipped(bytes, [a]), b, c)
@@ -93,7 +84,6 @@ pub proof fn three_flips_are_undone(bytes: [u8], a: Size, b: Size, c: Size) {
   flips_go_one_by_one(flipped(bytes, [a, b, c]), c, b, a)
   flip_undoes_itself(flipped(bytes, [a, b]), c)
   flip_undoes_itself(flipped(bytes, [a]), b)
-  flip_undoes_itself(bytes, a)
 }
 
 proof fn masks_commute(byte: u8, a: u8, b: u8) {

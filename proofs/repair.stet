@@ -38,7 +38,6 @@ proof fn mending_bit_is_the_mismatch(dictionary: Dictionary, packet: [u8]) {
   }
 
   if mending_bit(dictionary, packet, 8 * packet.size) is some(bit) {
-    flips.exponent_names_its_bit(packet.size, bit)
     flips.one_flip_passes(seed_of(dictionary), packet, bit)
   }
 }
@@ -53,7 +52,6 @@ proof fn mending_bit_is_found(dictionary: Dictionary, packet: [u8], n: Size) {
 
   mending_bit_is_the_mismatch(dictionary, packet)
   if mending_bit(dictionary, packet, 8 * packet.size) is some(bit) {
-    flips.exponent_names_its_bit(packet.size, bit)
     other = exponent(packet.size, bit)
     if other != n { flips.two_never_cancel(min(n, other), max(n, other)) }
   }
@@ -127,7 +125,6 @@ proof fn mimics_are_enough(dictionary: Dictionary, packet: [u8], n: Size) {
     a = bit_with(packet.size, n + mimic.low)
     b = bit_with(packet.size, n + mimic.middle)
     c = bit_with(packet.size, n + mimic.high)
-    prove a != b and a != c and b != c
     prove is_sound_after_three(dictionary, packet, a, b, c)
   }
 }
@@ -150,15 +147,11 @@ proof fn three_flips_are_a_mimic(
 
   three_are_few(packet, a, b, c)
   flips.exponent_names_its_bit(packet.size, a)
-  flips.exponent_names_its_bit(packet.size, b)
-  flips.exponent_names_its_bit(packet.size, c)
   flips.three_flips_commute(packet, a, b, c)
   (x, y, z) = (exponent(packet.size, a), exponent(packet.size, b), exponent(packet.size, c))
   if x > y {
-    three_are_few(packet, b, a, c)
     three_flips_are_a_mimic(dictionary, packet, n, b, a, c)
   } else if y > z {
-    three_are_few(packet, a, c, b)
     three_flips_are_a_mimic(dictionary, packet, n, a, c, b)
   } else {
     flips.three_flips_pass(seed_of(dictionary), packet, a, b, c)
@@ -181,12 +174,10 @@ pub proof fn one_flip_is_repaired(dictionary: Dictionary, frame: [u8], bit: Size
 
   (packet, n) = (flipped(frame, [bit]), exponent(frame.size, bit))
   flips.few_flips_fail_the_check(seed_of(dictionary), frame, [bit])
-  flips.exponent_names_its_bit(frame.size, bit)
   flips.flip_undoes_itself(frame, bit)
   flips.one_flip_passes(seed_of(dictionary), packet, bit)
   mimics_are_enough(dictionary, packet, n)
   repair_is_found(dictionary, packet, n)
-  prove not is_three_from_sound(dictionary, packet)
 }
 
 pub proof fn more_flips_are_not_repaired(dictionary: Dictionary, frame: [u8], bits: [Size]) {
@@ -198,10 +189,8 @@ pub proof fn more_flips_are_not_repaired(dictionary: Dictionary, frame: [u8], bi
   flips.few_flips_fail_the_check(seed_of(dictionary), frame, bits)
   (a, b) = (bits[0], bits[1])
   if bits.size == 3 {
-    prove bits == [a, b, bits[2]]
     flips.three_flips_are_undone(frame, a, b, bits[2])
     three_are_few(frame, a, b, bits[2])
-    three_are_few(packet, bits[2], b, a)
     prove is_sound_after_three(dictionary, packet, bits[2], b, a)
   } else if mending_bit(dictionary, packet, 8 * packet.size) is some(c) {
     // One more flip leaves one or three, so the check still fails.
@@ -211,7 +200,6 @@ pub proof fn more_flips_are_not_repaired(dictionary: Dictionary, frame: [u8], bi
     flips.flips_commute(frame, a, b)
     flips.flip_undoes_itself(flipped(frame, [a]), b)
     flips.flip_undoes_itself(flipped(frame, [b]), a)
-    three_are_few(frame, a, b, c)
     prove flipped(packet, [c]) == flipped(frame, left)
     flips.few_flips_fail_the_check(seed_of(dictionary), frame, left)
   }
