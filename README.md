@@ -46,7 +46,8 @@ become 455. For bytes that you don't trust, use a Decoder, and clear its `Decode
 | `dictionary.phrase(word)`, `closing_phrase(word)` | Looks up one word. |
 
 demo/main.stet flies a simulated balloon, and shows what damage does to a bare stream, and then to
-frames on a lossy link. Build and run it with `stet build demo/main.stet -o tmp/demo && tmp/demo`.
+frames on a lossy link, one of which is repaired. Build and run it with
+`stet build demo/main.stet -o tmp/demo && tmp/demo`.
 
 ## Frames
 A Sender cuts a flight into frames, one for each radio packet. A Receiver takes them in any order.
@@ -78,8 +79,10 @@ fn main() {
 }
 ```
 
-**Heavier damage can pass the check.** One, two or three flipped bits never do, but worse damage
-passes about once in four billion times. The check is no defense against forgery.
+**Heavier damage can pass the check.** A frame with two or three flipped bits is never trusted. But
+four or more can pass, or look like one and be wrongly repaired. That happens to about one such frame
+in eight million at 64 bytes, and one in 1.4 million at 375. Only about one in four billion is
+trusted without a repair. The check is no defense against forgery.
 
 **Don't mix frames from different flights.** A frame doesn't say which flight it's from, so one from
 another flight with the same dictionary may be trusted. Give each flight its own Receiver.
@@ -97,15 +100,32 @@ another flight with the same dictionary may be trusted. Give each flight its own
 | `receiver.length()` | Returns the flight's length, or none until its last frame is trusted. |
 | `receiver.is_complete()` | Says whether the length is known and nothing is missing. |
 
-A packet's verdict is the first of these that applies. Only a trusted frame changes what the
-Receiver knows. It keeps no observations, and its memory grows only with the gaps.
+A packet is [repaired](#repairs) if it can be, and its verdict is then the first of these that
+applies. Only a trusted frame changes what the Receiver knows. It keeps no observations, and its
+memory grows only with the gaps.
 
 | Verdict | When | What it yields |
 |-|-|-|
 | `unreadable` | It's under 12 bytes or over 1,024, or no encoder writes its stream's length. | Nothing |
 | `doubtful` | Its check fails, its first byte is over 1, or a word is unassigned. | Its stream's `guesses` and `damage`, with no index |
 | `surplus` | It shares an index with a trusted frame, is a second last frame, or would leave a trusted frame reaching past the last one's end. | Nothing |
-| `trusted` | Otherwise | Its `first_index` and `observations` |
+| `trusted` | Otherwise | Its `first_index` and `observations`, and whether it `is_repaired` |
+
+### Repairs
+A Receiver puts one flipped bit right, wherever it is in the frame, and judges the frame that was
+sent. There's nothing to switch on. Count the trusted verdicts that say `is_repaired` to see a link
+getting worse.
+
+A repair has to give a *sound* frame, which passes its check, and has a first byte of 0 or 1 and no
+unassigned word. No bit is added or dropped, so an unreadable packet stays unreadable. A doubtful
+packet's guesses and reports come from the bytes that arrived.
+
+**Keep frames to 375 bytes if you want every single flip repaired.** A longer packet can be one flip
+from one sound frame and three flips from another. Nothing says which was sent, so it stays doubtful.
+
+| Frame size | Up to 375 | 400 | 511 | 600 | 640 to 1,024 |
+|-|-:|-:|-:|-:|-:|
+| Single flips repaired | All | 79% | 25% | 1% | Under 1% |
 
 ## The format
 - **Classes.** A `Shape` is a plate, column, needle, stellar, spatial_dendrite, capped_column or
@@ -158,13 +178,14 @@ in milliseconds. The payload pushes 1 to 200 observations at a time, and the gro
 
 test/framed_flight.stet times such flights in 64-byte frames, on one core. A Sender takes a step for
 every observation, so it's slower than an Encoder. A Receiver takes up to about twice as long as
-this if the frames are reversed, or every other one is late.
+this if the frames are reversed, or every other one is late. A damaged frame costs it up to a step
+for each bit, to look for the flip.
 
-| Commonest class | Bits each | Frames | Sender | Receiver |
-|-|-:|-:|-:|-:|
-| 99% | 0.145 | 28,381 | 610 | 19 |
-| 90% | 0.906 | 176,960 | 640 | 36 |
-| 75% | 1.693 | 330,578 | 830 | 59 |
+| Commonest class | Bits each | Frames | Sender | Receiver | One flip in each | Two in each |
+|-|-:|-:|-:|-:|-:|-:|
+| 99% | 0.145 | 28,381 | 610 | 19 | 67 | 42 |
+| 90% | 0.906 | 176,960 | 640 | 36 | 270 | 280 |
+| 75% | 1.693 | 330,578 | 830 | 59 | 500 | 470 |
 
 ## What's proved
 These hold for every dictionary and every input, on one core and on several, short of running out of
@@ -194,12 +215,22 @@ memory. The claims are on the calls themselves, and those about several calls ar
   flight in order.
 - For any packets, each verdict and what it yields are as in the table, and only a trusted frame
   changes the Receiver. `missing`, `length` and `is_complete` are right for the frames trusted so far.
+  No index is yielded twice, with repairs or without, and a sound frame is never repaired.
 - However a flight's frames are lost, repeated or reordered, each observation that arrives is
   trusted, at the index where it was made, and yielded once. The missing ranges are exactly the
   rest, up to the furthest reach.
-- A sound frame with one, two or three flipped bits is doubtful, and each word that no flip landed
-  in yields the phrase that was sent. That rests on one fact about the CRC's polynomial, which the
-  build checks by trying every case (flips.stet).
+
+**Flipped bits in frames**
+
+These take two facts about the CRC's polynomial as given. Each is checked by a search that's proved
+to miss no case. The build runs one (flips.stet), and a test runs the other (blind_spots.stet).
+- A damaged packet is repaired just when it's one flip from a sound frame, and three flips from none.
+- A sound frame of up to 375 bytes with any one bit flipped is repaired. So is a longer one, unless
+  the packet is three flips from a sound frame. It gets the verdict, index and observations that the
+  undamaged frame would have, says `is_repaired` if it's trusted, and leaves the Receiver with the
+  same trusted frames.
+- A sound frame of any size with two or three flipped bits is doubtful, and each word that no flip
+  landed in yields the phrase that was sent.
 
 **The dictionary**
 - `Frequencies.of` counts correctly.
@@ -233,6 +264,6 @@ generated inputs.
   Encoder and a Decoder allocate nothing at all, even on the decoder's slow path. `encode`
   allocates little but its result and a few lists that it reuses, and `decode` little but its result.
 - That a Sender and a Receiver allocate nothing once their lists, the Outbox and the Reception have
-  grown, and that a Receiver keeps one range for each gap, and at most one more.
+  grown, even for repairs, and that a Receiver keeps one range for each gap, and at most one more.
 - The text of a damage report, and of a refused size.
 - The speed, and the built program's answers on several cores, by the scripts in test/.
