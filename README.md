@@ -81,8 +81,13 @@ fn main() {
 
 **Heavier damage can pass the check.** A frame with two or three flipped bits is never trusted. But
 four or more can pass, or look like one and be wrongly repaired. That happens to about one such frame
-in eight million at 64 bytes, and one in 1.4 million at 375. Only about one in four billion is
-trusted without a repair. The check is no defense against forgery.
+in eight million at 64 bytes (one in three million if it has just four flips), and one in 1.4 million
+at 375. Only about one in four billion is trusted without a repair. The check is no defense against
+forgery.
+
+**The check doesn't always catch a wrong dictionary.** Frames from another dictionary are almost
+always doubtful. But for about one pair of dictionaries in eight million at 64 bytes, nearly every
+frame seems to have one flip. Many are then trusted as repaired, with wrong observations.
 
 **Don't mix frames from different flights.** A frame doesn't say which flight it's from, so one from
 another flight with the same dictionary may be trusted. Give each flight its own Receiver.
@@ -189,7 +194,8 @@ for each bit, to look for the flip.
 
 ## What's proved
 These hold for every dictionary and every input, on one core and on several, short of running out of
-memory. The claims are on the calls themselves, and those about several calls are in proved.stet.
+memory. A rule about both ends needs them to hold the same dictionary. The claims are on the calls
+themselves, and those about several calls are in proved.stet.
 
 **Bare streams**
 - `decode` returns exactly what `encode` was given, with no damage, wherever the stream ends.
@@ -213,18 +219,21 @@ memory. The claims are on the calls themselves, and those about several calls ar
   piece changes nothing.
 - However a payload pushes and flushes, no frame is over its size, and the frames carry the whole
   flight in order.
-- For any packets, each verdict and what it yields are as in the table, and only a trusted frame
-  changes the Receiver. `missing`, `length` and `is_complete` are right for the frames trusted so far.
-  No index is yielded twice, with repairs or without, and a sound frame is never repaired.
+- Any packet is judged as the table of verdicts says, after its repair if it gets one. Only a trusted
+  frame changes the Receiver, and `missing`, `length` and `is_complete` are right for the frames
+  trusted so far.
+- No index is yielded twice, with repairs or without, and a sound frame is never repaired.
 - However a flight's frames are lost, repeated or reordered, each observation that arrives is
   trusted, at the index where it was made, and yielded once. The missing ranges are exactly the
-  rest, up to the furthest reach.
+  rest, up to the furthest reach. This is proved for the flight's own frames, undamaged. A frame
+  that's wrongly trusted can make good ones surplus, and the flight seem complete.
 
 **Flipped bits in frames**
 
-These take two facts about the CRC's polynomial as given. Each is checked by a search that's proved
-to miss no case. The build runs one (flips.stet), and a test runs the other (blind_spots.stet).
-- A damaged packet is repaired just when it's one flip from a sound frame, and three flips from none.
+These take two facts about the check as given: two or three flips never cancel out, and
+blind_spots.stet lists every way for three flips to look like one. Each is checked by a search that's
+proved to miss no case. The build runs the first search, and a test runs the second.
+- A packet that isn't sound is repaired just when one flip would make it sound, and no three would.
 - A sound frame of up to 375 bytes with any one bit flipped is repaired. So is a longer one, unless
   the packet is three flips from a sound frame. It gets the verdict, index and observations that the
   undamaged frame would have, says `is_repaired` if it's trusted, and leaves the Receiver with the
@@ -247,11 +256,13 @@ to miss no case. The build runs one (flips.stet), and a test runs the other (bli
   words. No stream that would fit in memory reaches that.
 - `Frequencies.of`, `Dictionary.new`, `encode`, `decode`, `Sender.new`, `Receiver.new`, `push`,
   `flush`, `finish`, `receive` and `missing` always end.
-- The loops that walk the tree, pack a group of words, measure a share and write phrases from the
-  decoder's table never allocate.
+- The encoder's inner loops, which walk the tree and pack words, never allocate. Nor do the decoder's,
+  which measure phrases and write them from its table. For the rest, including a Sender's walk and a
+  repair, allocation is only tested.
 
 The proofs take the claims of the standard library and of `sorted` as given, that a parallel loop has
-a plain loop's result, and that the caller's task isn't canceled.
+a plain loop's result, and that the caller's task isn't canceled. Four claims also assume that the
+code that they call returns, and `stet prove` lists them.
 
 ## What's only tested
 The tests compare the coder with a plain one, in plain.tests and plain_link.tests, on chosen and
