@@ -125,6 +125,7 @@ pub type Heard =
   | unreadable
   | doubtful(List<Shape>, List<Damage>)
   | surplus
+  | conflicting
   | trusted(Int, List<Shape>)
   | repaired(Int, List<Shape>)
 

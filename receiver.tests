@@ -384,3 +384,52 @@ test "a flip in a long frame is judged as the plain link would" {
     expect receiver.hear(flipped(frame, [bit])) == ground.receive(flipped(frame, [bit]))
   }
 }
+
+// The frames of 100 stellars, which begin at 0, 35 and 70.
+fn stellar_frames() -> (List<u8>, List<u8>, List<u8>) {
+  [s1, s2, s3] = fly(64, [(stellars(100), false)]) else panic("there should be three frames")
+  (s1, s2, s3)
+}
+
+fn stellars(count: Size) -> List<Shape> { List.filled(count, Shape.stellar) }
+
+test "a flight that four flips cut short isn't complete once a frame reaches past its end" {
+  (s1, s2, s3) = stellar_frames()
+  var receiver = Receiver.new(usual)
+  expect receiver.hear(flipped(s1, [150, 176, 212, 299])) is :repaired(0, seen) and seen.size == 47
+  expect receiver.known() == Known { length: 47, is_complete: true }
+  expect receiver.hear(s1) == :surplus
+  expect receiver.known() == Known { length: 47, is_complete: true }
+  for frame in [s2, s3] {
+    expect receiver.hear(frame) == :conflicting
+    expect receiver.known() == Known { length: 47 }
+  }
+}
+
+test "a flight isn't complete if a stray frame disagrees with it, whichever comes first" {
+  (s1, s2, s3) = stellar_frames()
+  dendrites = List.filled(10, Shape.spatial_dendrite)
+  stray = fly(64, [(dendrites, false)])[0]
+
+  var early = Receiver.new(usual)
+  expect early.hear(stray) == :trusted(0, dendrites)
+  expect early.known() == Known { length: 10, is_complete: true }
+  for frame in [s1, s2, s3] { expect early.hear(frame) == :conflicting }
+  expect early.known() == Known { length: 10 }
+
+  var late = Receiver.new(usual)
+  for frame in [s1, s2, s3] { expect late.hear(frame) is :trusted(..) }
+  expect late.known() == Known { length: 100, is_complete: true }
+  expect late.hear(stray) == :conflicting and late.hear(s1) == :surplus
+  expect late.known() == Known { length: 100 }
+}
+
+test "the true last frame is conflicting after a burst has got a frame trusted far past it" {
+  (s1, s2, s3) = stellar_frames()
+  var receiver = Receiver.new(usual)
+  expect receiver.hear(changed(s1, 1, hex("51 A8 FE"))) is :repaired(350_727_569_408, _)
+  expect receiver.hear(s1) == :trusted(0, stellars(35))
+  expect receiver.hear(s2) == :trusted(35, stellars(35))
+  expect receiver.hear(s3) == :conflicting
+  expect receiver.known() == Known { missing: [Gap { first: 70, last: 350_727_569_407 }] }
+}
