@@ -132,9 +132,9 @@ pub type Heard =
 data Kept { is_last: Bool, index: Int, reach: Int }
 
 // It remembers every frame that it has trusted.
-pub type Ground { link: Link, kept: List<Kept> }
+pub type Ground { link: Link, kept: List<Kept>, conflicts: Int }
 
-pub fn Ground.new(link: Link) -> Ground { Ground { link, kept: [] } }
+pub fn Ground.new(link: Link) -> Ground { Ground { link, kept: [], conflicts: 0 } }
 
 pub fn Ground.receive(edit self, packet: [u8]) -> Heard {
   if packet.size < 12 or packet.size > 1024 { return :unreadable }
@@ -155,11 +155,22 @@ pub fn Ground.receive(edit self, packet: [u8]) -> Heard {
   if @kept.any(other => max(other.index, frame.index) < min(other.reach, frame.reach))
       or all.count(one => one.is_last) > 1
       or all.any(last => last.is_last and all.any(other => other.reach > last.reach)) {
-    return :surplus
+    if @could_be_repeat(frame) { return :surplus }
+    @conflicts += 1
+    return :conflicting
   }
 
   @kept.push(frame)
   :trusted(index, decoded.observations)
+}
+
+fn Ground.could_be_repeat(self, frame: Kept) -> Bool {
+  for index in frame.index..frame.reach {
+    if not @kept.any(one => one.index <= index < one.reach) { return false }
+  }
+
+  if @length() is some(length) and frame.reach > length { return false }
+  not frame.is_last or @length() == frame.reach
 }
 
 pub fn Ground.missing(self) -> List<Gap> {
@@ -175,3 +186,7 @@ pub fn Ground.missing(self) -> List<Gap> {
 }
 
 pub fn Ground.length(self) -> Int? { @kept.first_where(one => one.is_last)?.reach }
+
+pub fn Ground.is_complete(self) -> Bool {
+  @length() is not none and @missing().is_empty() and @conflicts == 0
+}

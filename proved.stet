@@ -8,7 +8,7 @@ import ./decoder { Reading, phrase_at, phrases_before, reports, unassigned_befor
 import ./encoder
 import ./flips { are_few, flipped }
 import ./framing { index_limit, stream_in }
-import ./judging { Extent, extent_of, is_sound, is_three_from_sound, reading_of }
+import ./judging { Extent, extent_of, is_sound, is_three_from_sound, reading_of, repair_of }
 import ./packing { bit_at, pair_size, unpacked, words_in }
 import ./repair
 import ./steps { Trail }
@@ -398,4 +398,46 @@ pub fn receive_anything(dictionary: Dictionary, packets: [List<u8>]) -> List<Yie
   }
 
   yields
+}
+
+// Whatever packets arrive, a flight that's called complete hasn't been cut short of any sound frame
+// among them, repaired or not, and ends where each last frame says that it does.
+pub fn length_if_complete(dictionary: Dictionary, packets: [List<u8>]) -> Int? {
+  proved require blind_spots.are_all_known()
+
+  claim if result is some(length) {
+    every packet in packets {
+      if sound_extent(dictionary, packet) is some(frame) {
+        if frame.is_last { frame.end == length } else { frame.end <= length }
+      }
+    }
+  }
+
+  var receiver = Receiver.new(dictionary), reception = Reception.new()
+  for packet in packets { receiver.receive(packet, edit reception) }
+
+  if receiver.is_complete() { receiver.length() } else { none }
+}
+
+// The ground loses nothing by ignoring a surplus frame. It isn't waiting for any of the frame's
+// indexes, or for the length that it gives.
+pub fn receive_surplus(edit receiver: Receiver, packet: [u8]) -> Reception {
+  proved require blind_spots.are_all_known()
+
+  claim if result.verdict() is :surplus {
+    sound_extent(receiver.dictionary, packet) is some(frame)
+      and frame.end <= receiver.reach()
+      and (every index in frame.start..frame.end { not is_in_gap(receiver.missing(), index) })
+      and (not frame.is_last or receiver.length() == frame.end)
+  }
+
+  var reception = Reception.new()
+  receiver.receive(packet, edit reception)
+  reception
+}
+
+// The extent of the sound frame that a packet is, or is repaired to.
+spec fn sound_extent(dictionary: Dictionary, packet: [u8]) -> Extent? {
+  frame = repair_of(dictionary, packet) else packet
+  if is_sound(dictionary, frame) { extent_of(dictionary, frame) } else { none }
 }

@@ -159,8 +159,7 @@ test "any packets are judged as the plain link would" (packets: List<(Packet, Hi
     receiver.receive(bytes, edit reception)
     expect reception.heard() == ground.receive(bytes)
     (missing, length) = (ground.missing(), ground.length())
-    expect receiver.known()
-      == Known { missing, length, is_complete: length is not none and missing.is_empty() }
+    expect receiver.known() == Known { missing, length, is_complete: ground.is_complete() }
   }
 }
 
