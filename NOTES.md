@@ -24,11 +24,15 @@ always repaired. Repairing the rest would take a weaker rule 8, or a longer chec
    ranges are exactly the rest, up to the furthest reach.
 8. A frame with two or three flipped bits is never trusted, and its other words still yield
    their phrases. A caller can't mistake those for trusted observations.
-9. No packet can crash a Receiver, and only a trusted frame changes what it knows.
+9. No packet can crash a Receiver, and only a trusted frame changes what it knows, apart from rule 13.
 10. A Receiver keeps no observations, and its memory grows with the gaps, not the flight.
 11. The sizes of the pieces that a Sender is given don't affect its frames.
 12. A repaired frame yields just what the undamaged frame would have, and leaves the Receiver knowing
     the same.
+13. A Receiver that has found a frame conflicting never calls its flight complete. Its missing
+    ranges, its length and its later verdicts are as if that frame hadn't come.
+14. A flight's own frames never conflict, however they're lost, repeated or reordered, even with up
+    to three flipped bits in each.
 
 ## Other rules
 - A bare stream has no check, end mark or output limit, by the owner's choice. Frames supply them.
@@ -45,11 +49,12 @@ always repaired. Repairing the rest would take a weaker rule 8, or a longer chec
 - Three bytes hold two words, and so do four. So a size of 14, 17, 20 and so on gives the same frames
   as the size below it.
 - A refused piece changes nothing, so a shorter one can follow, and the flight can still be finished.
-- A Receiver judges a frame that no Sender writes by the same four verdicts:
+- A Receiver judges a frame that no Sender writes by the same five verdicts:
   - An empty frame that isn't the last shares no index, so it's trusted each time that it comes,
-    unless it's past the last frame's end. It can move the furthest reach, and never splits a gap.
+    unless it's past the last frame's end, where it's conflicting. It can move the furthest reach,
+    and never splits a gap.
   - A frame may reach past 2^40, and its padding bits needn't be zero if its check covers them.
   - Such a frame is repaired like any other, and rule 8 protects it too. A frame is *sound* if it's
     readable, passes its check, and has a first byte of 0 or 1 and no unassigned word.
 - Whether a packet is repaired depends on its bytes and the dictionary, and not on earlier packets.
-- A surplus verdict doesn't say whether its frame was repaired.
+- A surplus or conflicting verdict doesn't say whether its frame was repaired.

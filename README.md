@@ -70,6 +70,7 @@ fn main() {
     match reception.verdict() {
       :trusted(frame) => Console.print("{frame.observations.size} from {frame.first_index} on")
       :doubtful(frame) => Log.line("a damaged frame has {frame.guesses.size} guesses")
+      :conflicting => Log.line("two frames disagree, so what was trusted may be wrong")
       :unreadable | :surplus => {}
     }
   }
@@ -103,18 +104,30 @@ another flight with the same dictionary may be trusted. Give each flight its own
 | `Reception.new()`, `verdict` | Lends the latest verdict. Copy what you want to keep before the next packet. |
 | `receiver.missing()` | Returns the missing ranges in order, up to the furthest that a trusted frame reaches. Each includes its `first` and its `last`. |
 | `receiver.length()` | Returns the flight's length, or none until its last frame is trusted. |
-| `receiver.is_complete()` | Says whether the length is known and nothing is missing. |
+| `receiver.is_complete()` | Says whether the length is known, nothing is missing, and no frame has been [conflicting](#conflicts). |
 
 A packet is [repaired](#repairs) if it can be, and its verdict is then the first of these that
-applies. Only a trusted frame changes what the Receiver knows. It keeps no observations, and its
-memory grows only with the gaps.
+applies. Only a trusted frame changes what the Receiver knows, except that it remembers having found
+a conflict. It keeps no observations, and its memory grows only with the gaps.
 
 | Verdict | When | What it yields |
 |-|-|-|
 | `unreadable` | It's under 12 bytes or over 1,024, or no encoder writes its stream's length. | Nothing |
 | `doubtful` | Its check fails, its first byte is over 1, or a word is unassigned. | Its stream's `guesses` and `damage`, with no index |
-| `surplus` | It shares an index with a trusted frame, is a second last frame, or would leave a trusted frame reaching past the last one's end. | Nothing |
+| `surplus` | The next row would apply, but it could be a repeat: any indexes that it has are all trusted, and it reaches past no known length. A last frame also needs the length to be known, and equal to its reach. | Nothing |
+| `conflicting` | It shares an index with a trusted frame, is a second last frame, or would leave a trusted frame reaching past the last one's end. | Nothing |
 | `trusted` | Otherwise | Its `first_index` and `observations`, and whether it `is_repaired` |
+
+### Conflicts
+A conflicting frame disagrees with one that was trusted, so one of the two is badly damaged, or from
+another flight or dictionary. From then on, that Receiver never calls the flight complete, even if it
+did before. The missing ranges, the length and later verdicts are as if the frame hadn't come.
+
+**The frame that came first stays trusted,** since a Receiver can't know which is right. So after a
+conflict, the observations, the length and the missing ranges that it gives may be wrong.
+
+**Only indexes and ends are compared.** A frame with other observations is merely surplus, if it
+could be a repeat by the table above. And a wrong frame isn't noticed until one disagrees with it.
 
 ### Repairs
 A Receiver puts one flipped bit right, wherever it is in the frame, and judges the frame that was

@@ -74,6 +74,16 @@ pub fn Coverage.add(edit self, start: Index, end: Int) -> Bool {
   true
 }
 
+// Whether every index from `start` up to `end` has arrived.
+pub fn Coverage.has_all(self, start: Index, end: Int) -> Bool {
+  claim result == every index in start..end { not @lacks(index) }
+
+  (from, _) = @vacancy_after(start)
+  first_vacant = max(from, start)
+  prove @lacks(first_vacant)
+  end <= first_vacant
+}
+
 // The start and the end of the first vacant range that ends after `index`.
 fn Coverage.vacancy_after(self, index: Int) -> (Int, Int) {
   require index < horizon

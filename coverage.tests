@@ -5,6 +5,8 @@ test "it agrees with a flag for each index" (frames: List<(Spot, Count)>) {
   var coverage = Coverage.new(), arrived = List<Bool>()
   for (start, count) in frames {
     end = start + count
+    is_old = every index in start..end { arrived.get(index) == true }
+    expect coverage.has_all(start, end) == is_old
     is_new = every index in start..end { arrived.get(index) != true }
     expect coverage.add(start, end) == is_new
     if is_new {

@@ -75,12 +75,20 @@ pub spec fn brings(trusted: [Extent], index: Int) -> Bool {
   any frame in trusted { frame.start <= index < frame.end }
 }
 
-pub spec fn is_surplus(trusted: [Extent], frame: Extent) -> Bool {
+// Whether a sound frame can't be trusted. It's then either surplus or conflicting.
+pub spec fn is_refused(trusted: [Extent], frame: Extent) -> Bool {
   (any index in frame.start..frame.end { brings(trusted, index) }) or any other in trusted {
     (frame.is_last and other.is_last)
       or (other.is_last and frame.end > other.end)
       or (frame.is_last and other.end > frame.end)
   }
+}
+
+// Whether a frame's indexes have all been trusted, and its reach agrees with the last frame's.
+pub spec fn could_be_repeat(trusted: [Extent], frame: Extent) -> Bool {
+  (every index in frame.start..frame.end { brings(trusted, index) })
+    and (every other in trusted { not other.is_last or frame.end <= other.end })
+    and (not frame.is_last or any other in trusted { other.is_last and other.end == frame.end })
 }
 
 pub spec fn is_furthest(trusted: [Extent], reach: Int) -> Bool {

@@ -279,7 +279,7 @@ pub fn receive_in_any_order(
     invariant are_yields_of(yields, receiver.trusted)
     invariant have_arrived(receiver.trusted, extents, arrivals[..i])
 
-    proof only_repeats_are_surplus(receiver.trusted, extents, arrivals[..i], number, flight.size)
+    proof only_repeats_are_refused(receiver.trusted, extents, arrivals[..i], number, flight.size)
     spec trusted = receiver.trusted
     receiver.receive(outbox.frame(number), edit reception)
     if reception.verdict() is :trusted(frame) {
@@ -357,6 +357,7 @@ pub fn receive_repaired(
 
   claim differ_only_by_repair(result.0.verdict(), result.1.verdict())
   claim clean.trusted == hit.trusted
+  claim if old clean.has_conflict == old hit.has_conflict { clean.has_conflict == hit.has_conflict }
 
   proof repair.one_flip_is_repaired(hit.dictionary, frame, bit)
   var undamaged = Reception.new(), repaired = Reception.new()
@@ -366,6 +367,7 @@ pub fn receive_repaired(
 }
 
 spec fn differ_only_by_repair(undamaged: Verdict, repaired: Verdict) -> Bool {
+  if undamaged is :conflicting { return repaired is :conflicting }
   :trusted(sent) = undamaged else return undamaged is :surplus and repaired is :surplus
   repaired is :trusted(got)
     and got.first_index == sent.first_index
@@ -380,7 +382,7 @@ pub fn receive_anything(dictionary: Dictionary, packets: [List<u8>]) -> List<Yie
 
   var receiver = Receiver.new(dictionary), reception = Reception.new(), yields = List<Yield>()
   for packet in packets {
-    // Each yield is a trusted frame's, so a frame that overlaps one is surplus.
+    // Each yield is a trusted frame's, so a frame that overlaps one is refused.
     invariant are_yields_of(yields, receiver.trusted) and are_disjoint(yields)
 
     spec trusted = receiver.trusted
@@ -414,7 +416,14 @@ pub fn length_if_complete(dictionary: Dictionary, packets: [List<u8>]) -> Int? {
   }
 
   var receiver = Receiver.new(dictionary), reception = Reception.new()
-  for packet in packets { receiver.receive(packet, edit reception) }
+  for i, packet in packets {
+    invariant identical(receiver.dictionary, dictionary)
+    invariant receiver.has_conflict or every earlier in packets[..i] {
+      if sound_extent(dictionary, earlier) is some(frame) { is_reached(receiver.trusted, frame) }
+    }
+
+    receiver.receive(packet, edit reception)
+  }
 
   if receiver.is_complete() { receiver.length() } else { none }
 }

@@ -6,7 +6,8 @@ import ./decoder { Damage, Decoded, decode_into }
 import ./dictionary { Dictionary }
 import ./framing { Index }
 import ./judging {
-  Extent, brings, extent_of, is_furthest, is_sound, is_surplus, reading_of, repair_of,
+  Extent, brings, could_be_repeat, extent_of, is_furthest, is_sound, is_refused, reading_of,
+  repair_of,
 }
 import ./repair
 import ./shapes { Shape }
@@ -17,8 +18,11 @@ pub type Verdict =
   | unreadable
   // It's damaged beyond repair, or was made with another dictionary.
   | doubtful(Doubtful)
-  // It repeats or contradicts a trusted frame.
+  // It could be a repeat of what's been trusted. Only its indexes and its end are compared.
   | surplus
+  // It disagrees with a trusted frame, and there's no telling which is right. That one stays
+  // trusted, but the flight is never again called complete.
+  | conflicting
   | trusted(Trusted)
 
 // What a doubtful frame's stream decodes to. Any of the `guesses` may be wrong, and there's no
@@ -33,7 +37,7 @@ pub data Trusted { first_index: Int, observations: [Shape], is_repaired: Bool }
 // memory is reused. Its fields are private so that nobody gets observations without their verdict.
 pub type Reception { kind: Kind, decoded: Decoded, is_repaired: Bool, mended: List<u8> }
 
-type Kind = unreadable | doubtful | surplus | trusted(Index)
+type Kind = unreadable | doubtful | surplus | conflicting | trusted(Index)
 
 // It's unreadable until it has been given a packet.
 pub fn Reception.new() -> Reception {
@@ -49,6 +53,7 @@ pub fn Reception.verdict(self) -> Verdict {
     :unreadable => :unreadable
     :doubtful => :doubtful(Doubtful { guesses: @decoded.observations, damage: @decoded.damage })
     :surplus => :surplus
+    :conflicting => :conflicting
     :trusted(first_index) => :trusted(Trusted {
       first_index,
       observations: @decoded.observations,
@@ -68,6 +73,7 @@ pub type Receiver {
   seed: u32,
   coverage: Coverage,
   has_last: Bool,
+  internal readonly has_conflict: Bool,
   internal readonly trusted: ProofOnly<List<Extent>>,
 }
   claim @seed == framing.seed_of(@dictionary)
@@ -86,11 +92,13 @@ pub fn Receiver.new(dictionary: Dictionary) -> Receiver {
     seed: framing.signature_check(dictionary),
     coverage: Coverage.new(),
     has_last: false,
+    has_conflict: false,
     trusted: proof_only([]),
   }
 }
 
-// Replaces the verdict in `reception`. Only a trusted frame changes what the receiver knows.
+// Replaces the verdict in `reception`. Only a trusted frame changes what the receiver knows, except
+// that it remembers having found a conflict.
 pub fn Receiver.receive(edit self, packet: [u8], edit reception: Reception) {
   claim never panics
   claim terminates
@@ -107,8 +115,10 @@ pub fn Receiver.receive(edit self, packet: [u8], edit reception: Reception) {
   claim if reception.verdict() is :trusted(_) {
     @trusted == old @trusted + [extent_of(@dictionary, reception.repair() else packet)]
   } else {
-    identical(self, old self)
+    @trusts_same_as(old self)
   }
+
+  claim @has_conflict == (old @has_conflict or reception.verdict() is :conflicting)
 
   reception.kind = @judge(packet, edit reception.decoded)
   reception.is_repaired =
@@ -123,33 +133,43 @@ fn Receiver.judge(edit self, packet: [u8], edit decoded: Decoded) -> Kind {
   spec extent = extent_of(old @dictionary, packet)
   claim (result is :unreadable) == not framing.is_readable(packet)
   claim result is :unreadable or decoded.reading() == reading_of(@dictionary, packet)
-  claim (result is :surplus | :trusted(_)) == is_sound(@dictionary, packet)
+  claim (result is :surplus | :conflicting | :trusted(_)) == is_sound(@dictionary, packet)
   claim if is_sound(@dictionary, packet) {
-    (result is :surplus) == is_surplus(old @trusted, extent)
+    (result is :surplus | :conflicting) == is_refused(old @trusted, extent)
+  }
+
+  claim if result is :surplus | :conflicting {
+    (result is :surplus) == could_be_repeat(old @trusted, extent)
   }
 
   claim identical(@dictionary, old @dictionary)
   claim if result is :trusted(first) {
     first == extent.start and @trusted == old @trusted + [extent]
   } else {
-    identical(self, old self)
+    @trusts_same_as(old self)
   }
+
+  claim @has_conflict == (old @has_conflict or result is :conflicting)
 
   frame = framing.split(@seed, packet) else return :unreadable
   decode_into(@dictionary, frame.stream, edit decoded)
   if not frame.is_intact or not decoded.damage.is_empty() { return :doubtful }
 
   end = frame.first + decoded.observations.size
-  if @admit(frame.is_last, frame.first, end) { :trusted(frame.first) } else { :surplus }
+  if @admit(frame.is_last, frame.first, end) { return :trusted(frame.first) }
+  if @already_has(frame.is_last, frame.first, end) { return :surplus }
+
+  @has_conflict = true
+  :conflicting
 }
 
-// Records a sound frame that has the indexes from `start` up to `end`, unless it's surplus.
+// Records a sound frame that has the indexes from `start` up to `end`, if it can be trusted.
 fn Receiver.admit(edit self, is_last: Bool, start: Index, end: Int) -> Bool {
   require start <= end < horizon
 
   spec extent = Extent { is_last, start, end }
-  claim result == not is_surplus(old @trusted, extent)
-  claim identical(@dictionary, old @dictionary)
+  claim result == not is_refused(old @trusted, extent)
+  claim identical(@dictionary, old @dictionary) and @has_conflict == old @has_conflict
   claim if result { @trusted == old @trusted + [extent] } else { identical(self, old self) }
 
   if @length() is some(length) and (is_last or end > length) { return false }
@@ -159,6 +179,17 @@ fn Receiver.admit(edit self, is_last: Bool, start: Index, end: Int) -> Bool {
   if is_last { @has_last = true }
   @trusted = proof_only(@trusted + [extent])
   true
+}
+
+// Whether a frame's indexes have all been trusted, and its end agrees with the length.
+fn Receiver.already_has(self, is_last: Bool, start: Index, end: Int) -> Bool {
+  require end < horizon
+
+  claim result == could_be_repeat(@trusted, Extent { is_last, start, end })
+
+  if is_last and @length() != end { return false }
+  if @length() is some(length) and end > length { return false }
+  @coverage.has_all(start, end)
 }
 
 // The ranges that no trusted frame has brought, in order, up to the furthest that one reaches.
@@ -180,16 +211,26 @@ pub fn Receiver.length(self) -> Int? {
   if @has_last { @coverage.reach } else { none }
 }
 
-// Whether the length is known, and nothing is missing.
+// Whether the length is known, nothing is missing, and no frame has been conflicting.
 pub fn Receiver.is_complete(self) -> Bool {
   claim never panics
   claim result
-    == (@length() is some(length) and every index in 0..length { brings(@trusted, index) })
+    == (not @has_conflict
+      and @length() is some(length)
+      and every index in 0..length { brings(@trusted, index) })
 
-  @has_last and not @coverage.has_gaps()
+  @has_last and not @has_conflict and not @coverage.has_gaps()
 }
 
 internal spec fn Receiver.reach(self) -> Int { @coverage.reach }
+
+// Whether two receivers are the same, apart from any conflict that they've found.
+internal spec fn Receiver.trusts_same_as(self, other: Receiver) -> Bool {
+  identical(@dictionary, other.dictionary)
+    and identical(@coverage, other.coverage)
+    and @has_last == other.has_last
+    and @trusted == other.trusted
+}
 
 // Whether this is the verdict that a receiver should give.
 internal spec fn is_right(verdict: Verdict, receiver: Receiver, packet: [u8]) -> Bool {
@@ -199,8 +240,12 @@ internal spec fn is_right(verdict: Verdict, receiver: Receiver, packet: [u8]) ->
     verdict is :unreadable
   } else if not is_sound(dictionary, packet) {
     verdict is :doubtful(frame) and decoder.reading(frame.guesses, frame.damage) == reading
-  } else if is_surplus(receiver.trusted, extent) {
-    verdict is :surplus
+  } else if is_refused(receiver.trusted, extent) {
+    if could_be_repeat(receiver.trusted, extent) {
+      verdict is :surplus
+    } else {
+      verdict is :conflicting
+    }
   } else {
     verdict is :trusted(frame)
       and frame.first_index == extent.start

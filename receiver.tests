@@ -18,6 +18,7 @@ fn Reception.heard(self) -> Heard {
     :unreadable => :unreadable
     :doubtful(frame) => :doubtful(frame.guesses.list(), frame.damage.list())
     :surplus => :surplus
+    :conflicting => :conflicting
     :trusted(frame) if frame.is_repaired => :repaired(frame.first_index, frame.observations.list())
     :trusted(frame) => :trusted(frame.first_index, frame.observations.list())
   }
@@ -86,17 +87,17 @@ test "an empty last frame gives the length, and nothing may end again or reach p
   last = hex("01 00 00 00 00 02 00 00 5D F9 63 34")
   var receiver = Receiver.new(usual)
   expect receiver.hear(last) == :trusted(2, [])
-  expect receiver.hear(last) == :surplus and receiver.hear(frame_b) == :surplus
+  expect receiver.hear(last) == :surplus and receiver.hear(frame_b) == :conflicting
   expect receiver.known() == Known { missing: [Gap { first: 0, last: 1 }], length: 2 }
 }
 
-test "a last frame is surplus if a trusted one reaches past it, even an empty one" {
+test "a last frame is conflicting if a trusted one reaches past it, even an empty one" {
   var receiver = Receiver.new(usual)
   for _ in 0..2 {
     expect receiver.hear(link.frame(false, 14, [])) == :trusted(14, [])
   }
 
-  expect receiver.hear(frame_c) == :surplus
+  expect receiver.hear(frame_c) == :conflicting
   expect receiver.known() == Known { missing: [Gap { first: 0, last: 13 }] }
 }
 
@@ -431,4 +432,52 @@ test "the true last frame is conflicting after a burst has got a frame trusted f
   expect receiver.hear(s2) == :trusted(35, stellars(35))
   expect receiver.hear(s3) == :conflicting
   expect receiver.known() == Known { missing: [Gap { first: 70, last: 350_727_569_407 }] }
+}
+
+test "repeats are harmless, even repaired ones and those of the last frame" {
+  var receiver = Receiver.new(usual)
+  expect receiver.hear(frame_c) is :trusted(..) and receiver.hear(frame_a) is :trusted(..)
+  expect receiver.hear(frame_c) == :surplus
+  expect receiver.hear(changed(frame_a, 8, [0x03])) == :surplus
+  expect receiver.hear(frame_b) == :trusted(5, seen_b)
+  expect receiver.known() == Known { length: 13, is_complete: true }
+  expect receiver.hear(frame_b) == :surplus
+  expect receiver.hear(changed(frame_c, 0, [0x00])) == :surplus
+  expect receiver.known() == Known { length: 13, is_complete: true }
+}
+
+// It has 3, 3, 3 at index 3, so it overlaps both frame_a and frame_b.
+const frame_d = hex("00 00 00 00 00 03 00 00 00 00 00 00 F9 EA F5 F5")
+
+test "an overlap is conflicting, repaired or not, and the flight goes on but is never complete" {
+  var receiver = Receiver.new(usual)
+  expect receiver.hear(frame_a) == :trusted(0, seen_a)
+  expect receiver.hear(frame_d) == :conflicting
+  expect receiver.hear(changed(frame_d, 5, [0x02])) == :conflicting
+  expect receiver.hear(frame_b) == :trusted(5, seen_b)
+  expect receiver.hear(frame_c) == :trusted(11, classes([3, 0]))
+  expect receiver.known() == Known { length: 13 }
+}
+
+test "a frame whose indexes are all trusted is surplus, whatever its observations" {
+  var receiver = Receiver.new(usual)
+  for frame in [frame_a, frame_b, frame_c] { expect receiver.hear(frame) is :trusted(..) }
+  expect receiver.hear(frame_d) == :surplus
+  expect receiver.known() == Known { length: 13, is_complete: true }
+}
+
+test "a trusted frame that comes again as the last is conflicting" {
+  var receiver = Receiver.new(usual)
+  expect receiver.hear(frame_a) is :trusted(..)
+  expect receiver.hear(hex("01 00 00 00 00 00 00 00 01 00 20 02 90 91 81 EC")) == :conflicting
+  expect receiver.known() == Known {}
+}
+
+test "an empty frame past the end is conflicting, and so is a last frame with a new index" {
+  empty = hex("00 00 00 00 00 0E 00 00 98 49 9A CE")
+  longer = hex("01 00 00 00 00 0A 00 00 00 00 00 00 F7 D7 FC 49")
+  var receiver = Receiver.new(usual)
+  expect receiver.hear(frame_c) is :trusted(..)
+  expect receiver.hear(each([empty, longer])) == :conflicting
+  expect receiver.known() == Known { missing: [Gap { first: 0, last: 10 }], length: 13 }
 }

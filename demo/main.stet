@@ -86,6 +86,7 @@ fn show_verdict(title: Str, verdict: Verdict) {
     :unreadable => "unreadable"
     :doubtful(frame) => "doubtful, perhaps {symbols(frame.guesses)}"
     :surplus => "surplus"
+    :conflicting => "conflicting"
     :trusted(frame) => {
       how = if frame.is_repaired { "repaired and trusted" } else { "trusted" }
       "{how} at {frame.first_index}: {symbols(frame.observations)}"

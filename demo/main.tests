@@ -13,7 +13,7 @@ test "the clean link delivers what was seen, and the jammed word is reported" {
   expect lines[13] == "Damage: word 2 is unassigned, which leaves a gap at observation 30"
 }
 
-test "the lossy link shows each verdict, and is complete once the gaps are filled" {
+test "the lossy link shows each frame's verdict, and is complete once the gaps are filled" {
   output = printed()
   lines = output.lines()
   seen = lines[3]

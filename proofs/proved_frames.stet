@@ -106,7 +106,7 @@ spec fn have_arrived(trusted: [Extent], extents: [Extent], arrivals: [Size]) -> 
     }
 }
 
-proof fn only_repeats_are_surplus(
+proof fn only_repeats_are_refused(
   trusted: [Extent],
   extents: [Extent],
   arrivals: [Size],
@@ -117,13 +117,13 @@ proof fn only_repeats_are_surplus(
     tile(extents, length, true),
     have_arrived(trusted, extents, arrivals)
 
-  claim if judging.is_surplus(trusted, extents[number]) { trusted.has(extents[number]) }
+  claim if judging.is_refused(trusted, extents[number]) { trusted.has(extents[number]) }
 }
 
 proof fn yield_is_new(yields: [Yield], trusted: [Extent], one: Yield, extent: Extent) {
   require are_yields_of(yields, trusted),
     are_disjoint(yields),
-    not judging.is_surplus(trusted, extent)
+    not judging.is_refused(trusted, extent)
   require one.first_index == extent.start, one.end() == extent.end
 
   claim are_disjoint(yields + [one])
@@ -133,5 +133,12 @@ proof fn yield_is_new(yields: [Yield], trusted: [Extent], one: Yield, extent: Ex
   } by {
     index = max(one.first_index, other.first_index)
     prove if index < trusted[i].end { judging.brings(trusted, index) }
+  }
+}
+
+// Whether a trusted frame reaches as far as this one, and ends the flight there if this one does.
+spec fn is_reached(trusted: [Extent], frame: Extent) -> Bool {
+  any other in trusted {
+    if frame.is_last { other.is_last and other.end == frame.end } else { frame.end <= other.end }
   }
 }
