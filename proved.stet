@@ -239,7 +239,7 @@ spec fn tile(extents: [Extent], end: Int, is_finished: Bool) -> Bool {
 // What a trusted verdict gave the ground.
 pub data Yield { first_index: Int, observations: List<Shape> }
 
-pub data Landing { yields: List<Yield>, missing: List<Gap>, length: Int? }
+pub data Landing { yields: List<Yield>, missing: List<Gap>, length: Int?, is_complete: Bool }
 
 // The frames that `arrivals` numbers reach the ground, so any may be lost, repeated or reordered.
 pub fn receive_in_any_order(
@@ -273,11 +273,14 @@ pub fn receive_in_any_order(
   }
 
   claim result.length == if arrivals.has(outbox.size() - 1) { some(flight.size) } else { none }
+  claim result.is_complete
+    == (result.length is not none
+      and every index in 0..flight.size { is_yielded(result.yields, index) })
 
   var receiver = Receiver.new(dictionary), reception = Reception.new(), yields = List<Yield>()
   for i, number in arrivals {
     invariant are_yields_of(yields, receiver.trusted)
-    invariant have_arrived(receiver.trusted, extents, arrivals[..i])
+    invariant have_arrived(receiver.trusted, extents, arrivals[..i]) and not receiver.has_conflict
 
     proof only_repeats_are_refused(receiver.trusted, extents, arrivals[..i], number, flight.size)
     spec trusted = receiver.trusted
@@ -289,7 +292,12 @@ pub fn receive_in_any_order(
     }
   }
 
-  Landing { yields, missing: receiver.missing(), length: receiver.length() }
+  Landing {
+    yields,
+    missing: receiver.missing(),
+    length: receiver.length(),
+    is_complete: receiver.is_complete(),
+  }
 }
 
 spec fn Yield.end(self) -> Int { @first_index + @observations.size }
@@ -449,4 +457,63 @@ pub fn receive_surplus(edit receiver: Receiver, packet: [u8]) -> Reception {
 spec fn sound_extent(dictionary: Dictionary, packet: [u8]) -> Extent? {
   frame = repair_of(dictionary, packet) else packet
   if is_sound(dictionary, frame) { extent_of(dictionary, frame) } else { none }
+}
+
+// A receiver that has found a frame conflicting never calls its flight complete, whatever follows.
+pub fn conflict_is_final(edit receiver: Receiver, packet: [u8], later: [List<u8>]) -> Bool {
+  claim result
+
+  var reception = Reception.new()
+  receiver.receive(packet, edit reception)
+  if reception.verdict() is not :conflicting { return true }
+
+  for other in later {
+    invariant receiver.has_conflict
+
+    receiver.receive(other, edit reception)
+  }
+
+  not receiver.is_complete()
+}
+
+// Which of a flight's frames a packet was sent as, and which of its bits were flipped on the way.
+pub spec data Origin { number: Size, bits: List<Size> }
+
+// A flight's own frames never conflict, however they're lost, repeated or reordered, even with up
+// to three flipped bits in each.
+pub fn own_frames_agree(
+  dictionary: Dictionary,
+  outbox: Outbox,
+  packets: [List<u8>],
+  origins: ProofOnly<List<Origin>>,
+  flight: ProofOnly<List<Shape>>,
+) -> Bool {
+  proved require carry(dictionary, 1024, outbox.frames, flight, flight.size, true)
+  proved require origins.size == packets.size,
+    every i, packet in packets { origins[i].explains(outbox.frames, packet) }
+
+  proved require blind_spots.are_all_known()
+
+  claim result
+
+  spec extents = extents_of(dictionary, outbox.frames)
+  var receiver = Receiver.new(dictionary), reception = Reception.new()
+  for i, packet in packets {
+    invariant identical(receiver.dictionary, dictionary)
+    invariant every frame in receiver.trusted { extents.has(frame) }
+
+    spec origin = origins[i]
+    proof few_flips_move_no_frame(dictionary, outbox.frames[origin.number], origin.bits)
+    proof own_frame_could_be_repeat(receiver.trusted, extents, origin.number, flight.size)
+    receiver.receive(packet, edit reception)
+    if reception.verdict() is :conflicting { return false }
+  }
+
+  true
+}
+
+spec fn Origin.explains(self, frames: [List<u8>], packet: [u8]) -> Bool {
+  frames.get(@number) is some(frame)
+    and (@bits.size == 0 or are_few(@bits, frame))
+    and packet == flipped(frame, @bits)
 }

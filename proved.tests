@@ -27,5 +27,5 @@ test "a flight's frames, in reverse and twice over, land whole" (
   arrivals = List.filled_by(outbox.size(), i => Size(i)).reversed()
   landing = receive_in_any_order(skewed, outbox, arrivals + arrivals, proof_only(flight))
   expect landing.yields.reversed().flat_map(one => one.observations) == flight
-  expect landing.missing.is_empty() and landing.length == flight.size
+  expect landing.missing.is_empty() and landing.length == flight.size and landing.is_complete
 }

@@ -86,6 +86,7 @@ pub fn Receiver.new(dictionary: Dictionary) -> Receiver {
   claim never panics
   claim terminates
   claim identical(result.dictionary, dictionary) and result.trusted.size == 0
+  claim not result.has_conflict
 
   Receiver {
     dictionary,

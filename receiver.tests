@@ -481,3 +481,21 @@ test "an empty frame past the end is conflicting, and so is a last frame with a 
   expect receiver.hear(each([empty, longer])) == :conflicting
   expect receiver.known() == Known { missing: [Gap { first: 0, last: 10 }], length: 13 }
 }
+
+type FewFlips = List<u16> where it.size <= 3
+
+test "a flight's own frames never conflict, even with up to three flips in each" (
+  pieces: List<(List<Shape>, Bool)>,
+  spare: u8,
+  arrivals: List<(u8, FewFlips)>,
+) {
+  frames = fly(13 + spare % 8, pieces)
+  var receiver = Receiver.new(usual)
+  for (pick, flips) in arrivals {
+    frame = frames[pick % frames.size]
+    expect receiver.hear(flipped(frame, flips.map(bit => bit % (8 * frame.size)))) != :conflicting
+  }
+
+  for frame in frames { expect receiver.hear(frame) != :conflicting }
+  expect receiver.is_complete()
+}

@@ -142,3 +142,39 @@ spec fn is_reached(trusted: [Extent], frame: Extent) -> Bool {
     if frame.is_last { other.is_last and other.end == frame.end } else { frame.end <= other.end }
   }
 }
+
+// Up to three flips leave a frame doubtful, or judged as the one that was sent.
+proof fn few_flips_move_no_frame(dictionary: Dictionary, frame: [u8], bits: [Size]) {
+  require blind_spots.are_all_known(), is_sound(dictionary, frame)
+  require bits.size == 0 or are_few(bits, frame)
+
+  claim if sound_extent(dictionary, flipped(frame, bits)) is some(extent) {
+    extent == extent_of(dictionary, frame)
+  }
+
+  if bits.size >= 2 {
+    repair.more_flips_are_not_repaired(dictionary, frame, bits)
+  } else if bits.size == 1 {
+    prove bits == [bits[0]]
+    flips.few_flips_fail_the_check(framing.seed_of(dictionary), frame, bits)
+    if not is_three_from_sound(dictionary, flipped(frame, bits)) {
+      repair.one_flip_is_repaired(dictionary, frame, bits[0])
+    }
+  }
+}
+
+proof fn own_frame_could_be_repeat(
+  trusted: [Extent],
+  extents: [Extent],
+  number: Size,
+  length: Int,
+) {
+  require number < extents.size, tile(extents, length, true)
+  require every frame in trusted { extents.has(frame) }
+
+  claim if judging.is_refused(trusted, extents[number]) {
+    judging.could_be_repeat(trusted, extents[number])
+  }
+
+  prove if judging.is_refused(trusted, extents[number]) { trusted.has(extents[number]) }
+}
