@@ -42,3 +42,8 @@ test "no phrase is likelier than one that was extended" {
     expect stem.sum(shape => logs[Int(shape)]) >= best_left - 1e-9
   }
 }
+
+test "huge frequencies give the phrases that small ones in the same proportions do" {
+  small = Frequencies { plate: 90, column: 7, needle: 3 }
+  expect Dictionary.new(plain.huge).book() == Dictionary.new(small).book()
+}

@@ -93,6 +93,13 @@ pub const skewed = Frequencies {
   irregular: 1,
 }
 
+// These are 90, 7 and 3, each times 300,000,000,000,001.
+pub const huge = Frequencies {
+  plate: 27_000_000_000_000_090,
+  column: 2_100_000_000_000_007,
+  needle: 900_000_000_000_003,
+}
+
 const most = 1 << 56
 
 // Frequencies that give trees of very different shapes.

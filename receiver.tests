@@ -83,6 +83,15 @@ test "a frame is only trusted with the dictionary that made it" {
   expect twin.hear(frame_a) == :trusted(0, classes([3, 4, 5, 0, 0]))
 }
 
+test "a ground with huge frequencies trusts frames from small ones in the same proportions" {
+  dictionary = Dictionary.new(plain.huge)
+  var receiver = Receiver.new(dictionary)
+  expect receiver.hear(frame_a) == :trusted(0, seen_a)
+  expect receiver.hear(frame_b) == :trusted(5, seen_b)
+  expect receiver.hear(frame_c) == :trusted(11, classes([3, 0]))
+  expect receiver.known() == Known { length: 13, is_complete: true }
+}
+
 test "an empty last frame gives the length, and nothing may end again or reach past it" {
   last = hex("01 00 00 00 00 02 00 00 5D F9 63 34")
   var receiver = Receiver.new(usual)
