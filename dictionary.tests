@@ -47,3 +47,15 @@ test "huge frequencies give the phrases that small ones in the same proportions 
   small = Frequencies { plate: 90, column: 7, needle: 3 }
   expect Dictionary.new(plain.huge).book() == Dictionary.new(small).book()
 }
+
+test "any multiple of some frequencies gives their phrases" (weights: [u8; 7], short: u32) {
+  set_time_limit(120s)
+  if weights == [0; 7] { return }
+  counts = weights.map(weight => Int(weight))
+  book = Dictionary.new(plain.counted(counts)).book()
+
+  // The second factor is near the largest that fits, where a float can't hold the products.
+  for factor in [Int(short) + 1, (1 << 56) / (try counts.max()) - short] {
+    expect Dictionary.new(plain.counted(counts.map(count => count * factor))).book() == book
+  }
+}

@@ -124,6 +124,11 @@ pub const climates: List<Frequencies> = [
 pub fn lopsided(weights: [u8; 7], heavy: Shape, boost: u8) -> Frequencies {
   var counts = weights.map(weight => Int(weight))
   counts[Int(heavy)] += 1 + Int(boost) * boost / 4
+  counted(counts)
+}
+
+// The frequencies that have these counts, in the order of the classes.
+pub fn counted(counts: [Int]) -> Frequencies {
   Frequencies {
     plate: counts[0],
     column: counts[1],

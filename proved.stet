@@ -13,10 +13,18 @@ import ./packing { bit_at, pair_size, unpacked, words_in }
 import ./repair
 import ./steps { Trail }
 import ./tunstall {
-  Decoded, Decoder, Dictionary, Encoder, Gap, Outbox, Receiver, Reception, Sender, Shape, Verdict,
+  Decoded, Decoder, Dictionary, Encoder, Frequencies, Gap, Outbox, Receiver, Reception, Sender,
+  Shape, Verdict,
 }
 
 part proofs/proved, proofs/proved_frames
+
+// Frequencies in the same proportions give the same dictionary.
+pub proof fn only_proportions_matter(balloon: Frequencies, ground: Frequencies) {
+  require balloon != Frequencies {}, ground != Frequencies {}, balloon.is_in_proportion_to(ground)
+
+  claim identical(Dictionary.new(balloon), Dictionary.new(ground))
+}
 
 // An undamaged stream decodes to exactly what went in, wherever it ends.
 pub fn round_trip(dictionary: Dictionary, observations: [Shape]) -> Bool {

@@ -52,6 +52,15 @@ pub fn Frequencies.get(self, shape: Shape) -> Size {
   }
 }
 
+// Whether each class has the same share of both totals.
+internal spec fn Frequencies.is_in_proportion_to(self, other: Frequencies) -> Bool {
+  every shape: Shape { @get(shape) * other.total() == other.get(shape) * @total() }
+}
+
+spec fn Frequencies.total(self) -> Int {
+  @plate + @column + @needle + @stellar + @spatial_dendrite + @capped_column + @irregular
+}
+
 internal fn Frequencies.commonest(self) -> Shape {
   // Any shape would give the same bytes, so a slip here would only show as a slower coder.
   claim every shape: Shape { @get(shape) <= @get(result) }
