@@ -15,7 +15,7 @@ always repaired. Repairing the rest would take a weaker rule 8, or a longer chec
 3. Every unassigned word is reported as damage, and nothing that arrives can crash the decoder,
    so long as its output fits in memory.
 4. The dictionary grows by extending the likeliest phrase, until twelve-bit words can name no more.
-5. The same frequencies give the same dictionary, on the balloon and on the ground.
+5. Frequencies in the same proportions give the same dictionary, on the balloon and on the ground.
 6. A hundred million skewed observations take seconds at most, and nothing is allocated per word.
    That goes for each end of a link with 64-byte frames too, even if every other frame is lost,
    their order is reversed, or each has one or two flipped bits.

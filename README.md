@@ -37,7 +37,7 @@ become 455. For bytes that you don't trust, use a Decoder, and clear its `Decode
 
 | Call | What it does |
 |-|-|
-| `Frequencies { plate: 90, … }`, `Frequencies.of(sample)` | Says how often each class is seen. One that's left at zero can still be sent. |
+| `Frequencies { plate: 90, … }`, `Frequencies.of(sample)` | Says how often each class is seen. Only the proportions matter. One that's left at zero can still be sent. |
 | `Dictionary.new(frequencies)` | Grows the dictionary, in a millisecond or two. It fails if every frequency is zero. |
 | `encode(dictionary, observations)` | Returns a whole stream's bytes. |
 | `decode(dictionary, stream)` | Returns the `observations`, and a `damage` list with the place of each gap. |
@@ -151,7 +151,8 @@ from one sound frame and three flips from another. Nothing says which was sent, 
 - **Dictionary.** Start with a list that holds the empty phrase. Remove the likeliest phrase, or the
   earliest of those that tie, and append its seven extensions. Doing that 682 times leaves 4,093
   phrases, and once more wouldn't fit. A phrase's word is its place in the list. Its likelihood is
-  its parent's times (frequency / total), in 64-bit floats.
+  its parent's times (frequency / total), in 64-bit floats, once the frequencies have been reduced to
+  the smallest whole numbers in their proportions.
 - **The last phrase.** Every stream ends with one *closing word*, which names the part of a phrase
   that's left over. That's always one of the 682 phrases that were removed, numbered in that order,
   so 0 means that nothing was left. There's no length or header, whose damage would affect other words.
@@ -257,6 +258,7 @@ proved to miss no case. The build runs the first search, and a test runs the sec
 **The dictionary**
 - `Frequencies.of` counts correctly.
 - `Dictionary.new` fails only if every frequency is zero.
+- Frequencies in the same proportions give the same dictionary, however large they are.
 - The phrase that's extended is always the likeliest, or the earliest of those that tie, by the
   rounded likelihoods above. So no phrase that has a word is likelier than one that was extended.
 - Words 0 to 4,092 and closing words 0 to 681 are assigned, and no others.
@@ -282,6 +284,7 @@ The tests compare the coder with a plain one, in plain.tests and plain_link.test
 generated inputs.
 - Which number each phrase gets. The proofs show that the two ends agree, and not that the words are
   in the order above, as another program would need them to be.
+- That reducing frequencies whose total is 2^53 or less makes no difference to their dictionary.
 - That `Frequencies.get` reads the field that's named for the class. The claims on counts and
   likelihoods rely on it.
 - That the rest of the coder allocates nothing per word. Once the caller's lists have grown, an

@@ -17,7 +17,8 @@ const max_phrase_size = branch_count
 // Where a phrase is in a dictionary's text.
 data Span { start: u32, size: u16 } where size <= max_phrase_size
 
-// Both ends of a link need the same dictionary, which they get by using the same frequencies.
+// Both ends of a link need the same dictionary, which they get by using frequencies in the same
+// proportions.
 pub type Dictionary {
   // The phrases, end to end.
   text: List<Shape>,
@@ -53,6 +54,17 @@ pub fn Dictionary.new(frequencies: Frequencies) -> Dictionary fails NoFrequencie
   claim fails == (frequencies == Frequencies {})
   claim never panics
   claim terminates
+  claim if succeeds {
+    result.is_full() and result.extends_likeliest(frequencies.reduced())
+  }
+
+  // A count past 2^53 is rounded when it becomes a float, so its multiples could break ties
+  // differently.
+  Dictionary.grown_from(frequencies.reduced())
+}
+
+fn Dictionary.grown_from(frequencies: Frequencies) -> Dictionary fails NoFrequencies {
+  claim fails == (frequencies == Frequencies {})
   claim if succeeds { result.is_full() and result.extends_likeliest(frequencies) }
 
   extended = tree.grow(frequencies)

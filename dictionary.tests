@@ -59,3 +59,15 @@ test "any multiple of some frequencies gives their phrases" (weights: [u8; 7], s
     expect Dictionary.new(plain.counted(counts.map(count => count * factor))).book() == book
   }
 }
+
+test "reducing changes no dictionary whose frequencies total 2^53 or less" (
+  weights: [u8; 7],
+  short: u32,
+) {
+  set_time_limit(120s)
+  if weights == [0; 7] { return }
+  counts = weights.map(weight => Int(weight))
+  factor = (1 << 53) / counts.sum() - short
+  frequencies = plain.counted(counts.map(count => count * factor))
+  expect Dictionary.new(frequencies).book() == plain.unreduced_book(frequencies)
+}

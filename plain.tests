@@ -7,6 +7,20 @@ import ./shapes { Frequencies, Shape }
 pub data Book { phrases: List<List<Shape>>, closings: List<List<Shape>> }
 
 pub fn book(frequencies: Frequencies) -> Book {
+  counts = Shape.all.map(shape => Int(frequencies.get(shape)))
+
+  // This is Euclid's algorithm, on all of the counts at once.
+  var divisors = counts.filter(count => count > 0).sorted()
+  while divisors.size > 1 {
+    least = divisors[0]
+    divisors = divisors.map(count => count % least).filter(count => count > 0).sorted() + [least]
+  }
+
+  unreduced_book(counted(counts.map(count => count / divisors[0])))
+}
+
+// Grows a book from the numbers just as they're given.
+pub fn unreduced_book(frequencies: Frequencies) -> Book {
   total = F64(Shape.all.sum(shape => Int(frequencies.get(shape))))
   var phrases: List<List<Shape>> = [[]], likelihoods: List<F64> = [1.0]
   var closings = List<List<Shape>>()

@@ -11,6 +11,7 @@ import ./framing { index_limit, stream_in }
 import ./judging { Extent, extent_of, is_sound, is_three_from_sound, reading_of, repair_of }
 import ./packing { bit_at, pair_size, unpacked, words_in }
 import ./repair
+import ./shapes
 import ./steps { Trail }
 import ./tunstall {
   Decoded, Decoder, Dictionary, Encoder, Frequencies, Gap, Outbox, Receiver, Reception, Sender,
@@ -24,6 +25,8 @@ pub proof fn only_proportions_matter(balloon: Frequencies, ground: Frequencies) 
   require balloon != Frequencies {}, ground != Frequencies {}, balloon.is_in_proportion_to(ground)
 
   claim identical(Dictionary.new(balloon), Dictionary.new(ground))
+
+  shapes.proportions_reduce_alike(balloon, ground)
 }
 
 // An undamaged stream decodes to exactly what went in, wherever it ends.

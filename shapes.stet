@@ -3,6 +3,8 @@
 import masks
 import parallel
 
+part proofs/shapes
+
 // The seven kinds of snow crystal in the international classification of 1951. Their order is part
 // of the stream's format.
 pub type Shape = plate | column | needle | stellar | spatial_dendrite | capped_column | irregular
@@ -57,8 +59,52 @@ internal spec fn Frequencies.is_in_proportion_to(self, other: Frequencies) -> Bo
   every shape: Shape { @get(shape) * other.total() == other.get(shape) * @total() }
 }
 
+// Whether no number but 1 divides all of the counts.
+internal spec fn Frequencies.is_in_lowest_terms(self) -> Bool {
+  every factor: Int { factor <= 1 or not @are_multiples_of(factor, shape_count) }
+}
+
+// Whether a number divides the counts of the first `count` classes.
+spec fn Frequencies.are_multiples_of(self, factor: Int, count: Int) -> Bool {
+  every shape: Shape { Int(shape) >= count or divides(factor, @get(shape)) }
+}
+
+spec fn divides(factor: Int, number: Int) -> Bool {
+  if factor == 0 { number == 0 } else { number % factor == 0 }
+}
+
 spec fn Frequencies.total(self) -> Int {
   @plate + @column + @needle + @stellar + @spatial_dendrite + @capped_column + @irregular
+}
+
+// The smallest whole numbers in the same proportions.
+internal fn Frequencies.reduced(self) -> Frequencies {
+  claim (result == Frequencies {}) == (self == Frequencies {})
+  claim result.is_in_proportion_to(self)
+  claim self == Frequencies {} or result.is_in_lowest_terms()
+
+  if self == Frequencies {} { return self }
+
+  var divisor = 0
+  for i, shape in Shape.all {
+    invariant is_greatest_divisor(divisor, self, i)
+
+    proof divisor_takes_next(divisor, divisor.gcd(@get(shape)), self, i)
+    divisor = divisor.gcd(@get(shape))
+  }
+
+  smallest = Frequencies {
+    plate: @plate / divisor,
+    column: @column / divisor,
+    needle: @needle / divisor,
+    stellar: @stellar / divisor,
+    spatial_dendrite: @spatial_dendrite / divisor,
+    capped_column: @capped_column / divisor,
+    irregular: @irregular / divisor,
+  }
+
+  proof dividing_gives_lowest_terms(self, divisor, smallest)
+  smallest
 }
 
 internal fn Frequencies.commonest(self) -> Shape {

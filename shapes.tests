@@ -29,3 +29,13 @@ test "a sample is counted the same however many blocks and shares it fills" {
     expect frequencies.get(shape) == sample.count(seen => seen == shape)
   }
 }
+
+test "frequencies are reduced to the smallest whole numbers in their proportions" {
+  expect plain.huge.reduced() == Frequencies { plate: 90, column: 7, needle: 3 }
+  expect Frequencies { irregular: 1 << 56 }.reduced() == Frequencies { irregular: 1 }
+  expect Frequencies {}.reduced() == Frequencies {}
+
+  // Each pair has a common factor, but the three have none.
+  coprime = Frequencies { column: 6, stellar: 10, capped_column: 15 }
+  expect coprime.reduced() == coprime
+}
