@@ -88,7 +88,10 @@ forgery.
 
 **The check doesn't always catch a wrong dictionary.** Frames from another dictionary are almost
 always doubtful. But for about one pair of dictionaries in eight million at 64 bytes, nearly every
-frame seems to have one flip. Many are then trusted as repaired, with wrong observations.
+frame seems to have one flip. Many are then trusted as repaired, with wrong observations. And about
+one pair in four billion has the same check, so that wrong observations are trusted with no repair,
+and nothing shows it. The bytes can't settle this, so make sure that both ends have the same
+frequencies.
 
 **Don't mix frames from different flights.** A frame doesn't say which flight it's from, so one from
 another flight with the same dictionary may be trusted. Give each flight its own Receiver.

@@ -21,7 +21,7 @@ pub const index_limit = 1 << 40
 pub type Index = Int where 0 <= it < index_limit
 
 // The CRC-32 of a dictionary's signature. Every frame's check carries on from this, so a frame
-// fails it if the two ends have different dictionaries.
+// almost always fails it if the two ends have different dictionaries.
 pub fn signature_check(dictionary: Dictionary) -> u32 {
   claim result == seed_of(dictionary)
 

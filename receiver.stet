@@ -16,7 +16,9 @@ import ./shapes { Shape }
 pub type Verdict =
   // No frame has its length.
   | unreadable
-  // It's damaged beyond repair, or was made with another dictionary.
+  // It's damaged beyond repair, or was made with another dictionary. The check misses a few of
+  // each, so rarely such a frame is trusted, with a repair or without, and its observations are
+  // wrong.
   | doubtful(Doubtful)
   // It could be a repeat of what's been trusted. Only its indexes and its end are compared.
   | surplus

@@ -75,7 +75,7 @@ test "a frame with several flipped bits is doubtful, and doesn't keep out a soun
   expect receiver.hear(frame_a) == :trusted(0, classes([3, 4, 5, 0, 0]))
 }
 
-test "a frame is only trusted with the dictionary that made it" {
+test "a frame is doubtful with a slightly different dictionary, and trusted with the same one" {
   other = Dictionary.new(Frequencies { plate: 91, column: 7, needle: 3 })
   same = Dictionary.new(Frequencies { plate: 900, column: 70, needle: 30 })
   var stranger = Receiver.new(other), twin = Receiver.new(same)
@@ -507,4 +507,17 @@ test "a flight's own frames never conflict, even with up to three flips in each"
 
   for frame in frames { expect receiver.hear(frame) != :conflicting }
   expect receiver.is_complete()
+}
+
+test "a wrong dictionary that has the same check is trusted, with no repair" {
+  balloon = Dictionary.new(plain.counted([650, 66, 80, 15, 24, 0, 0]))
+  frame = hex("01 00 00 00 00 00 0D 90 D0 F3 4C B6")
+  var sender = Sender.new(balloon, 64), outbox = Outbox.new()
+  sender.push(classes([0, 1, 2]), edit outbox)
+  sender.finish(edit outbox)
+  expect frames_in(outbox) == [frame]
+
+  ground = Dictionary.new(plain.counted([806, 34, 92, 18, 34, 0, 0]))
+  var receiver = Receiver.new(ground)
+  expect receiver.hear(frame) == :trusted(0, classes([0, 0, 1, 0, 0, 0, 0, 0, 0]))
 }
