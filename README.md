@@ -80,11 +80,19 @@ fn main() {
 }
 ```
 
+**Each packet must reach the Receiver at the length that was sent.** A frame doesn't say how long it
+is, so one that's padded, even with zeros, is lost as doubtful or unreadable. The last frame is
+usually short. If your radio pads its packets, carry each one's length, and cut the padding off.
+
 **Heavier damage can pass the check.** A frame with two or three flipped bits is never trusted. But
 four or more can pass, or look like one and be wrongly repaired. That happens to about one such frame
 in eight million at 64 bytes (one in three million if it has just four flips), and one in 1.4 million
 at 375. Only about one in four billion is trusted without a repair. The check is no defense against
 forgery.
+
+**One short burst can pass too.** Don't count on a CRC-32's usual promise about bursts. Here, one
+that's shorter than 32 bits can be trusted, with a repair or without, and give wrong observations or
+a wrong index.
 
 **The check doesn't always catch a wrong dictionary.** Frames from another dictionary are almost
 always doubtful. But for about one pair of dictionaries in eight million at 64 bytes, nearly every

@@ -521,3 +521,20 @@ test "a wrong dictionary that has the same check is trusted, with no repair" {
   var receiver = Receiver.new(ground)
   expect receiver.hear(frame) == :trusted(0, classes([0, 0, 1, 0, 0, 0, 0, 0, 0]))
 }
+
+test "a frame that's padded with zeros is doubtful, and doesn't keep out a copy of its own length" {
+  (s1, s2, s3) = stellar_frames()
+  var receiver = Receiver.new(usual)
+  for frame in [s1, s2] { expect receiver.hear(frame) is :trusted(..) }
+  expect s3.size == 57 and receiver.hear(s3 + List.filled(7, u8(0))) is :doubtful(..)
+  expect receiver.known() == Known {}
+  expect receiver.hear(s3) == :trusted(70, stellars(30))
+  expect receiver.known() == Known { length: 100, is_complete: true }
+}
+
+test "a burst of 30 bits can be trusted with no repair" {
+  var packet = stellar_frames().0
+  for i, noise in hex("61 D8 F4 EE") { packet[58 + i] ^= noise }
+  var receiver = Receiver.new(usual)
+  expect receiver.hear(packet) is :trusted(0, seen) and seen.size == 52
+}
