@@ -1,13 +1,5 @@
 # Notes
 
-## Open questions
-**Should long frames be repaired, at the cost of rule 8?** Every frame with one flipped bit is meant
-to be repaired. But from 376 bytes up, the same packet can be one flip from one sound frame and three
-from another, and repairing it would sometimes trust a frame with three flips, and yield observations
-that weren't made. Rule 8 wins, so just those packets stay doubtful. That's about a fifth of single
-flips at 400 bytes, three quarters at 511, and nearly all from 600 up. Frames of up to 375 bytes are
-always repaired. Repairing the rest would take a weaker rule 8, or a longer check.
-
 ## Rules that must always hold
 1. An undamaged stream decodes to exactly what went in, even if it ends partway through a phrase.
 2. A flipped bit spoils only the word that it lands in. Every other word yields its original phrase,
@@ -23,7 +15,8 @@ always repaired. Repairing the rest would take a weaker rule 8, or a longer chec
    made at that index, and is yielded once, whether or not its copies were repaired. The missing
    ranges are exactly the rest, up to the furthest reach.
 8. A frame with two or three flipped bits is never trusted, and its other words still yield
-   their phrases. A caller can't mistake those for trusted observations.
+   their phrases. A caller can't mistake those for trusted observations. This outranks repairs, so a
+   packet that's three flips from a sound frame stays doubtful.
 9. No packet can crash a Receiver, and only a trusted frame changes what it knows, apart from rule 13.
 10. A Receiver keeps no observations, and its memory grows with the gaps, not the flight.
 11. The sizes of the pieces that a Sender is given don't affect its frames.
