@@ -245,13 +245,16 @@ themselves, and those about several calls are in proved.stet.
 - However a payload pushes and flushes, no frame is over its size, and the frames carry the whole
   flight in order.
 - Any packet is judged as the table of verdicts says, after its repair if it gets one. Only a trusted
-  frame changes the Receiver, and `missing`, `length` and `is_complete` are right for the frames
-  trusted so far.
+  frame changes the Receiver, except that it remembers a conflict, which only `is_complete` shows.
+  `missing`, `length` and `is_complete` are right for the frames trusted so far.
+- A Receiver that has found a frame conflicting never calls its flight complete.
 - No index is yielded twice, with repairs or without, and a sound frame is never repaired.
 - However a flight's frames are lost, repeated or reordered, each observation that arrives is
   trusted, at the index where it was made, and yielded once. The missing ranges are exactly the
-  rest, up to the furthest reach. This is proved for the flight's own frames, undamaged. A frame
-  that's wrongly trusted can make good ones surplus, and the flight seem complete.
+  rest, up to the furthest reach, and the flight is complete just when every observation and the
+  last frame have arrived. This is proved for the flight's own frames, undamaged. A frame that's
+  wrongly trusted can make good ones surplus or conflicting, and the flight seem complete until one
+  conflicts.
 
 **Flipped bits in frames**
 
@@ -265,6 +268,11 @@ proved to miss no case. The build runs the first search, and a test runs the sec
   same trusted frames.
 - A sound frame of any size with two or three flipped bits is doubtful, and each word that no flip
   landed in yields the phrase that was sent.
+- A flight's own frames never conflict, however they're lost, repeated or reordered, even with up to
+  three flipped bits in each.
+- Whatever packets arrive, if the flight is called complete, no sound or repaired frame among them
+  reaches past its length, and each last frame ends there.
+- A surplus frame, repaired or not, has no index or length that the Receiver is still waiting for.
 
 **The dictionary**
 - `Frequencies.of` counts correctly.
