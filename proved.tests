@@ -1,5 +1,4 @@
 import ./plain
-import ./shapes { Frequencies }
 
 test "the round trip holds" (frequencies: Frequencies, observations: List<Shape>) {
   dictionary = Dictionary.new(frequencies) catch _ { return }

@@ -155,8 +155,6 @@ proof fn few_flips_move_no_frame(dictionary: Dictionary, frame: [u8], bits: [Siz
   if bits.size >= 2 {
     repair.more_flips_are_not_repaired(dictionary, frame, bits)
   } else if bits.size == 1 {
-    prove bits == [bits[0]]
-    flips.few_flips_fail_the_check(framing.seed_of(dictionary), frame, bits)
     if not is_three_from_sound(dictionary, flipped(frame, bits)) {
       repair.one_flip_is_repaired(dictionary, frame, bits[0])
     }
@@ -175,6 +173,4 @@ proof fn own_frame_could_be_repeat(
   claim if judging.is_refused(trusted, extents[number]) {
     judging.could_be_repeat(trusted, extents[number])
   }
-
-  prove if judging.is_refused(trusted, extents[number]) { trusted.has(extents[number]) }
 }

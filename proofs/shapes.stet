@@ -20,18 +20,6 @@ proof fn divisor_takes_next(divisor: Int, next: Int, frequencies: Frequencies, i
   }
 
   claim is_greatest_divisor(next, frequencies, i + 1)
-
-  prove every shape: Shape { Int(shape) >= i or divides(next, frequencies.get(shape)) } by {
-    if Int(shape) < i { divides_in_turn(next, divisor, frequencies.get(shape)) }
-  }
-}
-
-proof fn divides_in_turn(a: Int, b: Int, c: Int) {
-  require a >= 0, b >= 0, c >= 0, divides(a, b), divides(b, c)
-
-  claim divides(a, c)
-
-  if a > 0 and b > 0 { division_is_unique(c, a, (c / b) * (b / a), 0) }
 }
 
 proof fn dividing_gives_lowest_terms(given: Frequencies, divisor: Int, smallest: Frequencies) {
@@ -47,12 +35,9 @@ proof fn dividing_gives_lowest_terms(given: Frequencies, divisor: Int, smallest:
     factor <= 1 or not smallest.are_multiples_of(factor, shape_count)
   } by {
     if factor > 1 and smallest.are_multiples_of(factor, shape_count) {
-      prove every shape: Shape { divides(factor * divisor, given.get(shape)) } by {
-        division_is_unique(given.get(shape), factor * divisor, smallest.get(shape) / factor, 0)
-      }
+      prove every shape: Shape { divides(factor * divisor, given.get(shape)) }
 
       prove factor * divisor <= given.total()
-      prove given.are_multiples_of(factor * divisor, shape_count)
       prove divides(factor * divisor, divisor)
     }
   }
@@ -64,6 +49,8 @@ internal proof fn proportions_reduce_alike(a: Frequencies, b: Frequencies) {
   claim a.reduced() == b.reduced()
 
   proportions_chain(a.reduced(), a, b)
+
+  // So the two reductions are in proportion to each other.
   proportions_chain(a.reduced(), b, b.reduced())
   lowest_terms_are_unique(a.reduced(), b.reduced())
 }
@@ -72,18 +59,6 @@ proof fn proportions_chain(a: Frequencies, b: Frequencies, c: Frequencies) {
   require b != Frequencies {}, a.is_in_proportion_to(b), b.is_in_proportion_to(c)
 
   claim a.is_in_proportion_to(c)
-
-  prove every shape: Shape { a.get(shape) * c.total() == c.get(shape) * a.total() } by {
-    fractions_chain(a.get(shape), a.total(), b.get(shape), b.total(), c.get(shape), c.total())
-  }
-}
-
-proof fn fractions_chain(a: Int, of_a: Int, b: Int, of_b: Int, c: Int, of_c: Int) {
-  require of_b > 0, a * of_b == b * of_a, b * of_c == c * of_b
-
-  claim a * of_c == c * of_a
-
-  prove a * of_c * of_b == c * of_a * of_b
 }
 
 // If the totals are as p to q in lowest terms, p divides all of one's counts, and q the other's.
@@ -99,8 +74,9 @@ proof fn lowest_terms_are_unique(a: Frequencies, b: Frequencies) {
   }
 
   prove a.are_multiples_of(p, shape_count) and b.are_multiples_of(q, shape_count)
+
+  // Only 1 divides all of the counts, for frequencies in lowest terms.
   prove p == 1 and q == 1
-  prove every shape: Shape { a.get(shape) == b.get(shape) }
 }
 
 // The ratio of two positive numbers in lowest terms, by Euclid's subtractions.
@@ -132,9 +108,7 @@ proof fn lowest_ratio_divides(m: Int, n: Int, x: Int, y: Int) {
 
   if m > n {
     lowest_ratio_divides(m - n, n, x - y, y)
-    division_is_unique(x, ratio.0, y / ratio.1, 0)
   } else if m < n {
     lowest_ratio_divides(m, n - m, x, y - x)
-    division_is_unique(y, ratio.1, x / ratio.0, 0)
   }
 }
