@@ -104,6 +104,8 @@ frequencies.
 **Don't mix frames from different flights.** A frame doesn't say which flight it's from, so one from
 another flight with the same dictionary may be trusted. Give each flight its own Receiver.
 
+**`missing` lists every gap afresh,** so calling it after each packet is slow when there are many.
+
 | Call | What it does |
 |-|-|
 | `Sender.new(dictionary, frame_size)` | Fails unless the largest frame size is from 13 to 1,024 bytes. |
