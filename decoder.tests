@@ -1,8 +1,8 @@
 import sim
+import ./helpers { skewed }
 import ./plain
 import ./shapes { Frequencies }
 
-const coder = Dictionary.new(plain.skewed) catch _ { panic("the frequencies aren't zero") }
 const book = plain.book(plain.skewed)
 
 fn joined(phrases: [List<Shape>?]) -> List<Shape> { phrases.filter_map(phrase => phrase).flatten() }
@@ -10,7 +10,7 @@ fn joined(phrases: [List<Shape>?]) -> List<Shape> { phrases.filter_map(phrase =>
 test "each unassigned word is reported, and its neighbors are kept" {
   word = each(4093, 4094, 4095)
   (before, after, ending) = (book.phrases[7], book.phrases[4092], book.closings[681])
-  expect decode(coder, plain.pack([word, 7, word, word, 4092, 681])) == Decoded {
+  expect decode(skewed, plain.pack([word, 7, word, word, 4092, 681])) == Decoded {
     observations: before + after + ending,
     damage: [
       Damage { cause: :unassigned_word, word_index: 0, position: 0 },
@@ -23,7 +23,7 @@ test "each unassigned word is reported, and its neighbors are kept" {
 test "an unassigned closing word is reported, and the phrase before it is kept" {
   phrase = book.phrases[7]
   for word in 682..4096 {
-    expect decode(coder, plain.pack([7, word])) == Decoded {
+    expect decode(skewed, plain.pack([7, word])) == Decoded {
       observations: phrase,
       damage: [Damage { cause: :unassigned_word, word_index: 1, position: phrase.size }],
     }
@@ -31,11 +31,11 @@ test "an unassigned closing word is reported, and the phrase before it is kept" 
 }
 
 test "a stream that stops inside a word keeps its whole words" {
-  expect decode(coder, []).damage
+  expect decode(skewed, []).damage
     == [Damage { cause: :incomplete_word, word_index: 0, position: 0 }]
 
   kept = book.phrases[7] + book.phrases[8]
-  expect decode(coder, plain.pack([7, 8, 9])[..4]) == Decoded {
+  expect decode(skewed, plain.pack([7, 8, 9])[..4]) == Decoded {
     observations: kept,
     damage: [Damage { cause: :incomplete_word, word_index: 2, position: kept.size }],
   }
@@ -45,7 +45,7 @@ test "a stream that's cut short yields only what was sent, until the Decoder is 
   words = [7, 8, 9, 10, 11, 12, 13, 5]
   stream = plain.pack(words)
   for size in 0..stream.size {
-    var reader = Decoder.new(coder), decoded = Decoded {}
+    var reader = Decoder.new(skewed), decoded = Decoded {}
     reader.push(stream[..size], edit decoded)
     kept = max(size - 1, 0) / 3 * 2
     expect decoded == Decoded { observations: words[..kept].flat_map(word => book.phrases[word]) }
@@ -53,7 +53,7 @@ test "a stream that's cut short yields only what was sent, until the Decoder is 
 
   // Finishing takes word 8 for a closing word, and nothing shows that it wasn't one.
   expect book.closings[8] != book.phrases[8]
-  expect decode(coder, stream[..3]) == Decoded { observations: book.phrases[7] + book.closings[8] }
+  expect decode(skewed, stream[..3]) == Decoded { observations: book.phrases[7] + book.closings[8] }
 }
 
 test "damage says what and where it is" {
@@ -66,7 +66,7 @@ test "damage says what and where it is" {
 
 test "any bytes are decoded as the plain coder would" (bytes: List<u8>) {
   phrases = book.read(bytes)
-  decoded = decode(coder, bytes)
+  decoded = decode(skewed, bytes)
   expect decoded.observations == joined(phrases)
 
   var gaps = List<(Int, Int)>()
@@ -86,7 +86,7 @@ test "any one flipped bit leaves every other word's phrase" {
   for bit in 0..(words.size * 12).round_up(8) {
     var stream = plain.pack(words)
     plain.flip(edit stream, bit)
-    decoded = decode(coder, stream)
+    decoded = decode(skewed, stream)
 
     hit = bit / 12
     if hit == words.size {
@@ -111,31 +111,31 @@ test "many flipped bits spoil only the words that they land in" (seed: Int, flip
     if bit / 12 < expected.size { expected[bit / 12] = spoiled[bit / 12] }
   }
 
-  expect decode(coder, noisy).observations == joined(expected)
+  expect decode(skewed, noisy).observations == joined(expected)
 }
 
 test "bytes are decoded the same however they're split up" (pieces: List<List<u8>>) {
-  var reader = Decoder.new(coder), decoded = Decoded {}
+  var reader = Decoder.new(skewed), decoded = Decoded {}
   for piece in pieces { reader.push(piece, edit decoded) }
   reader.finish(edit decoded)
-  expect decoded == decode(coder, pieces.flatten())
+  expect decoded == decode(skewed, pieces.flatten())
 }
 
 test "a damaged stream of any length is decoded the same in pieces of any size" {
   whole = plain.pack([4095, 7, 8, 4094, 9, 4093, 4093, 10, 11, 12, 4095, 13])
   for size in 0..=whole.size {
     for piece_size in 1..=8 {
-      var reader = Decoder.new(coder), decoded = Decoded {}
+      var reader = Decoder.new(skewed), decoded = Decoded {}
       for piece in whole[..size].chunks(piece_size) { reader.push(piece, edit decoded) }
       reader.finish(edit decoded)
-      expect decoded == decode(coder, whole[..size])
+      expect decoded == decode(skewed, whole[..size])
     }
   }
 }
 
 test "a gap's position is in the observations that came with it" {
   stream = plain.pack([7, 8, 9, 4095, 0])
-  var reader = Decoder.new(coder), first = Decoded {}, second = Decoded {}
+  var reader = Decoder.new(skewed), first = Decoded {}, second = Decoded {}
   reader.push(stream[..4], edit first)
   reader.push(stream[4..], edit second)
   expect first == Decoded { observations: book.phrases[7] + book.phrases[8] }
@@ -167,7 +167,7 @@ test "any words yield the plain coder's phrases, for any frequencies" (
 }
 
 test "what a Decoded already holds is left alone" {
-  var reader = Decoder.new(coder), decoded = Decoded { observations: [:needle, :stellar] }
+  var reader = Decoder.new(skewed), decoded = Decoded { observations: [:needle, :stellar] }
   reader.push(plain.pack([7, 4095, 8, 9, 0]), edit decoded)
   reader.finish(edit decoded)
 
@@ -186,10 +186,10 @@ test "any bytes are decoded the same in shares of any size" (bytes: List<u8>, sh
 test "damage in a long stream is reported with its place in the whole" {
   stream = plain.pack(List.filled_by(5 * share_pairs + each(0, 1), i => i * 37 % 4096))
   for bytes in [stream[..], stream[..stream.size / 3 * 3 - 2]] {
-    var reader = Decoder.new(coder), expected = Decoded {}
+    var reader = Decoder.new(skewed), expected = Decoded {}
     reader.push(bytes, edit expected)
     reader.finish(edit expected)
-    expect expected.damage.size > 20 and decode(coder, bytes) == expected
+    expect expected.damage.size > 20 and decode(skewed, bytes) == expected
   }
 }
 

@@ -1,4 +1,5 @@
 import sim
+import ./helpers { skewed }
 import ./plain
 
 // With no run-up nearly every guess is wrong, and with a long one nearly every guess is right.
@@ -11,8 +12,6 @@ test "a flight is encoded as the plain coder would, in shares of any size" {
     expect encode_on_all_cores(coder, flight, u32(size), run_up_size) == expected
   }
 }
-
-const skewed = Dictionary.new(plain.skewed) catch _ { panic("the frequencies aren't zero") }
 
 test "any observations are encoded the same in shares" (
   runs: List<(Shape, u8)>,

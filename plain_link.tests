@@ -1,27 +1,8 @@
 // A slow and obvious link, which the tests compare the real one with. It uses `encode` and `decode`
 // for the bare streams, and shares nothing else with it.
 
-import codec
 import ./plain
-import ./tunstall { Damage, Dictionary, Frequencies, Gap, Outbox, Shape }
-
-// The dictionary of the worked examples.
-pub const usual = Dictionary.new(Frequencies { plate: 90, column: 7, needle: 3 }) catch _ {
-  panic("the frequencies aren't zero")
-}
-
-// The frames of 3, 4, 5, 0, 0, 6, 4, 5, 0, 0, 0, 3, 0, at size 16.
-pub const frame_a = hex("00 00 00 00 00 00 00 00 01 00 20 02 0B 34 CD 83")
-pub const frame_b = hex("00 00 00 00 00 05 00 30 01 00 20 03 8F 2A 6A 34")
-pub const frame_c = hex("01 00 00 00 00 0B 00 00 01 F9 E4 9D 47")
-
-pub fn hex(text: Str) -> List<u8> { codec.from_hex(text.replace(" ", "")) else panic("not hex") }
-
-pub fn classes(numbers: [Int]) -> List<Shape> { numbers.map(number => Shape.all[number]) }
-
-pub fn frames_in(outbox: Outbox) -> List<List<u8>> {
-  List.filled_by(outbox.size(), i => outbox.frame(i).list())
-}
+import ./tunstall { Damage, Dictionary, Gap, Shape }
 
 // Carries a CRC-32 on, a bit at a time.
 fn crc32(earlier: u32, bytes: [u8]) -> u32 {

@@ -1,11 +1,9 @@
-import ./plain
+import ./helpers { skewed }
 
 test "the round trip holds" (frequencies: Frequencies, observations: List<Shape>) {
   dictionary = Dictionary.new(frequencies) catch _ { return }
   expect round_trip(dictionary, observations)
 }
-
-const skewed = Dictionary.new(plain.skewed) catch _ { panic("the frequencies aren't zero") }
 
 test "pieces give what whole calls do" (
   observations: List<Shape>,

@@ -1,10 +1,11 @@
 import sim
-import ./plain
-import ./outbox { Outbox }
-import ./plain_link {
-  Ground, Heard, Link, Payload, classes, flipped, frame_a, frame_b, frame_c, frames_in, hex, usual,
+import ./examples {
+  classes, frame_a, frame_b, frame_c, frame_d, hex, seen_a, seen_b, seen_c, usual,
+  usual_frequencies,
 }
-import ./sender { Sender }
+import ./helpers { frames_of, frames_of_pieces }
+import ./plain
+import ./plain_link { Ground, Heard, Link, Payload, flipped }
 import ./shapes { Frequencies }
 
 fn Receiver.hear(edit self, packet: [u8]) -> Heard {
@@ -45,13 +46,13 @@ test "a flight with no observations is complete with its one frame" {
 
 test "frames are trusted out of order, and a repeat is surplus" {
   var receiver = Receiver.new(usual)
-  expect receiver.hear(frame_c) == :trusted(11, classes([3, 0]))
+  expect receiver.hear(frame_c) == :trusted(11, seen_c)
   expect receiver.known() == Known { missing: [Gap { first: 0, last: 10 }], length: 13 }
-  expect receiver.hear(frame_a) == :trusted(0, classes([3, 4, 5, 0, 0]))
+  expect receiver.hear(frame_a) == :trusted(0, seen_a)
   expect receiver.known() == Known { missing: [Gap { first: 5, last: 10 }], length: 13 }
   expect receiver.hear(frame_a) == :surplus
   expect receiver.known() == Known { missing: [Gap { first: 5, last: 10 }], length: 13 }
-  expect receiver.hear(frame_b) == :trusted(5, classes([6, 4, 5, 0, 0, 0]))
+  expect receiver.hear(frame_b) == :trusted(5, seen_b)
   expect receiver.known() == Known { length: 13, is_complete: true }
 }
 
@@ -68,11 +69,11 @@ test "a flight whose link is lost isn't complete, and cut frames change nothing"
 test "a frame with several flipped bits is doubtful, and doesn't keep out a sound copy" {
   var receiver = Receiver.new(usual)
   expect receiver.hear(changed(frame_a, 8, [0x02])) == :doubtful(classes([3, 5, 5, 0, 0]), [])
-  expect receiver.hear(changed(frame_a, 5, [0x03])) == :doubtful(classes([3, 4, 5, 0, 0]), [])
+  expect receiver.hear(changed(frame_a, 5, [0x03])) == :doubtful(seen_a, [])
   report = Damage { cause: :unassigned_word, word_index: 0, position: 0 }
   expect receiver.hear(changed(frame_a, 6, [0xff, 0xf0]))
     == :doubtful(classes([4, 5, 0, 0]), [report])
-  expect receiver.hear(frame_a) == :trusted(0, classes([3, 4, 5, 0, 0]))
+  expect receiver.hear(frame_a) == :trusted(0, seen_a)
 }
 
 test "a frame is doubtful with a slightly different dictionary, and trusted with the same one" {
@@ -80,7 +81,7 @@ test "a frame is doubtful with a slightly different dictionary, and trusted with
   same = Dictionary.new(Frequencies { plate: 900, column: 70, needle: 30 })
   var stranger = Receiver.new(other), twin = Receiver.new(same)
   expect stranger.hear(frame_a) is :doubtful(..)
-  expect twin.hear(frame_a) == :trusted(0, classes([3, 4, 5, 0, 0]))
+  expect twin.hear(frame_a) == :trusted(0, seen_a)
 }
 
 test "a ground with huge frequencies trusts frames from small ones in the same proportions" {
@@ -88,7 +89,7 @@ test "a ground with huge frequencies trusts frames from small ones in the same p
   var receiver = Receiver.new(dictionary)
   expect receiver.hear(frame_a) == :trusted(0, seen_a)
   expect receiver.hear(frame_b) == :trusted(5, seen_b)
-  expect receiver.hear(frame_c) == :trusted(11, classes([3, 0]))
+  expect receiver.hear(frame_c) == :trusted(11, seen_c)
   expect receiver.known() == Known { length: 13, is_complete: true }
 }
 
@@ -194,25 +195,13 @@ test "a Receiver allocates nothing once its Reception has grown, even with a fra
   expect receiver.is_complete() == (flips == 0 or (flips == 1 and payload.size <= 375))
 }
 
-// Each piece is followed by a flush if its flag is set.
-fn fly(frame_size: Int, pieces: [(List<Shape>, Bool)]) -> List<List<u8>> {
-  var sender = Sender.new(usual, frame_size), outbox = Outbox.new()
-  for (piece, is_flushed) in pieces {
-    sender.push(piece, edit outbox)
-    if is_flushed { sender.flush(edit outbox) }
-  }
-
-  sender.finish(edit outbox)
-  frames_in(outbox)
-}
-
 test "however frames arrive, what's trusted is right and new, and the rest is missing" (
   pieces: List<(List<Shape>, Bool)>,
   spare: u8,
   arrivals: List<u8>,
 ) {
   flight = pieces.flat_map(piece => piece.0)
-  frames = fly(13 + spare % 8, pieces)
+  frames = frames_of_pieces(usual, 13 + spare % 8, pieces)
   var receiver = Receiver.new(usual), yielded = List<Bool>()
 
   // At the end they're all sent again, so that the flight is completed.
@@ -236,7 +225,7 @@ test "however frames arrive, what's trusted is right and new, and the rest is mi
   expect receiver.known() == Known { length: flight.size, is_complete: true }
 }
 
-const book = plain.book(Frequencies { plate: 90, column: 7, needle: 3 })
+const book = plain.book(usual_frequencies)
 
 // Flips some different bits of a frame. Each word that they miss has to yield what it would have.
 fn expect_doubtful(edit receiver: Receiver, frame: [u8], bits: [Int]) {
@@ -263,15 +252,12 @@ test "any two flips make a short frame doubtful, and its other words yield their
 const long_flight = plain.flight(plain.skewed, 12_000, 4)
 
 test "two or three flips make a frame of any size doubtful" (size: u16, flips: [u16; 3]) {
-  frame = fly(1024 - size % 1012, [(long_flight, false)])[0]
+  frame = frames_of(usual, 1024 - size % 1012, long_flight)[0]
   var receiver = Receiver.new(usual)
   var bits = Set.of(flips.map(bit => bit % (8 * frame.size))).keys()
   if bits.size == 1 { bits.push((bits[0] + 1) % (8 * frame.size)) }
   expect_doubtful(edit receiver, frame, bits)
 }
-
-const seen_a = classes([3, 4, 5, 0, 0])
-const seen_b = classes([6, 4, 5, 0, 0, 0])
 
 test "a flip in a word is repaired, and later copies are surplus, repaired or not" {
   var receiver = Receiver.new(usual)
@@ -291,13 +277,13 @@ test "a flip in the header is repaired" {
 
 test "a last frame whose mark is flipped still gives the length" {
   var receiver = Receiver.new(usual)
-  expect receiver.hear(changed(frame_c, 0, [0x00])) == :repaired(11, classes([3, 0]))
+  expect receiver.hear(changed(frame_c, 0, [0x00])) == :repaired(11, seen_c)
   expect receiver.known() == Known { missing: [Gap { first: 0, last: 10 }], length: 13 }
 }
 
 test "a flight is complete though every frame is hit" {
   var receiver = Receiver.new(usual)
-  expect receiver.hear(changed(frame_c, 12, [0x46])) == :repaired(11, classes([3, 0]))
+  expect receiver.hear(changed(frame_c, 12, [0x46])) == :repaired(11, seen_c)
   expect receiver.hear(changed(frame_a, 10, [0x28])) == :repaired(0, seen_a)
   expect receiver.known() == Known { missing: [Gap { first: 5, last: 10 }], length: 13 }
   expect receiver.hear(changed(frame_b, 5, [0x04])) == :repaired(5, seen_b)
@@ -333,7 +319,7 @@ test "a repair can't give a first byte over 1, or an unassigned word" {
 }
 
 test "any bit of a 64-byte frame is repaired" {
-  frame = fly(64, [(List.filled(36, Shape.stellar), false)])[0]
+  frame = frames_of(usual, 64, List.filled(36, Shape.stellar))[0]
   expect frame.size == 64
   for bit in 0..512 {
     var receiver = Receiver.new(usual)
@@ -342,7 +328,7 @@ test "any bit of a 64-byte frame is repaired" {
 }
 
 test "any bit is repaired up to 375 bytes, and at 376 all but the few that three flips can mimic" {
-  frame = fly(each(13, 375, 376), [(long_flight, false)])[0]
+  frame = frames_of(usual, each(13, 375, 376), long_flight)[0]
   fresh = Receiver.new(usual)
   var clean = copy fresh, refused = 0
   :trusted(first, seen) = clean.hear(frame) else panic("a sound frame wasn't trusted")
@@ -365,7 +351,7 @@ test "any bit is repaired up to 375 bytes, and at 376 all but the few that three
 const unnoticed = [7, 139, 784, 2977]
 
 test "three flips that look like one aren't repaired, and nor is the one that they look like" {
-  frame = fly(376, [(long_flight, false)])[0]
+  frame = frames_of(usual, 376, long_flight)[0]
   expect link.is_sound(flipped(frame, unnoticed))
 
   var receiver = Receiver.new(usual)
@@ -387,7 +373,7 @@ test "a flip is repaired if the frame that's three flips away has an unassigned 
 
 test "a flip in a long frame is judged as the plain link would" {
   set_time_limit(120s)
-  frame = fly(each(400, 448, 511, 1024), [(long_flight, false)])[0]
+  frame = frames_of(usual, each(400, 448, 511, 1024), long_flight)[0]
   for bit in 0..8 * frame.size by 499 {
     var receiver = Receiver.new(usual), ground = Ground.new(link)
     expect receiver.hear(flipped(frame, [bit])) == ground.receive(flipped(frame, [bit]))
@@ -396,7 +382,7 @@ test "a flip in a long frame is judged as the plain link would" {
 
 // The frames of 100 stellars, which begin at 0, 35 and 70.
 fn stellar_frames() -> (List<u8>, List<u8>, List<u8>) {
-  [s1, s2, s3] = fly(64, [(stellars(100), false)]) else panic("there should be three frames")
+  [s1, s2, s3] = frames_of(usual, 64, stellars(100)) else panic("there should be three frames")
   (s1, s2, s3)
 }
 
@@ -418,7 +404,7 @@ test "a flight that four flips cut short isn't complete once a frame reaches pas
 test "a flight isn't complete if a stray frame disagrees with it, whichever comes first" {
   (s1, s2, s3) = stellar_frames()
   dendrites = List.filled(10, Shape.spatial_dendrite)
-  stray = fly(64, [(dendrites, false)])[0]
+  stray = frames_of(usual, 64, dendrites)[0]
 
   var early = Receiver.new(usual)
   expect early.hear(stray) == :trusted(0, dendrites)
@@ -455,16 +441,13 @@ test "repeats are harmless, even repaired ones and those of the last frame" {
   expect receiver.known() == Known { length: 13, is_complete: true }
 }
 
-// It has 3, 3, 3 at index 3, so it overlaps both frame_a and frame_b.
-const frame_d = hex("00 00 00 00 00 03 00 00 00 00 00 00 F9 EA F5 F5")
-
 test "an overlap is conflicting, repaired or not, and the flight goes on but is never complete" {
   var receiver = Receiver.new(usual)
   expect receiver.hear(frame_a) == :trusted(0, seen_a)
   expect receiver.hear(frame_d) == :conflicting
   expect receiver.hear(changed(frame_d, 5, [0x02])) == :conflicting
   expect receiver.hear(frame_b) == :trusted(5, seen_b)
-  expect receiver.hear(frame_c) == :trusted(11, classes([3, 0]))
+  expect receiver.hear(frame_c) == :trusted(11, seen_c)
   expect receiver.known() == Known { length: 13 }
 }
 
@@ -498,7 +481,7 @@ test "a flight's own frames never conflict, even with up to three flips in each"
   spare: u8,
   arrivals: List<(u8, FewFlips)>,
 ) {
-  frames = fly(13 + spare % 8, pieces)
+  frames = frames_of_pieces(usual, 13 + spare % 8, pieces)
   var receiver = Receiver.new(usual)
   for (pick, flips) in arrivals {
     frame = frames[pick % frames.size]
@@ -512,10 +495,7 @@ test "a flight's own frames never conflict, even with up to three flips in each"
 test "a wrong dictionary that has the same check is trusted, with no repair" {
   balloon = Dictionary.new(plain.counted([650, 66, 80, 15, 24, 0, 0]))
   frame = hex("01 00 00 00 00 00 0D 90 D0 F3 4C B6")
-  var sender = Sender.new(balloon, 64), outbox = Outbox.new()
-  sender.push(classes([0, 1, 2]), edit outbox)
-  sender.finish(edit outbox)
-  expect frames_in(outbox) == [frame]
+  expect frames_of(balloon, 64, classes([0, 1, 2])) == [frame]
 
   ground = Dictionary.new(plain.counted([806, 34, 92, 18, 34, 0, 0]))
   var receiver = Receiver.new(ground)

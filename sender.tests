@@ -1,14 +1,9 @@
 import sim
+import ./examples { classes, frame_a, frame_b, frame_c, hex, seen_a, seen_b, seen_c, usual }
+import ./helpers { frames_in, frames_of }
 import ./plain
-import ./plain_link { Link, Payload, classes, frame_a, frame_b, frame_c, frames_in, hex, usual }
+import ./plain_link { Link, Payload }
 import ./shapes { Frequencies }
-
-fn frames_of(dictionary: Dictionary, frame_size: Int, flight: [Shape]) -> List<List<u8>> {
-  var sender = Sender.new(dictionary, frame_size), outbox = Outbox.new()
-  sender.push(flight, edit outbox)
-  sender.finish(edit outbox)
-  frames_in(outbox)
-}
 
 test "the signature's CRC is the worked example's" {
   expect framing.signature_check(usual) == 0x4638_a9b1
@@ -28,7 +23,7 @@ test "a size under 13 or over 1,024 is refused" {
 }
 
 test "a frame is handed over when an observation doesn't fit" {
-  flight = classes([3, 4, 5, 0, 0, 6, 4, 5, 0, 0, 0, 3, 0])
+  flight = seen_a + seen_b + seen_c
   var sender = Sender.new(usual, 16), outbox = Outbox.new()
   for i, shape in flight {
     sender.push([shape], edit outbox)

@@ -1,3 +1,4 @@
+import ./helpers { skewed }
 import ./plain
 
 test "the format, worked by hand" {
@@ -20,8 +21,6 @@ test "a flight is encoded as the plain coder would, even with the wrong climate'
     expect encode(coder, flight) == plain.pack(book.words(flight))
   }
 }
-
-const skewed = Dictionary.new(plain.skewed) catch _ { panic("the frequencies aren't zero") }
 
 test "observations are encoded the same however they're split up" (batches: List<List<Shape>>) {
   var writer = Encoder.new(skewed), sent = List<u8>()
