@@ -3,128 +3,101 @@ import ./examples {
   classes, frame_a, frame_b, frame_c, frame_d, hex, seen_a, seen_b, seen_c, usual,
   usual_frequencies,
 }
+import ./hearing { Known, changed, hear, heard_in, known, link, stellar_frames, stellars }
 import ./helpers { frames_of, frames_of_pieces }
 import ./plain
-import ./plain_link { Ground, Heard, Link, Payload, flipped }
+import ./plain_link { Ground, Link, Payload, flipped }
 import ./shapes { Frequencies }
-
-fn Receiver.hear(edit self, packet: [u8]) -> Heard {
-  var reception = Reception.new()
-  @receive(packet, edit reception)
-  reception.heard()
-}
-
-fn Reception.heard(self) -> Heard {
-  match @verdict() {
-    :unreadable => :unreadable
-    :doubtful(frame) => :doubtful(frame.guesses.list(), frame.damage.list())
-    :surplus => :surplus
-    :conflicting => :conflicting
-    :trusted(frame) if frame.is_repaired => :repaired(frame.first_index, frame.observations.list())
-    :trusted(frame) => :trusted(frame.first_index, frame.observations.list())
-  }
-}
-
-data Known { missing: List<Gap> = [], length: Int? = none, is_complete: Bool = false }
-
-fn Receiver.known(self) -> Known {
-  Known { missing: @missing(), length: @length(), is_complete: @is_complete() }
-}
-
-fn changed(frame: [u8], at: Size, bytes: [u8]) -> List<u8> {
-  frame[..at] + bytes + frame[at + bytes.size..]
-}
-
-const link = Link.new(usual)
 
 test "a flight with no observations is complete with its one frame" {
   var receiver = Receiver.new(usual)
-  expect receiver.known() == Known {}
-  expect receiver.hear(hex("01 00 00 00 00 00 00 00 5E 7D B7 5A")) == :trusted(0, [])
-  expect receiver.known() == Known { length: 0, is_complete: true }
+  expect known(receiver) == Known {}
+  expect hear(edit receiver, hex("01 00 00 00 00 00 00 00 5E 7D B7 5A")) == :trusted(0, [])
+  expect known(receiver) == Known { length: 0, is_complete: true }
 }
 
 test "frames are trusted out of order, and a repeat is surplus" {
   var receiver = Receiver.new(usual)
-  expect receiver.hear(frame_c) == :trusted(11, seen_c)
-  expect receiver.known() == Known { missing: [Gap { first: 0, last: 10 }], length: 13 }
-  expect receiver.hear(frame_a) == :trusted(0, seen_a)
-  expect receiver.known() == Known { missing: [Gap { first: 5, last: 10 }], length: 13 }
-  expect receiver.hear(frame_a) == :surplus
-  expect receiver.known() == Known { missing: [Gap { first: 5, last: 10 }], length: 13 }
-  expect receiver.hear(frame_b) == :trusted(5, seen_b)
-  expect receiver.known() == Known { length: 13, is_complete: true }
+  expect hear(edit receiver, frame_c) == :trusted(11, seen_c)
+  expect known(receiver) == Known { missing: [Gap { first: 0, last: 10 }], length: 13 }
+  expect hear(edit receiver, frame_a) == :trusted(0, seen_a)
+  expect known(receiver) == Known { missing: [Gap { first: 5, last: 10 }], length: 13 }
+  expect hear(edit receiver, frame_a) == :surplus
+  expect known(receiver) == Known { missing: [Gap { first: 5, last: 10 }], length: 13 }
+  expect hear(edit receiver, frame_b) == :trusted(5, seen_b)
+  expect known(receiver) == Known { length: 13, is_complete: true }
 }
 
 test "a flight whose link is lost isn't complete, and cut frames change nothing" {
   var receiver = Receiver.new(usual)
-  expect receiver.hear(frame_a) is :trusted(..) and receiver.hear(frame_b) is :trusted(..)
-  expect receiver.known() == Known {}
-  expect receiver.hear(frame_c[..11]) == :unreadable
-  expect receiver.hear(frame_a[..14]) == :unreadable
-  expect receiver.hear(frame_a[..13]) == :doubtful(classes([3, 0]), [])
-  expect receiver.known() == Known {}
+  expect hear(edit receiver, frame_a) is :trusted(..)
+    and hear(edit receiver, frame_b) is :trusted(..)
+  expect known(receiver) == Known {}
+  expect hear(edit receiver, frame_c[..11]) == :unreadable
+  expect hear(edit receiver, frame_a[..14]) == :unreadable
+  expect hear(edit receiver, frame_a[..13]) == :doubtful(classes([3, 0]), [])
+  expect known(receiver) == Known {}
 }
 
 test "a frame with several flipped bits is doubtful, and doesn't keep out a sound copy" {
   var receiver = Receiver.new(usual)
-  expect receiver.hear(changed(frame_a, 8, [0x02])) == :doubtful(classes([3, 5, 5, 0, 0]), [])
-  expect receiver.hear(changed(frame_a, 5, [0x03])) == :doubtful(seen_a, [])
+  expect hear(edit receiver, changed(frame_a, 8, [0x02])) == :doubtful(classes([3, 5, 5, 0, 0]), [])
+  expect hear(edit receiver, changed(frame_a, 5, [0x03])) == :doubtful(seen_a, [])
   report = Damage { cause: :unassigned_word, word_index: 0, position: 0 }
-  expect receiver.hear(changed(frame_a, 6, [0xff, 0xf0]))
+  expect hear(edit receiver, changed(frame_a, 6, [0xff, 0xf0]))
     == :doubtful(classes([4, 5, 0, 0]), [report])
-  expect receiver.hear(frame_a) == :trusted(0, seen_a)
+  expect hear(edit receiver, frame_a) == :trusted(0, seen_a)
 }
 
 test "a frame is doubtful with a slightly different dictionary, and trusted with the same one" {
   other = Dictionary.new(Frequencies { plate: 91, column: 7, needle: 3 })
   same = Dictionary.new(Frequencies { plate: 900, column: 70, needle: 30 })
   var stranger = Receiver.new(other), twin = Receiver.new(same)
-  expect stranger.hear(frame_a) is :doubtful(..)
-  expect twin.hear(frame_a) == :trusted(0, seen_a)
+  expect hear(edit stranger, frame_a) is :doubtful(..)
+  expect hear(edit twin, frame_a) == :trusted(0, seen_a)
 }
 
 test "a ground with huge frequencies trusts frames from small ones in the same proportions" {
   dictionary = Dictionary.new(plain.huge)
   var receiver = Receiver.new(dictionary)
-  expect receiver.hear(frame_a) == :trusted(0, seen_a)
-  expect receiver.hear(frame_b) == :trusted(5, seen_b)
-  expect receiver.hear(frame_c) == :trusted(11, seen_c)
-  expect receiver.known() == Known { length: 13, is_complete: true }
+  expect hear(edit receiver, frame_a) == :trusted(0, seen_a)
+  expect hear(edit receiver, frame_b) == :trusted(5, seen_b)
+  expect hear(edit receiver, frame_c) == :trusted(11, seen_c)
+  expect known(receiver) == Known { length: 13, is_complete: true }
 }
 
 test "an empty last frame gives the length, and nothing may end again or reach past it" {
   last = hex("01 00 00 00 00 02 00 00 5D F9 63 34")
   var receiver = Receiver.new(usual)
-  expect receiver.hear(last) == :trusted(2, [])
-  expect receiver.hear(last) == :surplus and receiver.hear(frame_b) == :conflicting
-  expect receiver.known() == Known { missing: [Gap { first: 0, last: 1 }], length: 2 }
+  expect hear(edit receiver, last) == :trusted(2, [])
+  expect hear(edit receiver, last) == :surplus and hear(edit receiver, frame_b) == :conflicting
+  expect known(receiver) == Known { missing: [Gap { first: 0, last: 1 }], length: 2 }
 }
 
 test "a last frame is conflicting if a trusted one reaches past it, even an empty one" {
   var receiver = Receiver.new(usual)
   for _ in 0..2 {
-    expect receiver.hear(link.frame(false, 14, [])) == :trusted(14, [])
+    expect hear(edit receiver, link.frame(false, 14, [])) == :trusted(14, [])
   }
 
-  expect receiver.hear(frame_c) == :conflicting
-  expect receiver.known() == Known { missing: [Gap { first: 0, last: 13 }] }
+  expect hear(edit receiver, frame_c) == :conflicting
+  expect known(receiver) == Known { missing: [Gap { first: 0, last: 13 }] }
 }
 
 test "a good check doesn't excuse a first byte over 1, or an unassigned word" {
   var receiver = Receiver.new(usual)
-  expect receiver.hear(link.seal(each(2, 3, 128, 255), 0, [0, 0])) == :doubtful([], [])
+  expect hear(edit receiver, link.seal(each(2, 3, 128, 255), 0, [0, 0])) == :doubtful([], [])
   report = Damage { cause: :unassigned_word, word_index: 0, position: 0 }
-  expect receiver.hear(link.seal(1, 0, plain.pack([682]))) == :doubtful([], [report])
-  expect receiver.hear(link.seal(1, 0, plain.pack([4093, 0]))) == :doubtful([], [report])
-  expect receiver.known() == Known {}
+  expect hear(edit receiver, link.seal(1, 0, plain.pack([682]))) == :doubtful([], [report])
+  expect hear(edit receiver, link.seal(1, 0, plain.pack([4093, 0]))) == :doubtful([], [report])
+  expect known(receiver) == Known {}
 }
 
 test "a packet is readable from 12 to 1,024 bytes, if an encoder writes its stream's length" {
   for size in 0..1030 {
     var receiver = Receiver.new(usual)
     packet = link.seal(0, 0, List.filled(max(size - 10, 0), u8(0))).first_items(size).list()
-    heard = receiver.hear(packet)
+    heard = hear(edit receiver, packet)
     is_readable = 12 <= size <= 1024 and size % 3 != 2
     expect if is_readable { heard is :trusted(..) } else { heard == :unreadable }
   }
@@ -135,8 +108,8 @@ test "the fullest frame can start at the highest index" {
   (first, plates) = ((1 << 40) - 1, List.filled(676 * 682 - 1, Shape.plate))
   frame = Link.new(dictionary).frame(true, first, plates)
   var receiver = Receiver.new(dictionary)
-  expect frame.size == 1024 and receiver.hear(frame) == :trusted(first, plates)
-  expect receiver.known()
+  expect frame.size == 1024 and hear(edit receiver, frame) == :trusted(first, plates)
+  expect known(receiver)
     == Known { missing: [Gap { first: 0, last: first - 1 }], length: first + plates.size }
 }
 
@@ -168,9 +141,9 @@ test "any packets are judged as the plain link would" (packets: List<(Packet, Hi
     }
 
     receiver.receive(bytes, edit reception)
-    expect reception.heard() == ground.receive(bytes)
+    expect heard_in(reception) == ground.receive(bytes)
     (missing, length) = (ground.missing(), ground.length())
-    expect receiver.known() == Known { missing, length, is_complete: ground.is_complete() }
+    expect known(receiver) == Known { missing, length, is_complete: ground.is_complete() }
   }
 }
 
@@ -206,7 +179,7 @@ test "however frames arrive, what's trusted is right and new, and the rest is mi
 
   // At the end they're all sent again, so that the flight is completed.
   for frame in arrivals.map(pick => frames[pick % frames.size]) + frames {
-    match receiver.hear(frame) {
+    match hear(edit receiver, frame) {
       :trusted(first, observations) => {
         end = first + observations.size
         yielded.grow_to(end, false)
@@ -222,7 +195,7 @@ test "however frames arrive, what's trusted is right and new, and the rest is mi
   }
 
   expect yielded == List.filled(flight.size, true)
-  expect receiver.known() == Known { length: flight.size, is_complete: true }
+  expect known(receiver) == Known { length: flight.size, is_complete: true }
 }
 
 const book = plain.book(usual_frequencies)
@@ -237,8 +210,8 @@ fn expect_doubtful(edit receiver: Receiver, frame: [u8], bits: [Int]) {
     if (if is_hit { phrase } else { sent[word] }) is some(shapes) { expected.extend(shapes) }
   }
 
-  expect receiver.hear(damaged) is :doubtful(guesses, _) and guesses == expected
-  expect receiver.known() == Known {}
+  expect hear(edit receiver, damaged) is :doubtful(guesses, _) and guesses == expected
+  expect known(receiver) == Known {}
 }
 
 test "any two flips make a short frame doubtful, and its other words yield their phrases" {
@@ -261,69 +234,69 @@ test "two or three flips make a frame of any size doubtful" (size: u16, flips: [
 
 test "a flip in a word is repaired, and later copies are surplus, repaired or not" {
   var receiver = Receiver.new(usual)
-  expect receiver.hear(changed(frame_a, 8, [0x03])) == :repaired(0, seen_a)
-  expect receiver.hear(frame_a) == :surplus
-  expect receiver.hear(changed(frame_a, 8, [0x03])) == :surplus
-  expect receiver.hear(frame_b) == :trusted(5, seen_b)
-  expect receiver.hear(changed(frame_b, 15, [0x35])) == :surplus
+  expect hear(edit receiver, changed(frame_a, 8, [0x03])) == :repaired(0, seen_a)
+  expect hear(edit receiver, frame_a) == :surplus
+  expect hear(edit receiver, changed(frame_a, 8, [0x03])) == :surplus
+  expect hear(edit receiver, frame_b) == :trusted(5, seen_b)
+  expect hear(edit receiver, changed(frame_b, 15, [0x35])) == :surplus
 }
 
 test "a flip in the header is repaired" {
   (at, byte) = each((0, 0x01), (0, 0x80), (1, 0x80), (5, 0x01))
   var receiver = Receiver.new(usual)
-  expect receiver.hear(changed(frame_a, at, [u8(byte)])) == :repaired(0, seen_a)
-  expect receiver.known() == Known {}
+  expect hear(edit receiver, changed(frame_a, at, [u8(byte)])) == :repaired(0, seen_a)
+  expect known(receiver) == Known {}
 }
 
 test "a last frame whose mark is flipped still gives the length" {
   var receiver = Receiver.new(usual)
-  expect receiver.hear(changed(frame_c, 0, [0x00])) == :repaired(11, seen_c)
-  expect receiver.known() == Known { missing: [Gap { first: 0, last: 10 }], length: 13 }
+  expect hear(edit receiver, changed(frame_c, 0, [0x00])) == :repaired(11, seen_c)
+  expect known(receiver) == Known { missing: [Gap { first: 0, last: 10 }], length: 13 }
 }
 
 test "a flight is complete though every frame is hit" {
   var receiver = Receiver.new(usual)
-  expect receiver.hear(changed(frame_c, 12, [0x46])) == :repaired(11, seen_c)
-  expect receiver.hear(changed(frame_a, 10, [0x28])) == :repaired(0, seen_a)
-  expect receiver.known() == Known { missing: [Gap { first: 5, last: 10 }], length: 13 }
-  expect receiver.hear(changed(frame_b, 5, [0x04])) == :repaired(5, seen_b)
-  expect receiver.known() == Known { length: 13, is_complete: true }
+  expect hear(edit receiver, changed(frame_c, 12, [0x46])) == :repaired(11, seen_c)
+  expect hear(edit receiver, changed(frame_a, 10, [0x28])) == :repaired(0, seen_a)
+  expect known(receiver) == Known { missing: [Gap { first: 5, last: 10 }], length: 13 }
+  expect hear(edit receiver, changed(frame_b, 5, [0x04])) == :repaired(5, seen_b)
+  expect known(receiver) == Known { length: 13, is_complete: true }
 }
 
 test "a flip in the padding is repaired" {
   var receiver = Receiver.new(usual)
-  expect receiver.hear(hex("01 00 00 00 00 00 00 01 5E 7D B7 5A")) == :repaired(0, [])
-  expect receiver.known() == Known { length: 0, is_complete: true }
+  expect hear(edit receiver, hex("01 00 00 00 00 00 00 01 5E 7D B7 5A")) == :repaired(0, [])
+  expect known(receiver) == Known { length: 0, is_complete: true }
 }
 
 test "two flips, a cut or another dictionary are beyond repair" {
   var receiver = Receiver.new(usual)
   (hit, guesses) = (changed(frame_a, 8, [0x03]), classes([3, 6, 5, 0, 0]))
-  expect receiver.hear(changed(hit, 5, [0x01])) == :doubtful(guesses, [])
-  expect receiver.hear(frame_a[..13]) == :doubtful(classes([3, 0]), [])
-  expect receiver.hear(frame_a[..14]) == :unreadable
-  expect receiver.hear(frame_a) == :trusted(0, seen_a)
+  expect hear(edit receiver, changed(hit, 5, [0x01])) == :doubtful(guesses, [])
+  expect hear(edit receiver, frame_a[..13]) == :doubtful(classes([3, 0]), [])
+  expect hear(edit receiver, frame_a[..14]) == :unreadable
+  expect hear(edit receiver, frame_a) == :trusted(0, seen_a)
 
   other = Dictionary.new(Frequencies { plate: 91, column: 7, needle: 3 })
   var stranger = Receiver.new(other)
-  expect stranger.hear(hit) == :doubtful(guesses, [])
+  expect hear(edit stranger, hit) == :doubtful(guesses, [])
 }
 
 test "a repair can't give a first byte over 1, or an unassigned word" {
   var receiver = Receiver.new(usual)
-  expect receiver.hear(hex("02 00 00 00 00 00 00 00 03 00 20 02 E7 0F 53 1C"))
+  expect hear(edit receiver, hex("02 00 00 00 00 00 00 00 03 00 20 02 E7 0F 53 1C"))
     == :doubtful(classes([3, 6, 5, 0, 0]), [])
-  expect receiver.hear(hex("00 00 00 00 00 00 00 00 01 00 20 02 C3 ED 47 8B"))
+  expect hear(edit receiver, hex("00 00 00 00 00 00 00 00 01 00 20 02 C3 ED 47 8B"))
     == :doubtful(seen_a, [])
-  expect receiver.known() == Known {}
+  expect known(receiver) == Known {}
 }
 
 test "any bit of a 64-byte frame is repaired" {
-  frame = frames_of(usual, 64, List.filled(36, Shape.stellar))[0]
+  frame = frames_of(usual, 64, stellars(36))[0]
   expect frame.size == 64
   for bit in 0..512 {
     var receiver = Receiver.new(usual)
-    expect receiver.hear(flipped(frame, [bit])) == :repaired(0, List.filled(35, Shape.stellar))
+    expect hear(edit receiver, flipped(frame, [bit])) == :repaired(0, stellars(35))
   }
 }
 
@@ -331,16 +304,16 @@ test "any bit is repaired up to 375 bytes, and at 376 all but the few that three
   frame = frames_of(usual, each(13, 375, 376), long_flight)[0]
   fresh = Receiver.new(usual)
   var clean = copy fresh, refused = 0
-  :trusted(first, seen) = clean.hear(frame) else panic("a sound frame wasn't trusted")
+  :trusted(first, seen) = hear(edit clean, frame) else panic("a sound frame wasn't trusted")
   for bit in 0..8 * frame.size {
     var receiver = copy fresh, ground = Ground.new(link)
-    heard = receiver.hear(flipped(frame, [bit]))
+    heard = hear(edit receiver, flipped(frame, [bit]))
     if heard is :doubtful(..) {
-      expect heard == ground.receive(flipped(frame, [bit])) and receiver.known() == Known {}
+      expect heard == ground.receive(flipped(frame, [bit])) and known(receiver) == Known {}
       refused += 1
     } else {
-      expect heard == :repaired(first, seen) and receiver.known() == clean.known()
-      expect receiver.hear(frame) == :surplus
+      expect heard == :repaired(first, seen) and known(receiver) == known(clean)
+      expect hear(edit receiver, frame) == :surplus
     }
   }
 
@@ -367,7 +340,7 @@ test "a flip is repaired if the frame that's three flips away has an unassigned 
   words[7] = 0xfef
   frame = link.seal(0, 0, plain.pack(words))
   var receiver = Receiver.new(usual)
-  expect receiver.hear(flipped(frame, [each(unnoticed)]))
+  expect hear(edit receiver, flipped(frame, [each(unnoticed)]))
     == :repaired(0, decoder.decode(usual, plain.pack(words)).observations)
 }
 
@@ -376,28 +349,21 @@ test "a flip in a long frame is judged as the plain link would" {
   frame = frames_of(usual, each(400, 448, 511, 1024), long_flight)[0]
   for bit in 0..8 * frame.size by 499 {
     var receiver = Receiver.new(usual), ground = Ground.new(link)
-    expect receiver.hear(flipped(frame, [bit])) == ground.receive(flipped(frame, [bit]))
+    expect hear(edit receiver, flipped(frame, [bit])) == ground.receive(flipped(frame, [bit]))
   }
 }
-
-// The frames of 100 stellars, which begin at 0, 35 and 70.
-fn stellar_frames() -> (List<u8>, List<u8>, List<u8>) {
-  [s1, s2, s3] = frames_of(usual, 64, stellars(100)) else panic("there should be three frames")
-  (s1, s2, s3)
-}
-
-fn stellars(count: Size) -> List<Shape> { List.filled(count, Shape.stellar) }
 
 test "a flight that four flips cut short isn't complete once a frame reaches past its end" {
   (s1, s2, s3) = stellar_frames()
   var receiver = Receiver.new(usual)
-  expect receiver.hear(flipped(s1, [150, 176, 212, 299])) is :repaired(0, seen) and seen.size == 47
-  expect receiver.known() == Known { length: 47, is_complete: true }
-  expect receiver.hear(s1) == :surplus
-  expect receiver.known() == Known { length: 47, is_complete: true }
+  expect hear(edit receiver, flipped(s1, [150, 176, 212, 299])) is :repaired(0, seen)
+    and seen.size == 47
+  expect known(receiver) == Known { length: 47, is_complete: true }
+  expect hear(edit receiver, s1) == :surplus
+  expect known(receiver) == Known { length: 47, is_complete: true }
   for frame in [s2, s3] {
-    expect receiver.hear(frame) == :conflicting
-    expect receiver.known() == Known { length: 47 }
+    expect hear(edit receiver, frame) == :conflicting
+    expect known(receiver) == Known { length: 47 }
   }
 }
 
@@ -407,71 +373,72 @@ test "a flight isn't complete if a stray frame disagrees with it, whichever come
   stray = frames_of(usual, 64, dendrites)[0]
 
   var early = Receiver.new(usual)
-  expect early.hear(stray) == :trusted(0, dendrites)
-  expect early.known() == Known { length: 10, is_complete: true }
-  for frame in [s1, s2, s3] { expect early.hear(frame) == :conflicting }
-  expect early.known() == Known { length: 10 }
+  expect hear(edit early, stray) == :trusted(0, dendrites)
+  expect known(early) == Known { length: 10, is_complete: true }
+  for frame in [s1, s2, s3] { expect hear(edit early, frame) == :conflicting }
+  expect known(early) == Known { length: 10 }
 
   var late = Receiver.new(usual)
-  for frame in [s1, s2, s3] { expect late.hear(frame) is :trusted(..) }
-  expect late.known() == Known { length: 100, is_complete: true }
-  expect late.hear(stray) == :conflicting and late.hear(s1) == :surplus
-  expect late.known() == Known { length: 100 }
+  for frame in [s1, s2, s3] { expect hear(edit late, frame) is :trusted(..) }
+  expect known(late) == Known { length: 100, is_complete: true }
+  expect hear(edit late, stray) == :conflicting and hear(edit late, s1) == :surplus
+  expect known(late) == Known { length: 100 }
 }
 
 test "the true last frame is conflicting after a burst has got a frame trusted far past it" {
   (s1, s2, s3) = stellar_frames()
   var receiver = Receiver.new(usual)
-  expect receiver.hear(changed(s1, 1, hex("51 A8 FE"))) is :repaired(350_727_569_408, _)
-  expect receiver.hear(s1) == :trusted(0, stellars(35))
-  expect receiver.hear(s2) == :trusted(35, stellars(35))
-  expect receiver.hear(s3) == :conflicting
-  expect receiver.known() == Known { missing: [Gap { first: 70, last: 350_727_569_407 }] }
+  expect hear(edit receiver, changed(s1, 1, hex("51 A8 FE"))) is :repaired(350_727_569_408, _)
+  expect hear(edit receiver, s1) == :trusted(0, stellars(35))
+  expect hear(edit receiver, s2) == :trusted(35, stellars(35))
+  expect hear(edit receiver, s3) == :conflicting
+  expect known(receiver) == Known { missing: [Gap { first: 70, last: 350_727_569_407 }] }
 }
 
 test "repeats are harmless, even repaired ones and those of the last frame" {
   var receiver = Receiver.new(usual)
-  expect receiver.hear(frame_c) is :trusted(..) and receiver.hear(frame_a) is :trusted(..)
-  expect receiver.hear(frame_c) == :surplus
-  expect receiver.hear(changed(frame_a, 8, [0x03])) == :surplus
-  expect receiver.hear(frame_b) == :trusted(5, seen_b)
-  expect receiver.known() == Known { length: 13, is_complete: true }
-  expect receiver.hear(frame_b) == :surplus
-  expect receiver.hear(changed(frame_c, 0, [0x00])) == :surplus
-  expect receiver.known() == Known { length: 13, is_complete: true }
+  expect hear(edit receiver, frame_c) is :trusted(..)
+    and hear(edit receiver, frame_a) is :trusted(..)
+  expect hear(edit receiver, frame_c) == :surplus
+  expect hear(edit receiver, changed(frame_a, 8, [0x03])) == :surplus
+  expect hear(edit receiver, frame_b) == :trusted(5, seen_b)
+  expect known(receiver) == Known { length: 13, is_complete: true }
+  expect hear(edit receiver, frame_b) == :surplus
+  expect hear(edit receiver, changed(frame_c, 0, [0x00])) == :surplus
+  expect known(receiver) == Known { length: 13, is_complete: true }
 }
 
 test "an overlap is conflicting, repaired or not, and the flight goes on but is never complete" {
   var receiver = Receiver.new(usual)
-  expect receiver.hear(frame_a) == :trusted(0, seen_a)
-  expect receiver.hear(frame_d) == :conflicting
-  expect receiver.hear(changed(frame_d, 5, [0x02])) == :conflicting
-  expect receiver.hear(frame_b) == :trusted(5, seen_b)
-  expect receiver.hear(frame_c) == :trusted(11, seen_c)
-  expect receiver.known() == Known { length: 13 }
+  expect hear(edit receiver, frame_a) == :trusted(0, seen_a)
+  expect hear(edit receiver, frame_d) == :conflicting
+  expect hear(edit receiver, changed(frame_d, 5, [0x02])) == :conflicting
+  expect hear(edit receiver, frame_b) == :trusted(5, seen_b)
+  expect hear(edit receiver, frame_c) == :trusted(11, seen_c)
+  expect known(receiver) == Known { length: 13 }
 }
 
 test "a frame whose indexes are all trusted is surplus, whatever its observations" {
   var receiver = Receiver.new(usual)
-  for frame in [frame_a, frame_b, frame_c] { expect receiver.hear(frame) is :trusted(..) }
-  expect receiver.hear(frame_d) == :surplus
-  expect receiver.known() == Known { length: 13, is_complete: true }
+  for frame in [frame_a, frame_b, frame_c] { expect hear(edit receiver, frame) is :trusted(..) }
+  expect hear(edit receiver, frame_d) == :surplus
+  expect known(receiver) == Known { length: 13, is_complete: true }
 }
 
 test "a trusted frame that comes again as the last is conflicting" {
   var receiver = Receiver.new(usual)
-  expect receiver.hear(frame_a) is :trusted(..)
-  expect receiver.hear(hex("01 00 00 00 00 00 00 00 01 00 20 02 90 91 81 EC")) == :conflicting
-  expect receiver.known() == Known {}
+  expect hear(edit receiver, frame_a) is :trusted(..)
+  expect hear(edit receiver, hex("01 00 00 00 00 00 00 00 01 00 20 02 90 91 81 EC")) == :conflicting
+  expect known(receiver) == Known {}
 }
 
 test "an empty frame past the end is conflicting, and so is a last frame with a new index" {
   empty = hex("00 00 00 00 00 0E 00 00 98 49 9A CE")
   longer = hex("01 00 00 00 00 0A 00 00 00 00 00 00 F7 D7 FC 49")
   var receiver = Receiver.new(usual)
-  expect receiver.hear(frame_c) is :trusted(..)
-  expect receiver.hear(each([empty, longer])) == :conflicting
-  expect receiver.known() == Known { missing: [Gap { first: 0, last: 10 }], length: 13 }
+  expect hear(edit receiver, frame_c) is :trusted(..)
+  expect hear(edit receiver, each([empty, longer])) == :conflicting
+  expect known(receiver) == Known { missing: [Gap { first: 0, last: 10 }], length: 13 }
 }
 
 type FewFlips = List<u16> where it.size <= 3
@@ -485,10 +452,11 @@ test "a flight's own frames never conflict, even with up to three flips in each"
   var receiver = Receiver.new(usual)
   for (pick, flips) in arrivals {
     frame = frames[pick % frames.size]
-    expect receiver.hear(flipped(frame, flips.map(bit => bit % (8 * frame.size)))) != :conflicting
+    expect hear(edit receiver, flipped(frame, flips.map(bit => bit % (8 * frame.size))))
+      != :conflicting
   }
 
-  for frame in frames { expect receiver.hear(frame) != :conflicting }
+  for frame in frames { expect hear(edit receiver, frame) != :conflicting }
   expect receiver.is_complete()
 }
 
@@ -499,22 +467,22 @@ test "a wrong dictionary that has the same check is trusted, with no repair" {
 
   ground = Dictionary.new(plain.counted([806, 34, 92, 18, 34, 0, 0]))
   var receiver = Receiver.new(ground)
-  expect receiver.hear(frame) == :trusted(0, classes([0, 0, 1, 0, 0, 0, 0, 0, 0]))
+  expect hear(edit receiver, frame) == :trusted(0, classes([0, 0, 1, 0, 0, 0, 0, 0, 0]))
 }
 
 test "a frame that's padded with zeros is doubtful, and doesn't keep out a copy of its own length" {
   (s1, s2, s3) = stellar_frames()
   var receiver = Receiver.new(usual)
-  for frame in [s1, s2] { expect receiver.hear(frame) is :trusted(..) }
-  expect s3.size == 57 and receiver.hear(s3 + List.filled(7, u8(0))) is :doubtful(..)
-  expect receiver.known() == Known {}
-  expect receiver.hear(s3) == :trusted(70, stellars(30))
-  expect receiver.known() == Known { length: 100, is_complete: true }
+  for frame in [s1, s2] { expect hear(edit receiver, frame) is :trusted(..) }
+  expect s3.size == 57 and hear(edit receiver, s3 + List.filled(7, u8(0))) is :doubtful(..)
+  expect known(receiver) == Known {}
+  expect hear(edit receiver, s3) == :trusted(70, stellars(30))
+  expect known(receiver) == Known { length: 100, is_complete: true }
 }
 
 test "a burst of 30 bits can be trusted with no repair" {
   var packet = stellar_frames().0
   for i, noise in hex("61 D8 F4 EE") { packet[58 + i] ^= noise }
   var receiver = Receiver.new(usual)
-  expect receiver.hear(packet) is :trusted(0, seen) and seen.size == 52
+  expect hear(edit receiver, packet) is :trusted(0, seen) and seen.size == 52
 }
