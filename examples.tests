@@ -1,4 +1,4 @@
-// The worked examples that the tests of frames share.
+// The worked examples that several test files share.
 
 import codec
 import ./tunstall { Dictionary, Frequencies, Shape }

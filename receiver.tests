@@ -9,6 +9,8 @@ import ./plain
 import ./plain_link { Ground, Link, Payload, flipped }
 import ./shapes { Frequencies }
 
+test "a new Reception is unreadable" { expect heard_in(Reception.new()) == :unreadable }
+
 test "a flight with no observations is complete with its one frame" {
   var receiver = Receiver.new(usual)
   expect known(receiver) == Known {}
@@ -56,6 +58,25 @@ test "a good check doesn't excuse a first byte over 1, or an unassigned word" {
   expect hear(edit receiver, link.seal(1, 0, plain.pack([682]))) == :doubtful([], [report])
   expect hear(edit receiver, link.seal(1, 0, plain.pack([4093, 0]))) == :doubtful([], [report])
   expect known(receiver) == Known {}
+}
+
+test "empty frames are trusted after a flight is complete, and it stays complete" {
+  var receiver = Receiver.new(usual)
+  for frame in [frame_a, frame_b, frame_c] { expect hear(edit receiver, frame) is :trusted(..) }
+  for _ in 0..2 {
+    expect hear(edit receiver, hex("00 00 00 00 00 0D 00 00 9A 0F 24 97")) == :trusted(13, [])
+  }
+
+  expect hear(edit receiver, hex("00 00 00 00 00 07 00 00 97 98 A1 41")) == :trusted(7, [])
+  expect known(receiver) == Known { length: 13, is_complete: true }
+}
+
+test "padding bits needn't be zero if the check covers them" {
+  var receiver = Receiver.new(usual)
+  expect hear(edit receiver, hex("01 00 00 00 00 00 00 2F F5 AC 8A 03"))
+    == :trusted(0, classes([0, 0]))
+  expect known(receiver) == Known { length: 2, is_complete: true }
+  expect hear(edit receiver, hex("01 00 00 00 00 00 00 20 65 13 97 92")) == :surplus
 }
 
 test "the fullest frame can start at the highest index" {

@@ -37,6 +37,16 @@ test "an overlap is conflicting, repaired or not, and the flight goes on but is 
   expect known(receiver) == Known { length: 13 }
 }
 
+test "a frame that conflicted is surplus once its indexes are all trusted" {
+  var receiver = Receiver.new(usual)
+  expect hear(edit receiver, frame_a) == :trusted(0, seen_a)
+  expect hear(edit receiver, frame_d) == :conflicting
+  expect hear(edit receiver, frame_b) == :trusted(5, seen_b)
+  expect hear(edit receiver, frame_d) == :surplus
+  expect hear(edit receiver, frame_c) == :trusted(11, seen_c)
+  expect known(receiver) == Known { length: 13 }
+}
+
 test "a trusted frame that comes again as the last is conflicting" {
   var receiver = Receiver.new(usual)
   expect hear(edit receiver, frame_a) is :trusted(..)

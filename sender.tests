@@ -36,6 +36,27 @@ test "a frame is handed over when an observation doesn't fit" {
   expect frames_of(usual, 16, flight) == [frame_a, frame_b, frame_c]
 }
 
+test "a size with a byte to spare gives the frames of the size below it" {
+  flight = classes([3, 4, 5])
+  last = hex("01 00 00 00 00 02 00 20 00 66 6F C6 F9")
+  expect frames_of(usual, each(13, 14), flight) == [
+    hex("00 00 00 00 00 00 00 00 00 4E 99 3E 93"),
+    hex("00 00 00 00 00 01 00 10 00 BC E7 4B A7"),
+    last,
+  ]
+
+  expect frames_of(usual, 15, flight) == [hex("00 00 00 00 00 00 00 00 01 00 00 DB 16 F2 23"), last]
+}
+
+test "two Senders can share an Outbox" {
+  var first = Sender.new(usual, 64), second = Sender.new(usual, 64), outbox = Outbox.new()
+  first.push(classes([0, 0]), edit outbox)
+  second.finish(edit outbox)
+  first.finish(edit outbox)
+  expect frames_in(outbox)
+    == [hex("01 00 00 00 00 00 00 00 5E 7D B7 5A"), hex("01 00 00 00 00 00 00 20 65 13 97 92")]
+}
+
 test "a flush hands over what's waiting, and a second does nothing" {
   var sender = Sender.new(usual, 64), outbox = Outbox.new()
   sender.push([:plate, :plate], edit outbox)

@@ -1,3 +1,4 @@
+import ./examples { classes, hex, usual }
 import ./helpers { skewed }
 import ./plain
 
@@ -122,4 +123,17 @@ test "the longest phrase fits however little room the decoder has left" {
     flight = List.filled(lead, Shape.needle) + List.filled(3 * 682, Shape.plate)
     expect decode(coder, encode(coder, flight)) == Decoded { observations: flight }
   }
+}
+
+test "bare streams can't be joined, and nothing reports it" {
+  stream = hex("00 00 00")
+  expect decode(usual, stream) == Decoded { observations: classes([3]) }
+  expect decode(usual, stream + stream) == Decoded { observations: classes([3, 3, 3]) }
+}
+
+test "a bare stream's padding bits are ignored" { expect decode(usual, hex("00 0F")) == Decoded {} }
+
+test "failures say what was wrong" {
+  expect "{NoFrequencies {}}" == "a dictionary needs at least one class whose frequency isn't zero"
+  expect "{FlightTooLong {}}" == "a flight has to have fewer than 2^40 observations"
 }
