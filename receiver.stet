@@ -159,40 +159,51 @@ fn Receiver.judge(edit self, packet: [u8], edit decoded: Decoded) -> Kind {
   if not frame.is_intact or not decoded.damage.is_empty() { return :doubtful }
 
   end = frame.first + decoded.observations.size
-  if @admit(frame.is_last, frame.first, end) { return :trusted(frame.first) }
-  if @already_has(frame.is_last, frame.first, end) { return :surplus }
-
-  @has_conflict = true
-  :conflicting
+  @judge_sound(SoundFrame { is_last: frame.is_last, start: frame.first, end })
 }
 
-// Records a sound frame that has the indexes from `start` up to `end`, if it can be trusted.
-fn Receiver.admit(edit self, is_last: Bool, start: Index, end: Int) -> Bool {
-  require start <= end < horizon
+// All that a sound frame is judged by. It has the indexes from `start` up to `end`.
+data SoundFrame { is_last: Bool, start: Index, end: Int } where start <= end < horizon
 
-  spec extent = Extent { is_last, start, end }
-  claim result == not is_refused(old @trusted, extent)
-  claim identical(@dictionary, old @dictionary) and @has_conflict == old @has_conflict
-  claim if result { @trusted == old @trusted + [extent] } else { identical(self, old self) }
+// Decides whether a sound frame is trusted, surplus or conflicting, and records what that changes.
+// It follows the rules `is_refused` and `could_be_repeat`, with no list of the trusted frames.
+fn Receiver.judge_sound(edit self, frame: SoundFrame) -> Kind {
+  spec extent = Extent { is_last: frame.is_last, start: frame.start, end: frame.end }
+  claim if not is_refused(old @trusted, extent) {
+    result == :trusted(frame.start) and @trusted == old @trusted + [extent]
+  } else {
+    @trusts_same_as(old self)
+      and result == if could_be_repeat(old @trusted, extent) { Kind.surplus } else { :conflicting }
+  }
 
-  if @length() is some(length) and (is_last or end > length) { return false }
-  if is_last and end < @coverage.reach { return false }
-  if not @coverage.add(start, end) { return false }
+  claim identical(@dictionary, old @dictionary)
+  claim @has_conflict == (old @has_conflict or result is :conflicting)
 
-  if is_last { @has_last = true }
-  @trusted = proof_only(@trusted + [extent])
-  true
+  // `add` both tests that the indexes are all new and records them, which saves a second search.
+  ending = @ending_of(frame)
+  if (ending is :fits | :gives_length) and @coverage.add(frame.start, frame.end) {
+    if frame.is_last { @has_last = true }
+    @trusted = proof_only(@trusted + [extent])
+    :trusted(frame.start)
+  } else if (ending is :fits | :repeats_length) and @coverage.has_all(frame.start, frame.end) {
+    :surplus
+  } else {
+    @has_conflict = true
+    :conflicting
+  }
 }
 
-// Whether a frame's indexes have all been trusted, and its end agrees with the length.
-fn Receiver.already_has(self, is_last: Bool, start: Index, end: Int) -> Bool {
-  require end < horizon
+// How a sound frame's end compares with what's known of the flight's. Only a last frame gives or
+// repeats a length.
+type Ending = fits | gives_length | repeats_length | disagrees
 
-  claim result == could_be_repeat(@trusted, Extent { is_last, start, end })
-
-  if is_last and @length() != end { return false }
-  if @length() is some(length) and end > length { return false }
-  @coverage.has_all(start, end)
+fn Receiver.ending_of(self, frame: SoundFrame) -> Ending {
+  match (frame.is_last, @length()) {
+    (false, none) => :fits
+    (false, some(length)) => if frame.end <= length { :fits } else { :disagrees }
+    (true, none) => if frame.end >= @coverage.reach { :gives_length } else { :disagrees }
+    (true, some(length)) => if frame.end == length { :repeats_length } else { :disagrees }
+  }
 }
 
 // The ranges that no trusted frame has brought, in order, up to the furthest that one reaches.
