@@ -74,8 +74,18 @@ fn try_flips(
   trial.extend(packet)
   for bit in bits { trial[bit / 8] ^= u8(1) << (7 - bit % 8) }
 
-  proof reports_are_for_unassigned(dictionary, trial)
-  framing.split(seed, trial) is some(parts)
+  is_sound_without_decoding(dictionary, seed, trial)
+}
+
+// A Receiver learns this by decoding, since it wants the observations anyway. A repair may try many
+// frames and wants none of theirs, which can be hundreds for each word, so it only looks words up.
+fn is_sound_without_decoding(dictionary: Dictionary, seed: u32, packet: [u8]) -> Bool {
+  proved require seed == seed_of(dictionary)
+
+  claim result == is_sound(dictionary, packet)
+
+  proof reports_are_for_unassigned(dictionary, packet)
+  framing.split(seed, packet) is some(parts)
     and parts.is_intact
     and is_all_assigned(dictionary, parts.stream)
 }
