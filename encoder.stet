@@ -4,8 +4,8 @@ import parallel
 import ./dictionary { Dictionary, all_assigned, phrases_of, step_adds_shape }
 import ./hops { Layout }
 import ./packing {
-  Word, append_words, is_packed, is_padded, pack_pair, pack_pairs, pair_size, slotted, unpacked,
-  word_in,
+  Word, append_words, is_packed, is_padded, pack_lone_word, pack_pair, pack_pairs, pair_size,
+  slotted, unpacked, word_in,
 }
 import ./shapes { Shape }
 import ./steps { Trail, along_join, trail }
@@ -98,7 +98,7 @@ pub fn Encoder.finish(take self, edit stream: List<u8>) {
   if @waiting == 1 {
     stream.extend(pack_pair(word_in(@slots, 0), closing))
   } else {
-    stream.extend(pack_pair(closing, 0)[..2])
+    stream.extend(pack_lone_word(closing))
   }
 }
 
@@ -165,7 +165,7 @@ fn encode_on_all_cores(
   }
 
   append_shares(edit stream, finished)
-  append_words(edit stream, pack_pair(place.closing_word(dictionary.hops), 0)[..2])
+  append_words(edit stream, pack_lone_word(place.closing_word(dictionary.hops)))
   stream
 }
 
@@ -292,8 +292,8 @@ fn Share.encode(edit self, dictionary: Dictionary, start: Place, observations: [
   writer.place = start
   bytes.clear()
   writer.push(observations, edit bytes)
-  proof packing.unpacked_join(bytes, pack_pair(word_in(writer.slots, 0), 0)[..2])
-  if writer.waiting == 1 { bytes.extend(pack_pair(word_in(writer.slots, 0), 0)[..2]) }
+  proof packing.unpacked_join(bytes, pack_lone_word(word_in(writer.slots, 0)))
+  if writer.waiting == 1 { bytes.extend(pack_lone_word(word_in(writer.slots, 0))) }
   self = Share { start, end: writer.place, bytes }
 }
 

@@ -10,6 +10,9 @@ pub type Word = u16 where it < word_count
 // Two words fill three bytes exactly.
 pub const pair_size = 3
 
+// A word with no other to pair with takes two, and the last four bits are padding.
+pub const lone_word_size = 2
+
 // Words wait to be packed in slots of two bytes, lowest first. A slot's top four bits are ignored.
 pub const slot_size = 2
 
@@ -91,9 +94,14 @@ inline fn pack_group(slots: [u8]) -> [u8; group_size / 2 * pair_size] {
 
 pub fn pack_pair(first: Word, second: Word) -> [u8; pair_size] {
   claim unpacked(result) == [first, second]
-  claim if second == 0 { is_packed(result[..2], [first]) }
 
   [u8(first / 16), u8(first % 16 * 16 + second / 256), u8(second % 256)]
+}
+
+pub fn pack_lone_word(word: Word) -> [u8; lone_word_size] {
+  claim is_packed(result, [word])
+
+  [u8(word / 16), u8(word % 16 * 16)]
 }
 
 // Appends the words that are packed in `more` to those in `out`. If those are odd in number, the

@@ -2,6 +2,7 @@ import ./plain
 
 test "the packing, worked by hand" {
   expect pack_pair(0xabc, 0xdef) == [0xab, 0xcd, 0xef]
+  expect pack_lone_word(0x123) == [0x12, 0x30]
 
   bytes = [u8(0xab), 0xcd, 0xef, 0x12, 0x30]
   expect List.filled_by(words_in(bytes.size), i => word_at(bytes, i)) == [0xabc, 0xdef, 0x123]
@@ -29,7 +30,7 @@ test "words are packed the same however they're split up" (batches: List<List<Wo
     waiting.remove_range(0, waiting.size / 2 * 2)
   }
 
-  if waiting is [last] { bytes.extend(pack_pair(last, 0)[..2]) }
+  if waiting is [last] { bytes.extend(pack_lone_word(last)) }
   expect bytes == plain.pack(batches.flatten().map(word => Int(word)))
 }
 

@@ -5,7 +5,7 @@ import ./dictionary { Dictionary }
 import ./encoder
 import ./framing { Index, check_size, header_size, index_limit, largest_frame }
 import ./outbox { Outbox }
-import ./packing { Word, append_words, is_packed, pack_pair, pair_size, unpacked, words_in }
+import ./packing { Word, append_words, is_packed, pack_lone_word, pair_size, unpacked, words_in }
 import ./shapes { Shape }
 import ./steps { trail }
 import ./tree { Branch, edge_from }
@@ -163,5 +163,5 @@ fn append_word(edit stream: List<u8>, word: Word) {
 
   claim is_packed(stream, unpacked(old stream) + [word])
 
-  append_words(edit stream, pack_pair(word, 0)[..2])
+  append_words(edit stream, pack_lone_word(word))
 }
