@@ -3,7 +3,7 @@
 
 import crc { crc32_of }
 import ./dictionary { Dictionary }
-import ./packing { pair_size }
+import ./packing { lone_word_size, pair_size }
 import ./shapes { Shape }
 import ./tree { branch_count }
 
@@ -13,6 +13,8 @@ part proofs/framing
 pub const header_size = 6
 pub const check_size = 4
 
+// A frame with no observations still has a closing word.
+pub const shortest_frame = header_size + lone_word_size + check_size
 pub const largest_frame = 1024
 
 pub const index_limit = 1 << 40
@@ -66,8 +68,8 @@ pub fn split(seed: u32, packet: [u8]) -> Parts? {
       and parts.stream == stream_in(packet)
   }
 
+  if packet.size < shortest_frame or packet.size > largest_frame { return none }
   end = packet.size - check_size
-  if end <= header_size or packet.size > largest_frame { return none }
   stream = packet[header_size..end]
   if stream.size % pair_size == 1 { return none }
 

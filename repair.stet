@@ -4,7 +4,7 @@ import ./blind_spots { Mimic, are_all_known, mimics }
 import ./decoder { phrase_at }
 import ./dictionary { Dictionary }
 import ./flips { are_few, bit_with, exponent, flipped, lone_flip, mismatch, power }
-import ./framing { is_readable, largest_frame, seed_of, stream_in }
+import ./framing { is_readable, largest_frame, seed_of, shortest_frame, stream_in }
 import ./judging {
   is_sound, is_sound_after_three, is_three_from_sound, mending_bit, reading_of, repair_of,
 }
@@ -14,7 +14,7 @@ part proofs/repair
 
 // Returns whether a readable packet can be repaired. If so, `frame` holds what was sent.
 pub fn mend(dictionary: Dictionary, seed: u32, packet: [u8], edit frame: List<u8>) -> Bool {
-  require 12 <= packet.size <= largest_frame
+  require shortest_frame <= packet.size <= largest_frame
   proved require seed == seed_of(dictionary), is_readable(packet), not is_sound(dictionary, packet)
 
   claim if are_all_known() {
@@ -41,7 +41,7 @@ fn is_mimicked(
   n: Size,
   edit trial: List<u8>,
 ) -> Bool {
-  require 12 <= packet.size <= largest_frame
+  require shortest_frame <= packet.size <= largest_frame
   proved require seed == seed_of(dictionary)
 
   claim result == has_sound_mimic(dictionary, packet, n)

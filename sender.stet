@@ -10,16 +10,17 @@ import ./shapes { Shape }
 import ./steps { trail }
 import ./tree { Branch, edge_from }
 
-// One observation may take two words, which are its own and the closing word.
-const smallest_size = header_size + pair_size + check_size
+// The least size that a Sender can be held to. It's a byte more than the shortest frame, since one
+// observation may take two words, which are its own and the closing word.
+const least_size_limit = header_size + pair_size + check_size
 
-type FrameSize = Int where smallest_size <= it <= largest_frame
+type FrameSize = Int where least_size_limit <= it <= largest_frame
 
 pub data BadFrameSize { size: Int }
 
 BadFrameSize is Shown {
   fn text(self) -> Text {
-    "the largest frame size has to be from {smallest_size} to {largest_frame} bytes, not {@size}"
+    "the largest frame size has to be from {least_size_limit} to {largest_frame} bytes, not {@size}"
   }
 }
 
