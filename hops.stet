@@ -5,7 +5,9 @@
 
 import ./packing { Word, word_count }
 import ./shapes { Frequencies, Shape, shape_count }
-import ./steps as plain { Step, Trail, run_of, trail }
+import ./steps {
+  Step, Trail, are_steps_of, full_run_makes_one_word, run_grows, run_of, runs_join, trail,
+}
 import ./tree { Branch, Edge, branch_count, edge_count, edge_from }
 
 part proofs/hops
@@ -89,13 +91,13 @@ pub spec fn Layout.is_hop(self, start: Branch, run: Int, shape: Shape, hop: Hop)
 
 internal fn Hops.new(frequencies: Frequencies, extended: [Edge], steps: [Step]) -> Hops {
   require extended.size == branch_count - 1, steps.size == edge_count
-  proved require plain.are_steps_of(steps, extended), tree.is_greedy(frequencies, extended)
+  proved require are_steps_of(steps, extended), tree.is_greedy(frequencies, extended)
 
   claim result.layout.steps == steps
 
   common = frequencies.commonest()
   full_run = full_run_of(common, proof_only(extended), steps)
-  proof plain.full_run_makes_one_word(frequencies, extended, steps, common, full_run)
+  proof full_run_makes_one_word(frequencies, extended, steps, common, full_run)
   (bases, base_of) = find_bases(common, full_run, extended)
   layout: ProofOnly<Layout> = proof_only(Layout { steps, common, full_run, bases })
   proof bases_are_named(layout, extended, base_of)
@@ -151,7 +153,7 @@ fn find_bases(common: Shape, full_run: Int, extended: [Edge]) -> (List<Branch>, 
 fn full_run_of(common: Shape, extended: ProofOnly<List<Edge>>, steps: [Step]) -> Int {
   require steps.size == edge_count
 
-  proved require plain.are_steps_of(steps, extended)
+  proved require are_steps_of(steps, extended)
 
   claim 1 <= result <= branch_count
   claim trail(steps, 0, run_of(common, result - 1)).words.size == 0
@@ -167,7 +169,7 @@ fn full_run_of(common: Shape, extended: ProofOnly<List<Edge>>, steps: [Step]) ->
   }
 
   // Every step leads to a later branch, and there's none after this one.
-  proof plain.run_grows(steps, 0, common, branch_count - 1)
+  proof run_grows(steps, 0, common, branch_count - 1)
   branch_count
 }
 

@@ -55,7 +55,7 @@ spec fn Layout.is_spot(self, start: Branch, run: Int, spot: Spot) -> Bool {
 }
 
 proof fn bases_are_named(layout: Layout, extended: [Edge], base_of: [Base]) {
-  require plain.are_steps_of(layout.steps, extended), base_of.size == branch_count
+  require are_steps_of(layout.steps, extended), base_of.size == branch_count
   require are_bases(layout.common, layout.full_run, extended, layout.bases, base_of)
 
   claim layout.branch_at(0) == 0
@@ -96,7 +96,7 @@ proof fn spot_gives_hop(
     layout.is_hop(start, run, shape, spot.land(step, next))
   }
 
-  plain.runs_join(layout.steps, start, layout.common, run - spot.run, spot.run)
+  runs_join(layout.steps, start, layout.common, run - spot.run, spot.run)
 }
 
 proof fn spot_moves_on(layout: Layout, start: Branch, run: Int, spot: Spot) {
@@ -107,8 +107,8 @@ proof fn spot_moves_on(layout: Layout, start: Branch, run: Int, spot: Spot) {
 
   claim layout.is_spot(start, run + 1, spot.after(layout.steps[edge_from(spot.at, layout.common)]))
 
-  plain.runs_join(layout.steps, start, layout.common, run - spot.run, spot.run)
-  plain.runs_join(layout.steps, start, layout.common, run + 1, layout.full_run - run - 1)
+  runs_join(layout.steps, start, layout.common, run - spot.run, spot.run)
+  runs_join(layout.steps, start, layout.common, run + 1, layout.full_run - run - 1)
 }
 
 proof fn hop_is_in_table(
