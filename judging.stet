@@ -1,10 +1,10 @@
 // The plain rules for judging a packet, which look at every frame that has been trusted. The
 // receiver's claims say that it follows these.
 
-import ./decoder { Reading }
 import ./dictionary { Dictionary }
 import ./flips { are_few, flipped }
 import ./framing { is_readable, number_in, passes_check, seed_of, stream_in }
+import ./readings { Reading }
 
 // What a packet's stream decodes to.
 internal spec fn reading_of(dictionary: Dictionary, packet: [u8]) -> Reading {

@@ -4,12 +4,12 @@
 import ./blind_spots
 import ./coverage { is_in_gap }
 import ./cutting { Cutting, fits, frame_of }
-import ./decoder { Reading, phrase_at, phrases_before, reports, unassigned_before }
 import ./encoder
 import ./flips { are_few, flipped }
 import ./framing { index_limit, stream_in }
 import ./judging { Extent, extent_of, is_sound, is_three_from_sound, reading_of, repair_of }
 import ./packing { bit_at, pair_size, unpacked, words_in }
+import ./readings { Reading, phrase_at, phrases_before, reports, unassigned_before }
 import ./repair
 import ./shapes
 import ./steps { Trail }
@@ -37,7 +37,7 @@ pub fn round_trip(dictionary: Dictionary, observations: [Shape]) -> Bool {
 
   stream = tunstall.encode(dictionary, observations)
   spec body = unpacked(stream)[..unpacked(stream).size - 1]
-  proof decoder.no_reports_if_assigned(Reading {}, dictionary, body, 0)
+  proof readings.no_reports_if_assigned(Reading {}, dictionary, body, 0)
   decoded = tunstall.decode(dictionary, stream)
   decoded.observations == observations and decoded.damage.is_empty()
 }
@@ -150,7 +150,7 @@ pub fn decode_in_pieces(dictionary: Dictionary, stream: [u8], sizes: [Size]) -> 
     done += piece.size
   }
 
-  proof decoder.ends_after_pairs(Reading {}, dictionary, stream, reader.words_done / 2, 0)
+  proof readings.ends_after_pairs(Reading {}, dictionary, stream, reader.words_done / 2, 0)
   reader.finish(edit decoded)
   proof reading_says_all(decoded, tunstall.decode(dictionary, stream))
   decoded
@@ -350,7 +350,7 @@ pub fn receive_flipped(
     and doubtful.guesses == kept_before(dictionary, stream_in(frame), stream_in(packet), count)
 
   proof repair.more_flips_are_not_repaired(dictionary, frame, bits)
-  proof decoder.reading_is_word_by_word(dictionary, stream_in(packet))
+  proof readings.reading_is_word_by_word(dictionary, stream_in(packet))
   proof intact_words_are_kept(dictionary, stream_in(frame), stream_in(packet), count)
   var reception = Reception.new()
   receiver.receive(packet, edit reception)

@@ -2,13 +2,15 @@
 
 import ./blind_spots
 import ./coverage { Coverage, Gap, are_apart, horizon, is_in_gap }
-import ./decoder { Damage, Decoded, decode_into }
+import ./damage { Damage }
+import ./decoder { Decoded, decode_into }
 import ./dictionary { Dictionary }
 import ./framing { Index }
 import ./judging {
   Extent, brings, could_be_repeat, extent_of, is_furthest, is_sound, is_refused, reading_of,
   repair_of,
 }
+import ./readings
 import ./repair
 import ./shapes { Shape }
 
@@ -253,7 +255,7 @@ internal spec fn is_right(verdict: Verdict, receiver: Receiver, packet: [u8]) ->
   if not framing.is_readable(packet) {
     verdict is :unreadable
   } else if not is_sound(dictionary, packet) {
-    verdict is :doubtful(frame) and decoder.reading(frame.guesses, frame.damage) == reading
+    verdict is :doubtful(frame) and readings.reading(frame.guesses, frame.damage) == reading
   } else if is_refused(receiver.trusted, extent) {
     if could_be_repeat(receiver.trusted, extent) {
       verdict is :surplus

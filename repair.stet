@@ -1,7 +1,6 @@
 // Puts right a frame that has one flipped bit.
 
 import ./blind_spots { Mimic, are_all_known, mimics }
-import ./decoder { phrase_at }
 import ./dictionary { Dictionary }
 import ./flips { are_few, bit_with, exponent, flipped, lone_flip, mismatch, power }
 import ./framing { is_readable, largest_frame, seed_of, shortest_frame, stream_in }
@@ -9,6 +8,7 @@ import ./judging {
   is_sound, is_sound_after_three, is_three_from_sound, mending_bit, reading_of, repair_of,
 }
 import ./packing { word_at, words_in }
+import ./readings { phrase_at }
 
 part proofs/repair
 
@@ -92,7 +92,7 @@ fn is_sound_without_decoding(dictionary: Dictionary, seed: u32, packet: [u8]) ->
 
 // Whether each word of a whole stream has a phrase.
 fn is_all_assigned(dictionary: Dictionary, stream: [u8]) -> Bool {
-  proved require decoder.is_complete(stream.size)
+  proved require readings.is_complete(stream.size)
 
   claim result == are_assigned(dictionary, stream, words_in(stream.size))
 

@@ -7,11 +7,13 @@ pub module
 must only panic explicitly
 
 import ./coverage
+import ./damage
 import ./decoder
 import ./dictionary as dictionaries
 import ./encoder
 import ./outbox
 import ./packing
+import ./readings
 import ./receiver
 import ./sender
 import ./shapes
@@ -25,8 +27,8 @@ pub type Word = packing.Word
 pub type Encoder = encoder.Encoder
 pub type Decoder = decoder.Decoder
 pub type Decoded = decoder.Decoded
-pub type Damage = decoder.Damage
-pub type Cause = decoder.Cause
+pub type Damage = damage.Damage
+pub type Cause = damage.Cause
 pub type Sender = sender.Sender
 pub type Outbox = outbox.Outbox
 pub type BadFrameSize = sender.BadFrameSize
@@ -57,17 +59,17 @@ pub fn decode(dictionary: Dictionary, stream: [u8]) -> Decoded {
 
   // The observations are the words' own phrases, in order, and nothing else.
   spec count = packing.words_in(stream.size)
-  claim result.observations == decoder.phrases_before(dictionary, stream, count)
+  claim result.observations == readings.phrases_before(dictionary, stream, count)
 
   // Each unassigned word is reported, and nothing else is, apart from an impossible length.
-  claim decoder.reports(result.damage)
-    == decoder.unassigned_before(dictionary, stream, count)
-      + if decoder.is_complete(stream.size) {
+  claim readings.reports(result.damage)
+    == readings.unassigned_before(dictionary, stream, count)
+      + if readings.is_complete(stream.size) {
         []
       } else {
         [(Cause.incomplete_word, count, result.observations.size)]
       }
 
-  proof decoder.reading_is_word_by_word(dictionary, stream)
+  proof readings.reading_is_word_by_word(dictionary, stream)
   decoder.decode(dictionary, stream)
 }

@@ -61,7 +61,7 @@ proof fn push_reads_on(
   front = bytes[..pairs * pair_size]
   packing.unpacked_split(bytes, pairs)
   packing.unpacked_join(front, pending)
-  decoder.readings_join(Reading {}, dictionary, unpacked(front), words, 0)
+  readings.readings_join(Reading {}, dictionary, unpacked(front), words, 0)
 }
 
 proof fn reading_says_all(one: Decoded, other: Decoded) {

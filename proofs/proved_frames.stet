@@ -18,7 +18,7 @@ proof fn frame_reads_back(
   words = encoder.words_for(dictionary, observations)
   framing.sealed_reads_back(framing.seed_of(dictionary), is_last, first, packing.packed(words))
   encoder.words_spell_observations(dictionary, observations)
-  decoder.no_reports_if_assigned(Reading {}, dictionary, words[..words.size - 1], 0)
+  readings.no_reports_if_assigned(Reading {}, dictionary, words[..words.size - 1], 0)
 }
 
 // Whether a sender is right to be in this state once it has been given flight[..done].

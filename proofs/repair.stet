@@ -14,7 +14,7 @@ proof fn reports_are_for_unassigned(dictionary: Dictionary, packet: [u8]) {
   }
 
   if is_readable(packet) {
-    decoder.reading_is_word_by_word(dictionary, stream)
+    readings.reading_is_word_by_word(dictionary, stream)
     none_are_unassigned(dictionary, stream, words_in(stream.size))
   }
 }
@@ -23,7 +23,7 @@ proof fn none_are_unassigned(dictionary: Dictionary, stream: [u8], count: Int) {
   require stream.size <= 1024, count >= 0
   decreases count
 
-  claim (decoder.unassigned_before(dictionary, stream, count).size == 0)
+  claim (readings.unassigned_before(dictionary, stream, count).size == 0)
     == are_assigned(dictionary, stream, count)
 
   if count > 0 { none_are_unassigned(dictionary, stream, count - 1) }
