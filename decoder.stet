@@ -105,7 +105,7 @@ pub simd fn Decoder.push(edit self, bytes: [u8], edit decoded: Decoded) {
   // The list is grown with the common shape ahead of the phrases, and what's left is cut off.
   var at = decoded.observations.size, done = 0
   make_room(@dictionary.stamps, edit decoded.observations, at, 1 + pairs)
-  at = write_pair(
+  at = write_pair_with_room(
     @dictionary,
     split_pair(@held),
     @words_done,
@@ -123,7 +123,7 @@ pub simd fn Decoder.push(edit self, bytes: [u8], edit decoded: Decoded) {
       make_room(@dictionary.stamps, edit decoded.observations, at, pairs - done)
     }
 
-    (next, end) = write_pairs(
+    (next, end) = write_pairs_until_full(
       @dictionary,
       rest,
       done,

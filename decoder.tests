@@ -69,12 +69,12 @@ test "any bytes are decoded as the plain coder would" (bytes: List<u8>) {
   decoded = decode(skewed, bytes)
   expect decoded.observations == joined(phrases)
 
-  var gaps = List<(Int, Int)>()
+  var places = List<(Int, Int)>()
   for index, phrase in phrases {
-    if phrase is none { gaps.push((index, joined(phrases[..index]).size)) }
+    if phrase is none { places.push((index, joined(phrases[..index]).size)) }
   }
 
-  expect decoded.damage.map(damage => (Int(damage.word_index), Int(damage.position))) == gaps
+  expect decoded.damage.map(damage => (Int(damage.word_index), Int(damage.position))) == places
 }
 
 // Judges by the phrases that were sent, and takes no view of what a spoiled word should yield.
@@ -133,7 +133,7 @@ test "a damaged stream of any length is decoded the same in pieces of any size" 
   }
 }
 
-test "a gap's position is in the observations that came with it" {
+test "a report's position is in the observations that came with it" {
   stream = plain.pack([7, 8, 9, 4095, 0])
   var reader = Decoder.new(skewed), first = Decoded {}, second = Decoded {}
   reader.push(stream[..4], edit first)

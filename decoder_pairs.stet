@@ -1,10 +1,13 @@
 // The decoder's inner loops, which write the phrases of a pair of words at a time.
+//
+// The first two cope with any words. They write by stamps where they can, which is quick, and
+// otherwise by copying.
 
 part of decoder
 
 // Writes the phrases of the pairs from `from` on, for as long as they fit in out[start..], which
 // has to hold only the common shape. Returns the next pair, and where its phrases would go.
-inline fn write_pairs(
+inline fn write_pairs_until_full(
   dictionary: Dictionary,
   bytes: [u8],
   from: Size,
@@ -35,7 +38,8 @@ inline fn write_pairs(
     decreases pairs - pair
 
     spec so_far = reading(out[..at], damage)
-    (next, written) = stamp_pairs(dictionary, bytes, pair, edit out[at..].first_items(window_size))
+    (next, written) =
+      write_pairs_by_stamps(dictionary, bytes, pair, edit out[at..].first_items(window_size))
     prove out[..at + written]
       == so_far.observations + phrases_of(dictionary, pairs_in(bytes, pair, next))
     proof no_reports_if_assigned(
@@ -50,7 +54,7 @@ inline fn write_pairs(
     if pair == pairs { break }
     proof pairs_join(before, dictionary, bytes, from, pair, pair + 1, words_before)
     prove pairs_in(bytes, pair, pair + 1) == [pair_at(bytes, pair).0, pair_at(bytes, pair).1]
-    at = copy_pair(
+    at = write_pair_by_copying(
       dictionary,
       pair_at(bytes, pair),
       words_before + 2 * pair,
@@ -64,7 +68,31 @@ inline fn write_pairs(
   (pair, at)
 }
 
-inline fn stamp_pairs(
+// Writes one pair's phrases, where there's room for any pair's. Returns where they end.
+inline fn write_pair_with_room(
+  dictionary: Dictionary,
+  words: (Word, Word),
+  word_index: Int,
+  edit out: [Shape],
+  at: Size,
+  edit damage: List<Damage>,
+) -> Size {
+  proved require is_blank(out, at, dictionary.stamps.common), 0 <= word_index < 1 << 61
+  proved require at + 2 * dictionary.stamps.longest <= out.size
+
+  claim is_blank(out, result, dictionary.stamps.common)
+  claim reading(out[..result], damage)
+    == reading((old out)[..at], old damage).after(dictionary, [words.0, words.1], word_index)
+
+  written = dictionary.stamps.write(words.0, words.1, edit out[at..].first_items(window_size), 0)
+    else return write_pair_by_copying(dictionary, words, word_index, edit out, at, edit damage)
+      else never
+  at + written
+}
+
+// The quick way, which stops at a word that has no stamp, or near the end of the window. Returns
+// the next pair, and where its phrases would go.
+inline fn write_pairs_by_stamps(
   dictionary: Dictionary,
   bytes: [u8],
   from: Size,
@@ -90,28 +118,9 @@ inline fn stamp_pairs(
   (pairs, at)
 }
 
-inline fn write_pair(
-  dictionary: Dictionary,
-  words: (Word, Word),
-  word_index: Int,
-  edit out: [Shape],
-  at: Size,
-  edit damage: List<Damage>,
-) -> Size {
-  proved require is_blank(out, at, dictionary.stamps.common), 0 <= word_index < 1 << 61
-  proved require at + 2 * dictionary.stamps.longest <= out.size
-
-  claim is_blank(out, result, dictionary.stamps.common)
-  claim reading(out[..result], damage)
-    == reading((old out)[..at], old damage).after(dictionary, [words.0, words.1], word_index)
-
-  written = dictionary.stamps.write(words.0, words.1, edit out[at..].first_items(window_size), 0)
-    else return copy_pair(dictionary, words, word_index, edit out, at, edit damage) else never
-  at + written
-}
-
-// The slow way, which copes with any word, and needs no spare room. Returns where the phrases end.
-fn copy_pair(
+// The slow way, which copes with any word, and needs no spare room. Returns where the phrases end,
+// or none if they don't fit.
+fn write_pair_by_copying(
   dictionary: Dictionary,
   words: (Word, Word),
   word_index: Int,

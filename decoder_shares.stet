@@ -23,25 +23,25 @@ fn decode_on_all_cores(dictionary: Dictionary, stream: [u8], share_size: u16) ->
   // the ending.
   var observations = List.filled(total + 2 * Int(dictionary.stamps.longest), Shape.plate)
   observations.truncate(total)
-  gaps = decode_shares(dictionary, shares, bounds, edit observations)
+  damage_by_share = decode_shares(dictionary, shares, bounds, edit observations)
 
   var damage = List<Damage>()
-  for i, share_gaps in gaps {
+  for i, share_damage in damage_by_share {
     spec done = min(i * share_size, pairs)
 
     invariant reading(observations[..bounds[i]], damage)
       == Reading {}.after(dictionary, pairs_in(stream, 0, done), 0)
 
     spec so_far = reading(observations[..bounds[i]], damage)
-    spec own = reading(observations[bounds[i]..bounds[i + 1]], share_gaps)
+    spec own = reading(observations[bounds[i]..bounds[i + 1]], share_damage)
     prove shares[i].is_cut_from(stream, share_size, i) and own == shares[i].reading(dictionary)
     proof share_carries_on(dictionary, stream, share_size, i, shares[i])
     prove observations[..bounds[i + 1]] == so_far.observations + own.observations
-    prove every k, gap in share_gaps {
-      gap.position == own.reports[k].2 and gap.position <= bounds[i + 1] - bounds[i]
+    prove every k, report in share_damage {
+      report.position == own.reports[k].2 and report.position <= bounds[i + 1] - bounds[i]
     }
 
-    add_gaps(edit damage, share_gaps, bounds[i])
+    add_damage(edit damage, share_damage, bounds[i])
   }
 
   prove shares.size * share_size >= pairs
@@ -133,7 +133,8 @@ simd fn decode_share(dictionary: Dictionary, share: Share, edit out: [Shape]) ->
 
   if dictionary.stamps.common != :plate { out.fill(dictionary.stamps.common) }
   var damage = List<Damage>()
-  (_done, _) = write_pairs(dictionary, share.bytes, 0, share.words_before, edit out, 0, edit damage)
+  (_done, _) =
+    write_pairs_until_full(dictionary, share.bytes, 0, share.words_before, edit out, 0, edit damage)
   proof next_pair_fits(dictionary, share.bytes, _done, pairs_before_end(share.bytes.size))
 
   // It only stops early for lack of room, and `out` was measured for all of the share's phrases.
@@ -141,13 +142,13 @@ simd fn decode_share(dictionary: Dictionary, share: Share, edit out: [Shape]) ->
   damage
 }
 
-// Appends the gaps of a share whose phrases start at `start`.
-fn add_gaps(edit damage: List<Damage>, gaps: [Damage], start: Size) {
-  proved require every gap in gaps { start + gap.position <= 1 << 56 }
+// Appends the reports of a share whose phrases start at `start`.
+fn add_damage(edit damage: List<Damage>, share_damage: [Damage], start: Size) {
+  proved require every report in share_damage { start + report.position <= 1 << 56 }
 
-  claim reports(damage) == reports(old damage) + moved(reports(gaps), start)
+  claim reports(damage) == reports(old damage) + moved(reports(share_damage), start)
 
-  for gap in gaps {
-    damage.push(Damage { ..gap, position: start + gap.position })
+  for report in share_damage {
+    damage.push(Damage { ..report, position: start + report.position })
   }
 }

@@ -9,14 +9,14 @@ import ./shapes { Shape }
 part proofs/readings
 
 // Whether whole words fill this many bytes, apart from at most four bits of padding.
-internal spec fn is_complete(size: Int) -> Bool { size > 0 and size * 8 % 12 <= 4 }
+internal spec fn is_possible_length(size: Int) -> Bool { size > 0 and size * 8 % 12 <= 4 }
 
 // What a stream's word means. That depends only on its own twelve bits, and on whether it's the
 // last.
 internal spec fn phrase_at(dictionary: Dictionary, stream: [u8], index: Int) -> [Shape]? {
   if index < 0 or index >= words_in(stream.size) { return none }
   word = word_at(stream, index)
-  is_closing = is_complete(stream.size) and index == words_in(stream.size) - 1
+  is_closing = is_possible_length(stream.size) and index == words_in(stream.size) - 1
   if is_closing { dictionary.closing_phrase(word) } else { dictionary.phrase(word) }
 }
 
@@ -54,7 +54,7 @@ internal spec fn reading(observations: [Shape], damage: [Damage]) -> Reading {
 // Adds all the bytes that are left of a stream, which start with its word `first`.
 internal spec fn Reading.ended(self, dictionary: Dictionary, bytes: [u8], first: Int) -> Reading {
   words = unpacked(bytes)
-  if not is_complete(bytes.size) {
+  if not is_possible_length(bytes.size) {
     return @after(dictionary, words, first).reporting(:incomplete_word, first + words.size)
   }
 

@@ -92,7 +92,7 @@ fn is_sound_without_decoding(dictionary: Dictionary, seed: u32, packet: [u8]) ->
 
 // Whether each word of a whole stream has a phrase.
 fn is_all_assigned(dictionary: Dictionary, stream: [u8]) -> Bool {
-  proved require readings.is_complete(stream.size)
+  proved require readings.is_possible_length(stream.size)
 
   claim result == are_assigned(dictionary, stream, words_in(stream.size))
 

@@ -64,7 +64,7 @@ pub fn decode(dictionary: Dictionary, stream: [u8]) -> Decoded {
   // Each unassigned word is reported, and nothing else is, apart from an impossible length.
   claim readings.reports(result.damage)
     == readings.unassigned_before(dictionary, stream, count)
-      + if readings.is_complete(stream.size) {
+      + if readings.is_possible_length(stream.size) {
         []
       } else {
         [(Cause.incomplete_word, count, result.observations.size)]

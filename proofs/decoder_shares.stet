@@ -28,8 +28,8 @@ spec fn are_bounds(dictionary: Dictionary, shares: [Share], bounds: [Int]) -> Bo
 }
 
 // The same reports, after `count` more observations.
-spec fn moved(gaps: [Report], count: Int) -> [Report] {
-  gaps.map(gap => (gap.0, gap.1, count + gap.2))
+spec fn moved(own: [Report], count: Int) -> [Report] {
+  own.map(report => (report.0, report.1, count + report.2))
 }
 
 proof fn next_pair_fits(dictionary: Dictionary, bytes: [u8], done: Int, pairs: Int) {
@@ -51,7 +51,7 @@ proof fn reports_move(start: Reading, dictionary: Dictionary, words: [Word], fir
   spec own = Reading {}.after(dictionary, words, first)
   claim start.after(dictionary, words, first).reports
     == start.reports + moved(own.reports, start.observations.size)
-  claim every gap in own.reports { gap.2 <= own.observations.size }
+  claim every report in own.reports { report.2 <= own.observations.size }
 
   if words.size > 0 {
     reports_move(start, dictionary, words[..words.size - 1], first)
@@ -76,7 +76,7 @@ proof fn share_carries_on(
     reports: before.reports + moved(own.reports, before.observations.size),
   }
 
-  claim every gap in own.reports { gap.2 <= own.observations.size }
+  claim every report in own.reports { report.2 <= own.observations.size }
 
   prove from == index * size and to == min(from + size, pairs)
   prove share.words() == pairs_in(stream, from, to)

@@ -50,8 +50,8 @@ internal proof fn ends_after_pairs(
 
   packing.unpacked_split(bytes, pairs)
   (words, rest) = (unpacked(bytes), unpacked(bytes[pairs * pair_size..]))
-  prove is_complete(bytes.size) == is_complete(bytes.size - pairs * pair_size)
-  closing = Int(is_complete(bytes.size))
+  prove is_possible_length(bytes.size) == is_possible_length(bytes.size - pairs * pair_size)
+  closing = Int(is_possible_length(bytes.size))
   readings_join(start, dictionary, words[..2 * pairs], rest[..rest.size - closing], first)
 }
 
@@ -63,18 +63,18 @@ internal proof fn reading_is_word_by_word(dictionary: Dictionary, stream: [u8]) 
   claim whole.observations == phrases_before(dictionary, stream, count)
   claim whole.reports
     == unassigned_before(dictionary, stream, count)
-      + if is_complete(stream.size) {
+      + if is_possible_length(stream.size) {
         []
       } else {
         [(Cause.incomplete_word, count, whole.observations.size)]
       }
 
-  ordinary_until_closing(dictionary, stream, count - Int(is_complete(stream.size)))
+  ordinary_until_closing(dictionary, stream, count - Int(is_possible_length(stream.size)))
 }
 
 proof fn ordinary_until_closing(dictionary: Dictionary, stream: [u8], count: Int) {
   require stream.size <= 1 << 48,
-    0 <= count <= words_in(stream.size) - Int(is_complete(stream.size))
+    0 <= count <= words_in(stream.size) - Int(is_possible_length(stream.size))
   decreases count
 
   spec so_far = Reading {}.after(dictionary, unpacked(stream)[..count], 0)
