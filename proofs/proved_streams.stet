@@ -1,4 +1,4 @@
-// The inductions behind the laws.
+// The inductions behind the laws of bare streams.
 
 part of proved
 
