@@ -4,7 +4,7 @@ part of proved
 
 // Whatever packets arrive, a flight that's called complete hasn't been cut short of any sound frame
 // among them, repaired or not, and ends where each last frame says that it does.
-pub fn length_if_complete(dictionary: Dictionary, packets: [List<u8>]) -> Int? {
+pub fn complete_flight_is_not_cut_short(dictionary: Dictionary, packets: [List<u8>]) -> Int? {
   proved require blind_spots.are_all_known()
 
   claim if result is some(length) {
@@ -30,7 +30,7 @@ pub fn length_if_complete(dictionary: Dictionary, packets: [List<u8>]) -> Int? {
 
 // The ground loses nothing by ignoring a surplus frame. It isn't waiting for any of the frame's
 // indexes, or for the length that it gives.
-pub fn receive_surplus(edit receiver: Receiver, packet: [u8]) -> Reception {
+pub fn surplus_brings_nothing_new(edit receiver: Receiver, packet: [u8]) -> Reception {
   proved require blind_spots.are_all_known()
 
   claim if result.verdict() is :surplus {

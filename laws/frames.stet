@@ -7,7 +7,7 @@ pub data Piece { size: Size, is_flushed: Bool }
 
 // However a payload pushes and flushes, its frames are within their size, and carry the whole
 // flight in order. Without flushes, they're the same whatever the sizes of the pieces.
-pub fn send_in_pieces(
+pub fn frames_carry_the_flight(
   dictionary: Dictionary,
   frame_size: Int,
   flight: [Shape],
@@ -99,7 +99,7 @@ pub data Yield { first_index: Int, observations: List<Shape> }
 pub data Landing { yields: List<Yield>, missing: List<Gap>, length: Int?, is_complete: Bool }
 
 // The frames that `arrivals` numbers reach the ground, so any may be lost, repeated or reordered.
-pub fn receive_in_any_order(
+pub fn any_order_yields_what_arrived(
   dictionary: Dictionary,
   outbox: Outbox,
   arrivals: [Size],
@@ -158,7 +158,7 @@ pub fn receive_in_any_order(
 }
 
 // Whatever packets arrive, and whether or not they're repaired, no index is yielded twice.
-pub fn receive_anything(dictionary: Dictionary, packets: [List<u8>]) -> List<Yield> {
+pub fn no_index_is_yielded_twice(dictionary: Dictionary, packets: [List<u8>]) -> List<Yield> {
   claim are_disjoint(result)
 
   var receiver = Receiver.new(dictionary), reception = Reception.new(), yields = List<Yield>()

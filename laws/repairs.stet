@@ -5,7 +5,7 @@ part of proved
 // Of two receivers that know the same, one gets a sound frame, and the other gets it with one bit
 // flipped. They yield the same, and still know the same. A frame of up to 375 bytes always
 // qualifies.
-pub fn receive_repaired(
+pub fn repair_yields_what_was_sent(
   edit clean: Receiver,
   edit hit: Receiver,
   frame: [u8],
@@ -42,7 +42,7 @@ spec fn differ_only_by_repair(undamaged: Verdict, repaired: Verdict) -> Bool {
 
 // A sound frame with two or three flipped bits is doubtful, whatever the receiver knows. Each
 // word that no flip landed in yields the phrase that was sent.
-pub fn receive_flipped(
+pub fn two_or_three_flips_are_doubtful(
   edit receiver: Receiver,
   packet: [u8],
   frame: ProofOnly<List<u8>>,

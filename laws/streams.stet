@@ -3,7 +3,7 @@
 part of proved
 
 // An undamaged stream decodes to exactly what went in, wherever it ends.
-pub fn round_trip(dictionary: Dictionary, observations: [Shape]) -> Bool {
+pub fn decode_undoes_encode(dictionary: Dictionary, observations: [Shape]) -> Bool {
   claim result
   claim never panics
   claim terminates
@@ -59,7 +59,11 @@ spec fn kept_before(dictionary: Dictionary, sent: [u8], received: [u8], count: I
 
 // A payload that pushes its observations in pieces of any sizes, and sends what's ready after each,
 // sends the bytes that `encode` would.
-pub fn encode_in_pieces(dictionary: Dictionary, observations: [Shape], sizes: [Size]) -> List<u8> {
+pub fn pieces_encode_alike(
+  dictionary: Dictionary,
+  observations: [Shape],
+  sizes: [Size],
+) -> List<u8> {
   claim result == tunstall.encode(dictionary, observations)
   claim never panics
 
@@ -93,7 +97,7 @@ pub fn encode_in_pieces(dictionary: Dictionary, observations: [Shape], sizes: [S
 
 // A ground station that pushes any bytes in pieces of any sizes gets the observations and the
 // reports that `decode` would give it.
-pub fn decode_in_pieces(dictionary: Dictionary, stream: [u8], sizes: [Size]) -> Decoded {
+pub fn pieces_decode_alike(dictionary: Dictionary, stream: [u8], sizes: [Size]) -> Decoded {
   claim result == tunstall.decode(dictionary, stream)
   claim never panics
 
