@@ -96,7 +96,7 @@ pub fn own_frames_agree(
 
     spec origin = origins[i]
     proof few_flips_move_no_frame(dictionary, outbox.frames[origin.number], origin.bits)
-    proof own_frame_could_be_repeat(receiver.trusted, extents, origin.number, flight.size)
+    proof only_repeats_are_refused(receiver.trusted, extents, origin.number, flight.size)
     receiver.receive(packet, edit reception)
     if reception.verdict() is :conflicting { return false }
   }

@@ -139,7 +139,7 @@ pub fn any_order_yields_what_arrived(
     invariant are_yields_of(yields, receiver.trusted)
     invariant have_arrived(receiver.trusted, extents, arrivals[..i]) and not receiver.has_conflict
 
-    proof only_repeats_are_refused(receiver.trusted, extents, arrivals[..i], number, flight.size)
+    proof only_repeats_are_refused(receiver.trusted, extents, number, flight.size)
     spec trusted = receiver.trusted
     receiver.receive(outbox.frame(number), edit reception)
     if reception.verdict() is :trusted(frame) {

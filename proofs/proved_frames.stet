@@ -106,18 +106,15 @@ spec fn have_arrived(trusted: [Extent], extents: [Extent], arrivals: [Size]) -> 
     }
 }
 
-proof fn only_repeats_are_refused(
-  trusted: [Extent],
-  extents: [Extent],
-  arrivals: [Size],
-  number: Size,
-  length: Int,
-) {
-  require number < extents.size,
-    tile(extents, length, true),
-    have_arrived(trusted, extents, arrivals)
+// If a receiver has trusted only a flight's own frames, it refuses another only for being one of
+// them.
+proof fn only_repeats_are_refused(trusted: [Extent], extents: [Extent], number: Size, length: Int) {
+  require number < extents.size, tile(extents, length, true)
+  require every frame in trusted { extents.has(frame) }
 
-  claim if judging.is_refused(trusted, extents[number]) { trusted.has(extents[number]) }
+  claim if judging.is_refused(trusted, extents[number]) {
+    trusted.has(extents[number]) and judging.could_be_repeat(trusted, extents[number])
+  }
 }
 
 proof fn yield_is_new(yields: [Yield], trusted: [Extent], one: Yield, extent: Extent) {
@@ -158,19 +155,5 @@ proof fn few_flips_move_no_frame(dictionary: Dictionary, frame: [u8], bits: [Siz
     if not is_three_from_sound(dictionary, flipped(frame, bits)) {
       repair.one_flip_is_repaired(dictionary, frame, bits[0])
     }
-  }
-}
-
-proof fn own_frame_could_be_repeat(
-  trusted: [Extent],
-  extents: [Extent],
-  number: Size,
-  length: Int,
-) {
-  require number < extents.size, tile(extents, length, true)
-  require every frame in trusted { extents.has(frame) }
-
-  claim if judging.is_refused(trusted, extents[number]) {
-    judging.could_be_repeat(trusted, extents[number])
   }
 }
