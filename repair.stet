@@ -80,9 +80,7 @@ fn try_flips(
 // A Receiver learns this by decoding, since it wants the observations anyway. A repair may try many
 // frames and wants none of theirs, which can be hundreds for each word, so it only looks words up.
 fn is_sound_without_decoding(dictionary: Dictionary, seed: u32, packet: [u8]) -> Bool {
-  proved require seed == seed_of(dictionary)
-
-  claim result == is_sound(dictionary, packet)
+  claim if seed == seed_of(dictionary) { result == is_sound(dictionary, packet) }
 
   proof reports_are_for_unassigned(dictionary, packet)
   framing.split(seed, packet) is some(parts)
