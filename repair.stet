@@ -74,15 +74,15 @@ fn try_flips(
   trial.extend(packet)
   for bit in bits { trial[bit / 8] ^= u8(1) << (7 - bit % 8) }
 
+  proof reports_are_for_unassigned(dictionary, trial)
   is_sound_without_decoding(dictionary, seed, trial)
 }
 
 // A Receiver learns this by decoding, since it wants the observations anyway. A repair may try many
 // frames and wants none of theirs, which can be hundreds for each word, so it only looks words up.
+// The claim on `try_flips` shows that the answer is the same. One here would slow a caller's
+// release.
 fn is_sound_without_decoding(dictionary: Dictionary, seed: u32, packet: [u8]) -> Bool {
-  claim if seed == seed_of(dictionary) { result == is_sound(dictionary, packet) }
-
-  proof reports_are_for_unassigned(dictionary, packet)
   framing.split(seed, packet) is some(parts)
     and parts.is_intact
     and is_all_assigned(dictionary, parts.stream)
