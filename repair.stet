@@ -80,8 +80,7 @@ fn try_flips(
 
 // A Receiver learns this by decoding, since it wants the observations anyway. A repair may try many
 // frames and wants none of theirs, which can be hundreds for each word, so it only looks words up.
-// The claim on `try_flips` shows that the answer is the same. One here would slow a caller's
-// release.
+// `try_flips` claims that the answer is the same. A claim here too would slow a caller's release.
 fn is_sound_without_decoding(dictionary: Dictionary, seed: u32, packet: [u8]) -> Bool {
   framing.split(seed, packet) is some(parts)
     and parts.is_intact
