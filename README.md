@@ -1,162 +1,145 @@
 # tunstall
-A Tunstall coder that packs a weather balloon's ice-particle classes into twelve-bit words. Each word
-names a phrase of observations and is decoded by one lookup, so a flipped bit spoils one phrase and
-never throws the rest out of step. Over a radio link, send the words in [frames](#frames), which tell
-the ground which observations to trust, and when they were made.
+This package compresses the classes of ice particle that a weather balloon observes, so that they
+can be radioed down a noisy link. It's a Tunstall coder: each twelve-bit *word* names a *phrase* of
+observations, so a flipped bit spoils one phrase and never throws the rest out of step.
 
-Add it to a program with `stet add PATH/TO/THIS/FOLDER balloon/tunstall`, and then:
+There are two ways to carry the words.
+- **Use [frames](#sending-and-receiving-a-flight) on a radio link.** Each frame is one packet,
+  and has a check. The ground learns which observations to trust, when they were made, and which are
+  missing.
+- **Use a [bare stream](#bare-streams) where the bytes arrive whole and in order,** as in a file.
+  It's smaller and quicker, but has no check.
 
-```stet
-import balloon/tunstall { Dictionary, Frequencies, Shape }
-
-fn main() {
-  // Both ends build the dictionary from the same frequencies.
-  dictionary = Dictionary.new(Frequencies { plate: 90, column: 7, needle: 3 })
-
-  seen = List.filled(100, Shape.plate) + [Shape.needle, :stellar, :plate]
-  stream = tunstall.encode(dictionary, seen)
-
-  decoded = tunstall.decode(dictionary, stream)
-  for damage in decoded.damage { Log.line("{damage}") }
-  Console.print("{decoded.observations.size} observations came in {stream.size} bytes")
-}
-```
-
-That's a *bare stream*, which has no check, end mark or output limit. Frames have all three.
-
-**Most flipped bits in a bare stream aren't noticed.** They give another valid phrase, since only 3
-words are unassigned.
-
-**A bare stream has to be whole.** Its last word is read as the closing word. So one that's cut
-short, or whose Encoder was never finished, may end with observations that weren't made, and no
-report. If you know that the link was lost, give the bytes to a Decoder and don't call `finish`. That
-loses at most the last two words that arrived, and makes nothing up.
-
-**`decode` has no limit on its output.** One word can name 682 observations, so a megabyte can
-become 455. For bytes that you don't trust, use a Decoder, and clear its `Decoded` after each packet.
-
-| Call | What it does |
-|-|-|
-| `Frequencies { plate: 90, … }`, `Frequencies.of(sample)` | Says how often each class is seen. Only the proportions matter. One that's left at zero can still be sent. |
-| `Dictionary.new(frequencies)` | Grows the dictionary, in a millisecond or two. It fails if every frequency is zero. |
-| `encode(dictionary, observations)` | Returns a whole stream's bytes. |
-| `decode(dictionary, stream)` | Returns the `observations`, and a `damage` list with the place of each gap. |
-| `Encoder.new(dictionary)`, `push`, `finish` | Encodes observations as they're made. |
-| `Decoder.new(dictionary)`, `push`, `finish` | Decodes bytes as they arrive. |
-| `dictionary.phrase(word)`, `closing_phrase(word)` | Looks up one word. |
-
-demo/main.stet flies a simulated balloon, and shows what damage does to a bare stream, and then to
-frames on a lossy link, one of which is repaired. Build and run it with
-`stet build demo/main.stet -o tmp/demo && tmp/demo`.
-
-## Frames
-A Sender cuts a flight into frames, one for each radio packet. A Receiver takes them in any order.
+## Sending and receiving a flight
+Add the package to a program with `stet add PATH/TO/THIS/FOLDER balloon/tunstall`. A Sender cuts a
+flight into frames, and a Receiver takes them in any order.
 
 ```stet
 import balloon/tunstall { Dictionary, Frequencies, Outbox, Receiver, Reception, Sender, Shape }
 
 fn main() {
+  // Both ends build the dictionary from the same frequencies.
   dictionary = Dictionary.new(Frequencies { plate: 90, column: 7, needle: 3 })
 
-  // On the balloon. Call `outbox.clear()` whenever its frames have been sent.
+  // The balloon sees 100 stellars, and its radio's packets hold up to 64 bytes.
   var sender = Sender.new(dictionary, 64), outbox = Outbox.new()
-  sender.push(List.filled(1000, Shape.plate), edit outbox)
+  sender.push(List.filled(100, Shape.stellar), edit outbox)
   sender.finish(edit outbox)
+  Console.print("Sent {outbox.size()} frames.")
 
-  // On the ground.
+  // The ground gets the last frame and then the first. The one between them is lost.
   var receiver = Receiver.new(dictionary), reception = Reception.new()
-  for i in 0..outbox.size() {
-    receiver.receive(outbox.frame(i), edit reception)
+  for packet in [outbox.frame(2), outbox.frame(0)] {
+    receiver.receive(packet, edit reception)
     match reception.verdict() {
-      :trusted(frame) => Console.print("{frame.observations.size} from {frame.first_index} on")
-      :doubtful(frame) => Log.line("a damaged frame has {frame.guesses.size} guesses")
-      :conflicting => Log.line("two frames disagree, so what was trusted may be wrong")
+      :trusted(frame) => Console.print("Got {frame.observations.size} from {frame.first_index} on.")
+      :doubtful(frame) => Console.print("A damaged frame has {frame.guesses.size} guesses.")
+      :conflicting => Console.print("Two frames disagree, so what was trusted may be wrong.")
       :unreadable | :surplus => {}
     }
   }
 
-  for gap in receiver.missing() { Log.line("{gap.first} to {gap.last} are missing") }
-  if not receiver.is_complete() { Log.line("the flight isn't complete") }
+  for gap in receiver.missing() { Console.print("Missing {gap.first} to {gap.last}.") }
+  if not receiver.is_complete() { Console.print("The flight isn't complete.") }
 }
 ```
 
-**Each packet must reach the Receiver at the length that was sent.** A frame doesn't say how long it
-is, so one that's padded, even with zeros, is lost as doubtful or unreadable. The last frame is
-usually short. If your radio pads its packets, carry each one's length, and cut the padding off.
+That prints:
 
-**Heavier damage can pass the check.** A frame with two or three flipped bits is never trusted. But
-four or more can pass, or look like one and be wrongly repaired. That happens to about one such frame
-in eight million at 64 bytes (one in three million if it has just four flips), and one in 1.4 million
-at 375. Only about one in four billion is trusted without a repair. The check is no defense against
-forgery.
+```text
+Sent 3 frames.
+Got 30 from 70 on.
+Got 35 from 0 on.
+Missing 35 to 69.
+The flight isn't complete.
+```
 
-**One short burst can pass too.** Don't count on a CRC-32's usual promise about bursts. Here, one
-that's shorter than 32 bits can be trusted, with a repair or without, and give wrong observations or
-a wrong index.
-
-**The check doesn't always catch a wrong dictionary.** Frames from another dictionary are almost
-always doubtful. But for about one pair of dictionaries in eight million at 64 bytes, nearly every
-frame seems to have one flip. Many are then trusted as repaired, with wrong observations. And about
-one pair in four billion has the same check, so that wrong observations are trusted with no repair,
-and nothing shows it. The bytes can't settle this, so make sure that both ends have the same
-frequencies.
-
-**Don't mix frames from different flights.** A frame doesn't say which flight it's from, so one from
-another flight with the same dictionary may be trusted. Give each flight its own Receiver.
-
-**`missing` lists every gap afresh,** so calling it after each packet is slow when there are many.
+For a longer example, with damage and a repair, run
+`stet build demo/main.stet -o tmp/demo && tmp/demo`.
 
 | Call | What it does |
 |-|-|
-| `Sender.new(dictionary, frame_size)` | Fails unless the largest frame size is from 13 to 1,024 bytes. |
-| `sender.push(observations, edit outbox)` | Hands over a frame whenever an observation doesn't fit, and begins the next with that one. It refuses the whole piece if the flight would reach 2^40 observations. |
-| `sender.flush(edit outbox)` | Hands over what's waiting, if anything is. The flight goes on. |
-| `sender.finish(edit outbox)` | Hands over the last frame, even an empty one. |
-| `Outbox.new()`, `size`, `frame`, `clear` | Holds the frames that have been handed over, oldest first. |
-| `Receiver.new(dictionary)`, `receive` | Judges one packet, and leaves its verdict in a Reception. |
-| `Reception.new()`, `verdict` | Lends the latest verdict. Copy what you want to keep before the next packet. |
-| `receiver.missing()` | Returns the missing ranges in order, up to the furthest that a trusted frame reaches. Each includes its `first` and its `last`. |
-| `receiver.length()` | Returns the flight's length, or none until its last frame is trusted. |
-| `receiver.is_complete()` | Says whether the length is known, nothing is missing, and no frame has been [conflicting](#conflicts). |
+| `Frequencies { plate: 90, … }`, `Frequencies.of(sample)` | These say how often each class is seen. Only the proportions matter, and a class that's left at zero can still be sent. |
+| `Dictionary.new(frequencies)` | It grows the dictionary, and fails if every frequency is zero. |
+| `Sender.new(dictionary, frame_size)` | It fails unless the largest frame size is from 13 to 1,024 bytes. |
+| `sender.push(observations, edit outbox)` | It hands over a frame whenever an observation doesn't fit, and begins the next with that one. If the flight would reach 2^40 observations, it refuses them all and changes nothing. |
+| `sender.flush(edit outbox)` | It hands over what's waiting, if anything is, and the flight goes on. |
+| `sender.finish(edit outbox)` | It hands over the last frame, even an empty one. |
+| `Outbox.new()`, `size`, `frame`, `clear` | An Outbox holds the frames, oldest first. Clear it whenever they've been sent. |
+| `Receiver.new(dictionary)`, `receive` | A Receiver judges one packet at a time, and keeps no observations. |
+| `Reception.new()`, `verdict` | A Reception lends the latest verdict. Copy what you want to keep before the next packet. |
+| `receiver.missing()` | It returns the gaps in order, up to the furthest that a trusted frame reaches. Each includes its `first` and its `last`. |
+| `receiver.length()` | It returns the flight's length, or none until the last frame is trusted. |
+| `receiver.is_complete()` | It says whether the length is known, nothing is missing, and no frame has been conflicting. |
 
-A packet is [repaired](#repairs) if it can be, and its verdict is then the first of these that
-applies. Only a trusted frame changes what the Receiver knows, except that it remembers having found
-a conflict. It keeps no observations, and its memory grows only with the gaps.
+### Verdicts
+A frame is *sound* if it's readable, passes its check, and has a first byte of 0 or 1 and no
+unassigned word. If one flipped bit keeps a packet from being sound, the Receiver *repairs* it (see
+the [limits](#limits) for long ones), and judges the frame that was sent. The verdict is then the
+first of these that applies.
 
-| Verdict | When | What it yields |
+| Verdict | When it's given | What it yields |
 |-|-|-|
-| `unreadable` | It's under 12 bytes or over 1,024, or no encoder writes its stream's length. | Nothing |
-| `doubtful` | Its check fails, its first byte is over 1, or a word is unassigned. | Its stream's `guesses` and `damage`, with no index |
-| `surplus` | The next row would apply, but it could be a repeat: any indexes that it has are all trusted, and it reaches past no known length. A last frame also needs the length to be known, and equal to its reach. | Nothing |
+| `unreadable` | The packet is under 12 bytes or over 1,024, or no encoder writes its stream's length. | Nothing |
+| `doubtful` | The frame isn't sound. | The `guesses` and `damage` of the bytes that arrived, with no index |
+| `surplus` | The next row would apply, but the frame could be a repeat: any indexes that it has are all trusted, and it reaches past no known length. A last frame also needs the length to be known, and equal to its reach. | Nothing |
 | `conflicting` | It shares an index with a trusted frame, is a second last frame, or would leave a trusted frame reaching past the last one's end. | Nothing |
-| `trusted` | Otherwise | Its `first_index` and `observations`, and whether it `is_repaired` |
+| `trusted` | None of the above applies. | Its `first_index` and `observations`, and whether it `is_repaired` |
 
-### Conflicts
-A conflicting frame disagrees with one that was trusted, so one of the two is badly damaged, or from
-another flight or dictionary. From then on, that Receiver never calls the flight complete, even if it
-did before. The missing ranges, the length and later verdicts are as if the frame hadn't come.
+Only a trusted frame changes the gaps, the length or later verdicts. A conflict means that one of
+two frames is badly damaged, or from another flight or dictionary. After one, that Receiver never
+calls the flight complete, even if it did before.
 
-**The frame that came first stays trusted,** since a Receiver can't know which is right. So after a
-conflict, the observations, the length and the missing ranges that it gives may be wrong.
+## Bare streams
+`tunstall.encode(dictionary, observations)` returns a whole stream's bytes.
+`tunstall.decode(dictionary, stream)` returns a `Decoded`, which has the `observations` and a
+`damage` list that reports each word that yielded nothing.
 
-**Only indexes and ends are compared.** A frame with other observations is merely surplus, if it
-could be a repeat by the table above. And a wrong frame isn't noticed until one disagrees with it.
+To work a piece at a time, make an `Encoder.new(dictionary)` or a `Decoder.new(dictionary)`, call
+its `push` for each piece, and then call `finish`. To look up one word, call
+`dictionary.phrase(word)` or `dictionary.closing_phrase(word)`.
 
-### Repairs
-A Receiver puts one flipped bit right, wherever it is in the frame, and judges the frame that was
-sent. There's nothing to switch on. Count the trusted verdicts that say `is_repaired` to see a link
-getting worse.
+## Limits
+### Frames
+- **Each packet must arrive at the length that was sent.** A frame doesn't say how long it is, so
+  one that's padded, even with zeros, is lost as doubtful or unreadable. The last frame is usually
+  short. If your radio pads its packets, carry each one's length, and cut the padding off.
+- **Both ends need the same frequencies, and the check can't always tell.** Frames from another
+  dictionary are almost always doubtful. But for about one pair of dictionaries in eight million at
+  64 bytes, many are wrongly trusted as repaired. About one pair in four billion has the same check,
+  so that wrong observations are trusted with no repair.
+- **Each flight needs its own Receiver.** A frame doesn't say which flight it's from, so one from
+  another flight with the same dictionary may be trusted.
+- **Only frames of up to 375 bytes have every single flip repaired.** A longer packet can be one
+  flip from one sound frame and three from another, and then stays doubtful. The share that's
+  repaired is 79% at 400 bytes, 25% at 511, 1% at 600, and under 1% from 640 on.
+- **Four or more flips can be trusted.** That happens to about one such frame in eight million at 64
+  bytes (one in three million if it has just four flips), and one in 1.4 million at 375. Nearly all
+  are wrong repairs, since only about one in four billion passes without one. The check is no
+  defense against forgery.
+- **So can one short burst of noise.** Despite a CRC-32's usual promise, a burst of under 32 bits
+  can be trusted, with a repair or without, and give wrong observations or a wrong index.
+- **A wrong frame stays trusted if it comes first.** It can make good frames surplus or conflicting,
+  and the flight seem complete until one conflicts. Even after that, the observations, the length
+  and the gaps may be wrong, since a Receiver can't know which frame is right.
+- **Only indexes and ends are compared.** A frame with other observations is merely surplus, if it
+  could be a repeat by the table above.
+- **`missing` lists every gap afresh,** so calling it after each packet is slow when there are many.
+- **Small frames are costly.** Each adds ten bytes and a closing word. Full frames make a flight 1%
+  larger than its bare stream at 1,024 bytes, 4% at 256 and 20% at 64, and over five times as large
+  at 13.
+- **One frame can yield up to 461,031 observations.**
 
-A repair has to give a *sound* frame, which passes its check, and has a first byte of 0 or 1 and no
-unassigned word. No bit is added or dropped, so an unreadable packet stays unreadable. A doubtful
-packet's guesses and reports come from the bytes that arrived.
-
-**Keep frames to 375 bytes if you want every single flip repaired.** A longer packet can be one flip
-from one sound frame and three flips from another. Nothing says which was sent, so it stays doubtful.
-
-| Frame size | Up to 375 | 400 | 511 | 600 | 640 to 1,024 |
-|-|-:|-:|-:|-:|-:|
-| Single flips repaired | All | 79% | 25% | 1% | Under 1% |
+### Bare streams
+- **Most flipped bits aren't noticed.** They give another valid phrase, since only 3 words are
+  unassigned.
+- **A stream has to be whole, since it has no end mark.** One that's cut short, or whose Encoder was
+  never finished, may end with observations that weren't made, and no report. If you know that it
+  was cut, give the bytes to a Decoder and don't call `finish`. That loses at most the last two
+  words, and makes nothing up.
+- **`decode` has no limit on its output.** One word can name 682 observations, so a megabyte can
+  become 455. For bytes that you don't trust, use a Decoder, and clear its `Decoded` after each
+  piece.
 
 ## The format
 - **Classes.** A `Shape` is a plate, column, needle, stellar, spatial_dendrite, capped_column or
@@ -164,154 +147,118 @@ from one sound frame and three flips from another. Nothing says which was sent, 
 - **Dictionary.** Start with a list that holds the empty phrase. Remove the likeliest phrase, or the
   earliest of those that tie, and append its seven extensions. Doing that 682 times leaves 4,093
   phrases, and once more wouldn't fit. A phrase's word is its place in the list. Its likelihood is
-  its parent's times (frequency / total), in 64-bit floats, once the frequencies have been reduced to
-  the smallest whole numbers in their proportions.
-- **The last phrase.** Every stream ends with one *closing word*, which names the part of a phrase
-  that's left over. That's always one of the 682 phrases that were removed, numbered in that order,
-  so 0 means that nothing was left. There's no length or header, whose damage would affect other words.
-- **Packing.** Highest bit first, so the words ABC and DEF are the bytes AB CD EF. An odd last word is
-  followed by four zero bits.
+  its parent's times (frequency / total), in 64-bit floats, once the frequencies have been reduced
+  to the smallest whole numbers in their proportions.
+- **Bare stream.** The observations are cut into phrases, and their words are followed by one
+  *closing word*, which names the part of a phrase that's left over. That's always one of the 682
+  phrases that were removed, numbered in that order, so 0 means that nothing was left. There's no
+  length or header.
+- **Packing.** The highest bit comes first, so the words ABC and DEF are the bytes AB CD EF. An odd
+  last word is followed by four zero bits.
 
 A frame has these parts, with numbers highest byte first.
 
 | Bytes | Part |
 |-|-|
-| 1 | 1 in the flight's last frame, and otherwise 0. |
-| 5 | The index of its first observation, counted from 0 through the flight. |
-| 2 to 1,014 | The bare stream of its observations. |
-| 4 | The CRC-32, as in zip, of the dictionary's signature followed by the bytes above. |
+| 1 | 1 in the flight's last frame, and otherwise 0 |
+| 5 | The index of its first observation, counted from 0 through the flight |
+| 2 to 1,014 | The bare stream of its observations |
+| 4 | The CRC-32, as in zip, of the dictionary's signature followed by the bytes above |
 
 The signature isn't sent. It's the 682 closing phrases in order, with a byte for each observation
 (plate 0 to irregular 6), and a byte 255 after each phrase.
 
-**A frame costs** ten bytes and a closing word, which is 11.5 bytes, or 12 with padding. Full frames
-make a flight 20% larger than its bare stream at 64 bytes, 4% at 256 and 1% at 1,024, and over five
-times as large at 13. One frame yields at most 461,031 observations.
-
 ## Speed
-bench/flights.stet times flights of 100,000,000 observations. These are typical times on four cores,
-in milliseconds. The payload pushes 1 to 200 observations at a time, and the ground 64 bytes.
+These are typical times in milliseconds for 100,000,000 observations, from bench/flights.stet and
+test/framed_flight.stet. The Encoder and the Sender get 1 to 200 observations at a time, and the
+Decoder and the Receiver 64 bytes.
 
-| Commonest class | Bits each | Count | `encode` | `decode` | Payload | Ground |
-|-|-:|-:|-:|-:|-:|-:|
-| 99% | 0.120 | 3 | 7 | 6 | 42 | 21 |
-| 90% | 0.756 | 3 | 15 | 8 | 74 | 30 |
-| 75% | 1.416 | 3 | 26 | 11 | 108 | 37 |
-| One in seven | 2.914 | 3 | 80 | 20 | 320 | 60 |
+| Commonest class | `encode` | `decode` | Encoder | Decoder | Sender | Receiver | Receiver, with a flip in each frame |
+|-|-:|-:|-:|-:|-:|-:|-:|
+| 99% | 7 | 6 | 42 | 21 | 610 | 19 | 67 |
+| 90% | 15 | 8 | 74 | 30 | 640 | 36 | 270 |
+| 75% | 26 | 11 | 108 | 37 | 830 | 59 | 500 |
 
-- `Frequencies.of`, `encode` and `decode` use every core on a long input, and give the same answers
-  on any number. On one core they take about three and a half times as long. An Encoder or a Decoder
-  stays on the caller's thread.
-- The encoder makes one lookup for each observation that isn't of the commonest class (hops.stet), so
-  the more skewed a flight is, the quicker it goes.
-- The decoder fills its output with the commonest class, and then writes the rest of each phrase with
-  two stores (stamps.stet). Much of the ground's time above goes on getting memory for a whole
-  flight, which a caller avoids by clearing its `Decoded` after each packet.
-
-test/framed_flight.stet times such flights in 64-byte frames, on one core. A Sender takes a step for
-every observation, so it's slower than an Encoder. A Receiver takes up to about twice as long as
-this if the frames are reversed, or every other one is late. A damaged frame costs it up to a step
-for each bit, to look for the flip.
-
-| Commonest class | Bits each | Frames | Sender | Receiver | One flip in each | Two in each |
-|-|-:|-:|-:|-:|-:|-:|
-| 99% | 0.145 | 28,381 | 610 | 19 | 67 | 42 |
-| 90% | 0.906 | 176,960 | 640 | 36 | 270 | 280 |
-| 75% | 1.693 | 330,578 | 830 | 59 | 500 | 470 |
+Those bare streams take 0.12, 0.76 and 1.42 bits for each observation. `Frequencies.of`, `encode`
+and `decode` use every core on a long input, and take about three and a half times as long on one as
+on the four here. The rest stay on the caller's thread. A Receiver takes up to about twice as long
+if frames are reversed or late.
 
 ## What's proved
-These hold for every dictionary and every input, on one core and on several, short of running out of
-memory. A rule about both ends needs them to hold the same dictionary. The claims are on the calls
-themselves, and those about several calls are in proved.stet.
-
-**Bare streams**
-- `decode` returns exactly what `encode` was given, with no damage, wherever the stream ends.
-- `encode` returns the words of a plain walk down the tree, then the closing word, packed as above.
-- For any bytes, `decode` returns each word's phrase, in order, and nothing else. It reports every
-  unassigned word, and nothing else but an impossible length, each with the right `word_index` and
-  `position`.
-- If bits are flipped and none are added or dropped, each word that no flip landed in yields the
-  phrase that was sent. If the stream was sound when it was sent, only words that were hit are
-  reported.
-- An Encoder that's fed in pieces of any sizes writes the bytes that `encode` does, and each `push`
-  appends every pair of words that's complete.
-- A Decoder that's fed any bytes in pieces of any sizes, into one `Decoded`, gives the observations
-  and reports that `decode` does. Given some other `Decoded`, a call keeps what that holds, appends
-  the same phrases, and counts each `position` from the start of that one.
-
-**Frames**
-- A Sender's frames are laid out as above. Each has as many observations as fit, unless it was
-  flushed or is the last, and is handed over by the call that brings one that doesn't. The sizes of
-  the pieces make no difference. Only the sizes and pieces named above are refused, and a refused
-  piece changes nothing.
-- However a payload pushes and flushes, no frame is over its size, and the frames carry the whole
-  flight in order.
-- Any packet is judged as the table of verdicts says, after its repair if it gets one. Only a trusted
-  frame changes the Receiver, except that it remembers a conflict, which only `is_complete` shows.
-  `missing`, `length` and `is_complete` are right for the frames trusted so far.
-- A Receiver that has found a frame conflicting never calls its flight complete.
-- No index is yielded twice, with repairs or without, and a sound frame is never repaired.
-- However a flight's frames are lost, repeated or reordered, each observation that arrives is
-  trusted, at the index where it was made, and yielded once. The missing ranges are exactly the
-  rest, up to the furthest reach, and the flight is complete just when every observation and the
-  last frame have arrived. This is proved for the flight's own frames, undamaged. A frame that's
-  wrongly trusted can make good ones surplus or conflicting, and the flight seem complete until one
-  conflicts.
-
-**Flipped bits in frames**
-
-These take two facts about the check as given: two or three flips never cancel out, and
-blind_spots.stet lists every way for three flips to look like one. Each is checked by a search that's
-proved to miss no case. The build runs the first search, and a test runs the second.
-- A packet that isn't sound is repaired just when one flip would make it sound, and no three would.
-- A sound frame of up to 375 bytes with any one bit flipped is repaired. So is a longer one, unless
-  the packet is three flips from a sound frame. It gets the verdict, index and observations that the
-  undamaged frame would have, says `is_repaired` if it's trusted, and leaves the Receiver with the
-  same trusted frames.
-- A sound frame of any size with two or three flipped bits is doubtful, and each word that no flip
-  landed in yields the phrase that was sent.
-- A flight's own frames never conflict, however they're lost, repeated or reordered, even with up to
-  three flipped bits in each.
-- Whatever packets arrive, if the flight is called complete, no sound or repaired frame among them
-  reaches past its length, and each last frame ends there.
-- A surplus frame, repaired or not, has no index or length that the Receiver is still waiting for.
+These hold for every dictionary and every input, on one core and on several. Each claim is on the
+call that it's about, or in laws/ if it's about several. `stet prove` checks them all.
 
 **The dictionary**
-- `Frequencies.of` counts correctly.
-- `Dictionary.new` fails only if every frequency is zero.
+- `Frequencies.of` counts correctly, and `Dictionary.new` fails only if every frequency is zero.
 - Frequencies in the same proportions give the same dictionary, however large they are.
 - The phrase that's extended is always the likeliest, or the earliest of those that tie, by the
-  rounded likelihoods above. So no phrase that has a word is likelier than one that was extended.
-- Words 0 to 4,092 and closing words 0 to 681 are assigned, and no others.
-- The encoder's and the decoder's tables agree with the tree, in which each step adds its own class
-  to the phrase so far.
+  rounded likelihoods above. Words 0 to 4,092 and closing words 0 to 681 are assigned, and no
+  others.
+
+**Bare streams**
+- `encode` returns the phrases' words and the closing word, packed as above. From those, `decode`
+  returns exactly what went in, with no damage.
+- For any bytes, `decode` returns each word's phrase, in order, and nothing else. It reports just
+  the unassigned words and an impossible length, each with the right `word_index` and `position`.
+- If bits are flipped and none are added or dropped, each word that no flip landed in yields the
+  phrase that was sent. In a stream that `encode` wrote, only words that were hit are reported.
+- An Encoder and a Decoder give what `encode` and `decode` do, whatever the sizes of the pieces. An
+  Encoder's `push` appends every pair of words that's complete. A Decoder keeps what a `Decoded`
+  already holds, and counts each `position` from the start of that one.
+
+**Frames**
+- A Sender refuses and hands over just what its calls above say, and the sizes of the pieces make no
+  difference. Its frames follow the format, are never over their size, and carry the flight in order.
+- Any packet is judged as the table of verdicts says, after its repair if it gets one, and a sound
+  frame is never repaired. Only a trusted frame changes the Receiver, except that it remembers a
+  conflict. `missing`, `length` and `is_complete` are right for the frames trusted so far.
+- No index is yielded twice, and a flight is never called complete after a conflict.
+- However a flight's own undamaged frames are lost, repeated or reordered, each observation that
+  arrives is trusted, at the index where it was made. The gaps are exactly the rest, up to the
+  furthest reach. The flight is complete just when every observation and the last frame have
+  arrived.
+
+**Flipped bits in frames**
+- A packet that isn't sound is repaired just when one flip would make it sound, and no three would.
+  So a sound frame of up to 375 bytes with any one bit flipped is repaired. A repaired frame gets
+  the verdict, index and observations that the undamaged one would have, and leaves the Receiver
+  knowing the same.
+- A sound frame of any size with two or three flipped bits is doubtful, and each word that no flip
+  landed in yields the phrase that was sent.
+- A flight's own frames never conflict, in any order, even with up to three flipped bits in each.
+- If a flight is called complete, no sound or repaired frame that arrived reaches past its length,
+  and each last frame ends there. A surplus frame has no index or length that the Receiver is
+  waiting for.
 
 **Crashes and time**
-- None of the calls in the tables above can panic, with two exceptions. An Outbox's `frame` needs an
-  index below its `size`. A Decoder's `push` may stop at its check that a stream has at most 2^56
-  words. No stream that would fit in memory reaches that.
+- None of the calls above can panic, with two exceptions. An Outbox's `frame` needs an index below
+  its `size`, and a Decoder's `push` may panic if a stream has over 2^56 words.
 - `Frequencies.of`, `Dictionary.new`, `encode`, `decode`, `Sender.new`, `Receiver.new`, `push`,
   `flush`, `finish`, `receive` and `missing` always end.
-- The encoder's inner loops, which walk the tree and pack words, never allocate. Nor do the decoder's,
-  which measure phrases and write them from its table. For the rest, including a Sender's walk and a
-  repair, allocation is only tested.
+- The inner loops that walk the tree and pack words for the encoder never allocate. Nor do those
+  that measure phrases and write them from a table for the decoder.
 
-The proofs take the claims of the standard library and of `sorted` as given, that a parallel loop has
-a plain loop's result, and that the caller's task isn't canceled. Four claims also assume that the
-code that they call returns, and `stet prove` lists them.
+### What the proofs take as given
+- Both ends hold the same dictionary, memory doesn't run out, and the caller's task isn't canceled.
+- The claims of the standard library and of `sorted` are true, and a parallel loop has a plain
+  loop's result. Four claims also assume that the code that they call returns, and `stet prove`
+  lists them.
+- The proofs under "Flipped bits in frames" rest on two facts about the check. Two or three flips
+  never cancel out, and blind_spots.stet lists every way for three flips to look like one. Each is
+  checked by a search that's proved to miss no case. The build runs the first, and a test runs the
+  second.
 
-## What's only tested
-The tests compare the coder with a plain one, in plain.tests and plain_link.tests, on chosen and
-generated inputs.
-- Which number each phrase gets. The proofs show that the two ends agree, and not that the words are
-  in the order above, as another program would need them to be.
-- That reducing frequencies whose total is 2^53 or less makes no difference to their dictionary.
-- That `Frequencies.get` reads the field that's named for the class. The claims on counts and
-  likelihoods rely on it.
-- That the rest of the coder allocates nothing per word. Once the caller's lists have grown, an
-  Encoder and a Decoder allocate nothing at all, even on the decoder's slow path. `encode`
-  allocates little but its result and a few lists that it reuses, and `decode` little but its result.
-- That a Sender and a Receiver allocate nothing once their lists, the Outbox and the Reception have
-  grown, even for repairs, and that a Receiver keeps one range for each gap, and at most one more.
-- The text of a damage report, and of a refused size.
-- The speed, and the built program's answers on several cores, by the scripts in test/.
+### What's only tested
+The tests compare the package with a slow, plain coder and link, in plain.tests and
+plain_link.tests. Nothing but tests shows the following.
+- The words are numbered as the format says, which another coder would rely on. The proofs only show
+  that this package's two ends agree.
+- Reducing frequencies whose total is 2^53 or less makes no difference to their dictionary.
+- `Frequencies.get` reads the field that's named for the class. The claims on counts and likelihoods
+  rely on that.
+- Nothing else is allocated per word. An Encoder, a Decoder, a Sender and a Receiver allocate
+  nothing once their lists and the caller's have grown, even for repairs.
+- A Receiver's memory grows only with its gaps.
+- Failures and damage reports have the right texts.
+- The built program is quick, and gives the same answers on several cores. The scripts in test/
+  check that.
